@@ -7,6 +7,7 @@ import ./path
 
 pub type Cell = cell.Cell
 pub type Path = path.Path
+pub type BadLengths = path.BadLengths
 
 // Returns the cells of a rectangle whose top left corner is (0, 0), row by row.
 pub fn rectangle(width: Size, height: Size) -> List<Cell> {
