@@ -1,0 +1,32 @@
+// A region whose cells are numbered from 0, so that the search can keep its facts in lists.
+import graph { Graph }
+import ./cell { Cell }
+
+pub type Floor { pub readonly cells: List<Cell>, numbers: Map<Cell, Int>, steps: Graph }
+  claim @cells.all_distinct(cell => cell)
+
+// The cells are numbered in reading order, so neither their order here nor any repeats matter.
+pub fn Floor.new(region: [Cell]) -> Floor {
+  claim every cell: Cell { result.cells.has(cell) == region.has(cell) }
+
+  cells = Set.of(region).keys().sorted_by(cell => (cell.y, cell.x))
+  var numbers = Map<Cell, Int>()
+  for number, cell in cells { numbers[cell] = number }
+
+  steps = Graph.of(cells, (edit edges, cell) => {
+    for (right, down) in [(0, -1), (-1, 0), (1, 0), (0, 1)] {
+      x = cell.x.checked_add(right) else continue
+      y = cell.y.checked_add(down) else continue
+      if numbers.get(Cell { x, y }) is some(neighbor) { edges.add(neighbor) }
+    }
+  })
+
+  Floor { cells, numbers, steps }
+}
+
+pub fn Floor.size(self) -> Size { @cells.size }
+
+pub fn Floor.number_of(self, cell: Cell) -> Int? { @numbers.get(cell) }
+
+// The cells that a route could step to from this one.
+pub fn Floor.neighbors(self, cell: Int) -> [u32] { @steps.successors(cell) }

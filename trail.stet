@@ -1,0 +1,83 @@
+// The path that's being grown and reshaped. Other modules choose the moves, but only these methods
+// make them, so no mistake there can repeat a cell or step between cells that aren't neighbors.
+import ./cell { are_neighbors }
+import ./floor { Floor }
+import ./path { Path }
+
+const unvisited = -1
+
+// `order` has the numbers of the visited cells from the head to the tip, and `places` has each
+// cell's index in `order`.
+pub type Trail { pub readonly floor: read Floor, pub readonly order: List<Int>, places: List<Int> }
+  claim @places.size == @floor.cells.size
+  claim every at, cell in @order { 0 <= cell < @places.size and @places[cell] == at }
+  claim every at in 1..@order.size {
+    are_neighbors(@floor.cells[@order[at - 1]], @floor.cells[@order[at]])
+  }
+
+pub fn Trail.new(floor: Floor) -> Trail {
+  Trail { floor, order: [], places: List.filled(floor.size(), unvisited) }
+}
+
+pub fn Trail.size(self) -> Size { @order.size }
+
+pub fn Trail.tip(self) -> Int { @order[@order.size - 1] }
+
+pub fn Trail.has(self, cell: Int) -> Bool { @places[cell] != unvisited }
+
+pub fn Trail.place_of(self, cell: Int) -> Int {
+  require @has(cell)
+
+  @places[cell]
+}
+
+// Whether the cells at two places are neighbors. A place beyond either end can be joined to any.
+pub fn Trail.can_join(self, a: Int, b: Int) -> Bool {
+  if not (0 <= a < @order.size and 0 <= b < @order.size) { return true }
+  @floor.cells[@order[a]].is_beside(@floor.cells[@order[b]])
+}
+
+pub fn Trail.step_to(edit self, cell: Int) {
+  require not @has(cell)
+  require @order.is_empty() or @floor.cells[@tip()].is_beside(@floor.cells[cell])
+
+  @places[cell] = @order.size
+  @order.push(cell)
+}
+
+pub fn Trail.step_back(edit self) {
+  cell = @order.pop() else panic("the trail is empty")
+  @places[cell] = unvisited
+}
+
+// Reverses the stretch `from..to`. If that runs to the tip, this joins the tip to the cell before
+// the stretch, and the stretch's first cell becomes the new tip.
+pub fn Trail.reverse(edit self, from: Int, to: Int) {
+  require 0 <= from < to <= @order.size
+  require @can_join(from - 1, to - 1), @can_join(from, to)
+
+  @order[from..to].reverse()
+  renumber(@order, edit @places, from, to)
+}
+
+fn renumber(order: [Int], edit places: [Int], from: Int, to: Int) {
+  proved require 0 <= from <= to <= order.size and order.all_distinct(cell => cell)
+  proved require every at, cell in order {
+    0 <= cell < places.size and (from <= at < to or places[cell] == at)
+  }
+
+  claim every at, cell in order { places[cell] == at }
+
+  for next in from..to {
+    invariant every at, cell in order { next <= at < to or places[cell] == at }
+
+    places[order[next]] = next
+  }
+}
+
+pub fn Trail.path(self) -> Path {
+  require @order.size >= 1
+  claim result.cells == @order.map(cell => @floor.cells[cell])
+
+  Path(@order.map(cell => @floor.cells[cell]))
+}
