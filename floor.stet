@@ -1,6 +1,7 @@
 // A region whose cells are numbered from 0, so that the search can keep its facts in lists.
 import graph { Graph }
 import ./cell { Cell }
+import ./refusal { Refusal }
 
 pub type Floor { pub readonly cells: List<Cell>, numbers: Map<Cell, Int>, steps: Graph }
   claim @cells.all_distinct(cell => cell)
@@ -30,3 +31,10 @@ pub fn Floor.number_of(self, cell: Cell) -> Int? { @numbers.get(cell) }
 
 // The cells that a route could step to from this one.
 pub fn Floor.neighbors(self, cell: Int) -> [u32] { @steps.successors(cell) }
+
+pub fn Floor.check_connected(self) fails Refusal {
+  if @cells.is_empty() { fail :no_cells }
+
+  // allow(slow-guard): the list of starts has one item.
+  if @steps.reached([0]).find(false) is some(apart) { fail :disconnected(@cells[0], @cells[apart]) }
+}

@@ -77,7 +77,13 @@ fn renumber(order: [Int], edit places: [Int], from: Int, to: Int) {
 
 pub fn Trail.path(self) -> Path {
   require @order.size >= 1
-  claim result.cells == @order.map(cell => @floor.cells[cell])
+  claim result.cells.size == @order.size
+  claim every cell in result.cells { @floor.cells.has(cell) }
+  claim if @order.size == @floor.cells.size {
+    every cell in @floor.cells { result.cells.has(cell) }
+  }
 
-  Path(@order.map(cell => @floor.cells[cell]))
+  cells = @order.map(cell => @floor.cells[cell])
+  proof pigeonhole(cells, cell => cell, @floor.cells)
+  Path(cells)
 }

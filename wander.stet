@@ -2,12 +2,53 @@
 
 pub module
 
+import random
 import ./cell
+import ./floor { Floor }
 import ./path
+import ./refusal
+import ./search
 
 pub type Cell = cell.Cell
 pub type Path = path.Path
 pub type BadLengths = path.BadLengths
+pub type Refusal = refusal.Refusal
+
+pub data Options {
+  // How long to search, in units that each take about as long as one step. With none, it's
+  // `default_effort` for the region's size.
+  effort: Size? = none,
+}
+
+pub type Outcome =
+  | complete(Path)
+  | incomplete(Path)  // Effort ran out. There may be no route, or more effort may find one.
+
+spec fn Outcome.path(self) -> Path {
+  match self {
+    :complete(path) | :incomplete(path) => path
+  }
+}
+
+// Grows a random route that visits each cell of the region once.
+pub fn grow(region: [Cell], edit rng: random.Rng, options: Options = Options {}) -> Outcome
+    fails Refusal {
+  claim if succeeds {
+    every cell in result.path().cells { region.has(cell) }
+  }
+
+  claim if succeeds and result is :complete(route) {
+    every cell in region { route.cells.has(cell) }
+  }
+
+  floor = Floor(region)
+  floor.check_connected()
+
+  trail = search.cover(floor, options.effort else default_effort(floor.size()), edit rng)
+  if trail.size() == floor.size() { :complete(trail.path()) } else { :incomplete(trail.path()) }
+}
+
+pub fn default_effort(cell_count: Size) -> Size { 5_000_000 + 1000 * cell_count }
 
 // Returns the cells of a rectangle whose top left corner is (0, 0), row by row.
 pub fn rectangle(width: Size, height: Size) -> List<Cell> {

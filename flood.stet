@@ -1,0 +1,36 @@
+// A breadth-first search that can be run again and again, at a cost that depends only on how far
+// it spreads.
+import ./floor { Floor }
+
+pub type Flood { distances: List<Int?>, pub readonly reached: List<Int> = [] }
+
+pub fn Flood.new(floor: Floor) -> Flood { Flood { distances: List.filled(floor.size(), none) } }
+
+// Spreads out from `source`, and returns the nearest cell that passes `is_goal`, which is also
+// given the cell's distance.
+pub fn Flood.spread(edit self, floor: Floor, source: Int, is_goal: fn(Int, Int) -> Bool) -> Int? {
+  for cell in @reached { @distances[cell] = none }
+  @reached.clear()
+  @reached.push(source)
+  @distances[source] = 0
+
+  var next = 0
+  while next < @reached.size {
+    cell = @reached[next]
+    distance = @distances[cell] else panic("a cell that was reached has a distance")
+    if is_goal(cell, distance) { return cell }
+    for neighbor in floor.neighbors(cell) {
+      if @distances[neighbor] is none {
+        @distances[neighbor] = distance + 1
+        @reached.push(neighbor)
+      }
+    }
+
+    next += 1
+  }
+
+  none
+}
+
+// How many steps a cell is from the last source, or none if the flood stopped before it got there.
+pub fn Flood.distance_to(self, cell: Int) -> Int? { @distances[cell] }

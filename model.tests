@@ -1,0 +1,17 @@
+// What SPEC.md asks for, written slowly and plainly. It calls none of the package's functions.
+import ./wander { Cell }
+
+fn touch(a: Cell, b: Cell) -> Bool {
+  (i128(a.x) - i128(b.x)).abs() + (i128(a.y) - i128(b.y)).abs() == 1
+}
+
+pub fn is_path_in(path: [Cell], region: [Cell]) -> Bool {
+  path.size > 0
+    and Set.of(path).size == path.size
+    and Set.of(region).has_all(Set.of(path))
+    and every at in 1..path.size { touch(path[at - 1], path[at]) }
+}
+
+pub fn is_route(path: [Cell], region: [Cell]) -> Bool {
+  is_path_in(path, region) and path.size == Set.of(region).size
+}
