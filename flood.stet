@@ -6,9 +6,15 @@ pub type Flood { distances: List<Int?>, pub readonly reached: List<Int> = [] }
 
 pub fn Flood.new(floor: Floor) -> Flood { Flood { distances: List.filled(floor.size(), none) } }
 
-// Spreads out from `source`, and returns the nearest cell that passes `is_goal`, which is also
-// given the cell's distance.
-pub fn Flood.spread(edit self, floor: Floor, source: Int, is_goal: fn(Int, Int) -> Bool) -> Int? {
+// Spreads out from `source` over the cells that are flagged in `is_inside`. Returns the nearest one
+// that passes `is_goal`, which is also given the cell's distance.
+pub fn Flood.spread(
+  edit self,
+  floor: Floor,
+  is_inside: [Bool],
+  source: Int,
+  is_goal: fn(Int, Int) -> Bool,
+) -> Int? {
   for cell in @reached { @distances[cell] = none }
   @reached.clear()
   @reached.push(source)
@@ -20,7 +26,7 @@ pub fn Flood.spread(edit self, floor: Floor, source: Int, is_goal: fn(Int, Int) 
     distance = @distances[cell] else panic("a cell that was reached has a distance")
     if is_goal(cell, distance) { return cell }
     for neighbor in floor.neighbors(cell) {
-      if @distances[neighbor] is none {
+      if is_inside[neighbor] and @distances[neighbor] is none {
         @distances[neighbor] = distance + 1
         @reached.push(neighbor)
       }

@@ -27,7 +27,9 @@ pub fn Floor.new(region: [Cell]) -> Floor {
 
 pub fn Floor.size(self) -> Size { @cells.size }
 
-pub fn Floor.number_of(self, cell: Cell) -> Int? { @numbers.get(cell) }
+pub fn Floor.number_of(self, cell: Cell) -> Int fails Refusal {
+  @numbers.get(cell) else fail :outside(cell)
+}
 
 // The cells that a route could step to from this one.
 pub fn Floor.neighbors(self, cell: Int) -> [u32] { @steps.successors(cell) }

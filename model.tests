@@ -1,5 +1,5 @@
 // What SPEC.md asks for, written slowly and plainly. It calls none of the package's functions.
-import ./wander { Cell }
+import ./wander { Cell, Options }
 
 fn touch(a: Cell, b: Cell) -> Bool {
   (i128(a.x) - i128(b.x)).abs() + (i128(a.y) - i128(b.y)).abs() == 1
@@ -12,6 +12,9 @@ pub fn is_path_in(path: [Cell], region: [Cell]) -> Bool {
     and every at in 1..path.size { touch(path[at - 1], path[at]) }
 }
 
-pub fn is_route(path: [Cell], region: [Cell]) -> Bool {
-  is_path_in(path, region) and path.size == Set.of(region).size
+pub fn is_route(path: [Cell], region: [Cell], options: Options) -> Bool {
+  is_path_in(path, region)
+    and path.size == Set.of(region).size
+    and (options.start is none or options.start == path[0])
+    and (options.end is none or options.end == path[path.size - 1])
 }

@@ -3,12 +3,16 @@ import ./cell { Cell }
 
 pub type Refusal =
   | no_cells
+  | outside(Cell)             // The options name this cell, which isn't in the region.
+  | same_ends(Cell)           // This is both the start and the end, and the region has other cells.
   | disconnected(Cell, Cell)  // No steps lead from one of these to the other.
 
 Refusal is Shown {
   fn text(self) -> Text {
     match self {
       :no_cells => "the region has no cells"
+      :outside(cell) => "{cell} isn't in the region"
+      :same_ends(cell) => "the route can't both start and end at {cell}"
       :disconnected(a, b) => "there's no way from {a} to {b}"
     }
   }

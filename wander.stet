@@ -7,6 +7,7 @@ import ./cell
 import ./floor { Floor }
 import ./path
 import ./refusal
+import ./room { Room }
 import ./search
 
 pub type Cell = cell.Cell
@@ -15,6 +16,8 @@ pub type BadLengths = path.BadLengths
 pub type Refusal = refusal.Refusal
 
 pub data Options {
+  start: Cell? = none,
+  end: Cell? = none,
   // How long to search, in units that each take about as long as one step. With none, it's
   // `default_effort` for the region's size.
   effort: Size? = none,
@@ -41,11 +44,35 @@ pub fn grow(region: [Cell], edit rng: random.Rng, options: Options = Options {})
     every cell in region { route.cells.has(cell) }
   }
 
+  claim if succeeds and result is :complete(route) { obeys(route.cells, options) }
+
   floor = Floor(region)
   floor.check_connected()
 
-  trail = search.cover(floor, options.effort else default_effort(floor.size()), edit rng)
-  if trail.size() == floor.size() { :complete(trail.path()) } else { :incomplete(trail.path()) }
+  start = options.start.map(cell => floor.number_of(cell))
+  end = options.end.map(cell => floor.number_of(cell))
+  if start is some(cell) and end == cell and floor.size() > 1 { fail :same_ends(floor.cells[cell]) }
+
+  room = Room { cells: List.filled_by(floor.size(), cell => cell), entry: start, exit: end }
+  trail = search.cover(floor, room, options.effort else default_effort(floor.size()), edit rng)
+  if trail.size() < floor.size() { return :incomplete(trail.path()) }
+
+  route = trail.path()
+  if not meets_options(route, options) { panic("the search ignored an option") }
+  :complete(route)
+}
+
+spec fn obeys(route: [Cell], options: Options) -> Bool {
+  (options.start is none or options.start == route.first())
+    and (options.end is none or options.end == route.last())
+}
+
+fn meets_options(route: Path, options: Options) -> Bool {
+  claim result == obeys(route.cells, options)
+
+  if options.start is some(start) and route.start() != start { return false }
+  if options.end is some(end) and route.end() != end { return false }
+  true
 }
 
 pub fn default_effort(cell_count: Size) -> Size { 5_000_000 + 1000 * cell_count }

@@ -8,7 +8,7 @@ fn outcome(region: [Cell], options: Options = Options {}, seed: Int = 0) -> Outc
 // Grows a route, and expects it to be complete and right.
 fn route(region: [Cell], options: Options = Options {}, seed: Int = 0) -> Path {
   :complete(path) = outcome(region, options, seed) else panic("the route is incomplete")
-  expect model.is_route(path.cells, region)
+  expect model.is_route(path.cells, region, options)
   path
 }
 
@@ -33,6 +33,25 @@ test "running out of effort gives a partial path that's marked incomplete" {
   expect outcome(region, Options { effort }) is :incomplete(path)
     and model.is_path_in(path.cells, region)
     and effort / 2 < path.cells.size <= effort + 1
+}
+
+test "a route starts and ends where it's asked to" {
+  start = each(none, some(Cell(0, 0)), some(Cell(3, 3)))
+  end = each(none, some(Cell(1, 0)), some(Cell(7, 4)))
+  _ = route(rectangle(8, 6), Options { start, end }, each(0..5))
+}
+
+test "a partial path begins at the start" {
+  options = Options { start: Cell(4, 4), end: Cell(0, 1), effort: each(0, 30, 98) }
+  expect outcome(rectangle(10, 10), options) is :incomplete(path) and path.start() == Cell(4, 4)
+}
+
+test "the ends have to be in the region, and differ unless it's one cell" {
+  (inside, outside) = (Cell(0, 0), Cell(2, 0))
+  expect outcome(rectangle(2, 2), Options { start: outside }) fails Refusal.outside(outside)
+  expect outcome(rectangle(2, 2), Options { end: outside }) fails Refusal.outside(outside)
+  expect outcome(rectangle(2, 2), Options { start: inside, end: inside }) fails :same_ends(_)
+  expect route([inside], Options { start: inside, end: inside, effort: 0 }).turns == 0
 }
 
 test "a region has to be in one piece" {
