@@ -6,6 +6,11 @@ pub type Refusal =
   | outside(Cell)             // The options name this cell, which isn't in the region.
   | same_ends(Cell)           // This is both the start and the end, and the region has other cells.
   | disconnected(Cell, Cell)  // No steps lead from one of these to the other.
+  | checkerboard(ColorCounts)
+
+// A path from `start` to `end` would have to cover this many cells of each color, and can't, since
+// it changes color at each step. A cell is dark if x + y is even.
+pub data ColorCounts { dark: Size, light: Size, start: Cell?, end: Cell? }
 
 Refusal is Shown {
   fn text(self) -> Text {
@@ -14,6 +19,11 @@ Refusal is Shown {
       :outside(cell) => "{cell} isn't in the region"
       :same_ends(cell) => "the route can't both start and end at {cell}"
       :disconnected(a, b) => "there's no way from {a} to {b}"
+      :checkerboard(counts) => {
+        from = counts.start.map(cell => " from {cell}") else ""
+        to = counts.end.map(cell => " to {cell}") else ""
+        "no path{from}{to} can cover {counts.dark} dark and {counts.light} light checkerboard cells"
+      }
     }
   }
 }

@@ -4,6 +4,7 @@ pub module
 
 import random
 import ./cell
+import ./checkerboard
 import ./floor { Floor }
 import ./path
 import ./refusal
@@ -14,6 +15,7 @@ pub type Cell = cell.Cell
 pub type Path = path.Path
 pub type BadLengths = path.BadLengths
 pub type Refusal = refusal.Refusal
+pub type ColorCounts = refusal.ColorCounts
 
 pub data Options {
   start: Cell? = none,
@@ -52,6 +54,7 @@ pub fn grow(region: [Cell], edit rng: random.Rng, options: Options = Options {})
   start = options.start.map(cell => floor.number_of(cell))
   end = options.end.map(cell => floor.number_of(cell))
   if start is some(cell) and end == cell and floor.size() > 1 { fail :same_ends(floor.cells[cell]) }
+  checkerboard.check(floor.cells, options.start, options.end)
 
   room = Room { cells: List.filled_by(floor.size(), cell => cell), entry: start, exit: end }
   trail = search.cover(floor, room, options.effort else default_effort(floor.size()), edit rng)

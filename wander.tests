@@ -54,6 +54,18 @@ test "the ends have to be in the region, and differ unless it's one cell" {
   expect route([inside], Options { start: inside, end: inside, effort: 0 }).turns == 0
 }
 
+// The words of the refusal that a request gets.
+fn reason(region: [Cell], options: Options = Options {}) -> Text {
+  _ = outcome(region, options) catch refused { return "{refused}" }
+  "not refused"
+}
+
+test "a region that's ruled out by its colors is refused with their counts" {
+  expect reason(cells_in("###\n.#.")) == "no path can cover 3 dark and 1 light checkerboard cells"
+  expect reason(rectangle(4, 4), Options { start: Cell(0, 0), end: Cell(3, 3) })
+    == "no path from (0, 0) to (3, 3) can cover 8 dark and 8 light checkerboard cells"
+}
+
 test "a region has to be in one piece" {
   expect outcome([]) fails :no_cells
   expect outcome(cells_in("#.\n.#")) fails Refusal.disconnected(Cell(0, 0), Cell(1, 1))
