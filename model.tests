@@ -18,3 +18,19 @@ pub fn is_route(path: [Cell], region: [Cell], options: Options) -> Bool {
     and (options.start is none or options.start == path[0])
     and (options.end is none or options.end == path[path.size - 1])
 }
+
+// Whether there's any route, by trying every path.
+pub fn has_route(region: [Cell], options: Options) -> Bool {
+  region.any(first => {
+    (options.start is none or options.start == first) and can_finish([first], region, options)
+  })
+}
+
+fn can_finish(path: [Cell], region: [Cell], options: Options) -> Bool {
+  if path.size == region.size { return is_route(path, region, options) }
+  region.any(next => {
+    touch(path[path.size - 1], next)
+      and not path.has(next)
+      and can_finish(path + [next], region, options)
+  })
+}

@@ -7,9 +7,13 @@ pub type Refusal =
   | same_ends(Cell)           // This is both the start and the end, and the region has other cells.
   | disconnected(Cell, Cell)  // No steps lead from one of these to the other.
   | checkerboard(ColorCounts)
+  // A cell from each dead end that holds neither the given start nor the given end. A dead end is a
+  // cell or an area with one way in, and there are more of these than the route has ends to spare.
+  | dead_ends(List<Cell>)
 
 // A path from `start` to `end` would have to cover this many cells of each color, and can't, since
-// it changes color at each step. A cell is dark if x + y is even.
+// it changes color at each step. A cell is dark if x + y is even. The counts are of the whole
+// region, or of a part that the path can only enter at `start` and leave at `end`.
 pub data ColorCounts { dark: Size, light: Size, start: Cell?, end: Cell? }
 
 Refusal is Shown {
@@ -23,6 +27,10 @@ Refusal is Shown {
         from = counts.start.map(cell => " from {cell}") else ""
         to = counts.end.map(cell => " to {cell}") else ""
         "no path{from}{to} can cover {counts.dark} dark and {counts.light} light checkerboard cells"
+      }
+      :dead_ends(cells) => {
+        places = cells.map(cell => "{cell}").join(", ")
+        "the route has too few free ends to stop in every dead end: {places}"
       }
     }
   }

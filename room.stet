@@ -1,5 +1,96 @@
-// A part of the floor that a route has to cover in one go.
+// Divides the floor into rooms at its doors. A door is a cell that's the only way between two parts
+// of the floor, so a route that has passed one can't come back, and covers a room at a time. Each
+// step along a narrow corridor is a room of two cells. In graph theory these are cut vertices and
+// biconnected components.
+import random { Rng }
+import ./checkerboard
+import ./floor { Floor }
+import ./refusal { Refusal }
 
 // The route comes in at `entry` and leaves at `exit`, which are among the room's cells. Where one
 // is none, the route may start or end anywhere in the room.
 pub data Room { cells: List<Int>, entry: Int?, exit: Int? }
+
+// Returns the rooms of a connected floor in the order that a route has to take them.
+pub fn rooms_in_order(floor: Floor, start: Int?, end: Int?, edit rng: Rng) -> List<Room>
+    fails Refusal {
+  dead_ends = find_dead_ends(floor)
+  open = dead_ends.filter(cells => not cells.any(cell => start == cell or end == cell))
+  if open.size > Int(start is none) + Int(end is none) {
+    fail :dead_ends(open.map(cells => floor.cells[cells[0]]).sorted_by(cell => (cell.y, cell.x)))
+  }
+
+  // Now there are two dead ends or none, so the rooms form a row.
+  root = start else if open.is_empty() { 0 } else { open[rng.below(open.size)][0] }
+  parts = split_at_doors(floor, root).reversed()
+  rooms = List.filled_by(parts.size, at => Room {
+    cells: parts[at],
+    entry: if at == 0 { start } else { parts[at][0] },
+    exit: if at == parts.size - 1 { end } else { parts[at + 1][0] },
+  })
+
+  for room in rooms { room.check_colors(floor) }
+  rooms
+}
+
+fn Room.check_colors(self, floor: Floor) {
+  checkerboard.check(
+    @cells.map(cell => floor.cells[cell]),
+    @entry.map(cell => floor.cells[cell]),
+    @exit.map(cell => floor.cells[cell]),
+  )
+}
+
+// A dead end is a room with just one door, so a route has to start or end there. This returns the
+// cells of each, apart from its door.
+fn find_dead_ends(floor: Floor) -> List<List<Int>> {
+  parts = split_at_doors(floor, 0)
+  var room_counts = List.filled(floor.size(), 0)
+  for cells in parts {
+    for cell in cells { room_counts[cell] += 1 }
+  }
+
+  parts
+    .filter(cells => cells.count(cell => room_counts[cell] > 1) == 1)
+    .map(cells => cells.filter(cell => room_counts[cell] == 1).sorted())
+}
+
+// A cell on the depth-first search's stack.
+data Visit {
+  cell: Int,
+  tried: Int = 0,   // How many of its neighbors have been looked at.
+  lowest: Int,      // The least depth that it or any cell found from it has a neighbor at.
+  pending_at: Int,  // Its index among the cells that aren't in a room yet.
+}
+
+// Returns the cells of each room, by Hopcroft and Tarjan's search. A room comes after those that
+// lie beyond it as seen from `root`, and its first cell is the one that's nearest to `root`.
+fn split_at_doors(floor: Floor, root: Int) -> List<List<Int>> {
+  if floor.size() == 1 { return [[root]] }
+
+  var parts = List<List<Int>>(), pending: List<Int> = [root]
+  var stack: List<Visit> = [Visit { cell: root, lowest: 0, pending_at: 0 }]
+  var depths: List<Int?> = List.filled(floor.size(), none)
+  depths[root] = 0
+
+  while stack.pop() is some(visit) {
+    if floor.neighbors(visit.cell).get(visit.tried) is some(next) {
+      lowest = min(visit.lowest, depths[next] else visit.lowest)
+      stack.push(Visit { ..visit, tried: visit.tried + 1, lowest })
+      if depths[next] is none {
+        depths[next] = stack.size
+        stack.push(Visit { cell: next, lowest: stack.size, pending_at: pending.size })
+        pending.push(next)
+      }
+    } else if not stack.is_empty() {
+      parent_depth = stack.size - 1
+      edit parent = stack[parent_depth]
+      parent.lowest = min(parent.lowest, visit.lowest)
+      if visit.lowest >= parent_depth {
+        parts.push([parent.cell] + pending.split_off(visit.pending_at))
+      }
+    }
+  }
+
+  parts
+}

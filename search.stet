@@ -1,4 +1,4 @@
-// Grows a trail until it covers the floor.
+// Grows a trail until it covers the floor, one room at a time.
 //
 // The tip steps to a free neighbor whenever it has one. When it's stuck it bites: it joins an
 // earlier cell, and the loose portion is reversed, which moves the tip and gives up no cell. Bites
@@ -29,8 +29,8 @@ type Search {
 }
   claim every method { @trail.floor.cells == old @trail.floor.cells }
 
-// Returns a trail that covers the room, or else the longest that was found when effort ran out.
-pub fn cover(floor: Floor, room: Room, effort: Size, edit rng: Rng) -> Trail {
+// Returns a trail that covers the rooms, or else the longest that was found when effort ran out.
+pub fn cover(floor: Floor, rooms: [Room], effort: Size, edit rng: Rng) -> Trail {
   claim result.floor.cells == floor.cells
 
   var search = Search {
@@ -40,22 +40,31 @@ pub fn cover(floor: Floor, room: Room, effort: Size, edit rng: Rng) -> Trail {
   }
 
   var flood = Flood(floor)
-  search.cover_room(room, edit flood, edit rng)
+  for room in rooms {
+    invariant search.trail.floor.cells == floor.cells
+
+    search.cover_room(room, edit flood, edit rng)
+    if search.trail.size() < search.full_size { break }
+  }
+
   search.trail
 }
 
 fn Search.cover_room(edit self, room: Room, edit flood: Flood, edit rng: Rng) {
   // It's easier to grow from a given cell than to one, so a room with just an exit goes backward.
   is_backward = room.entry is none and room.exit is not none
-  @trail.step_to(room.entry else room.exit else room.cells[rng.below(room.cells.size)])
+  if @trail.size() == 0 {
+    @trail.step_to(room.entry else room.exit else room.cells[rng.below(room.cells.size)])
+  }
 
   @first_place = @trail.size() - 1
   @full_size = @first_place + room.cells.size
   @exit = if is_backward { none } else { room.exit }
   @is_head_free = room.entry is none and room.exit is none
-  for cell in room.cells { @is_in_room[cell] = true }
 
+  for cell in room.cells { @is_in_room[cell] = true }
   @fill(edit flood, edit rng)
+  for cell in room.cells { @is_in_room[cell] = false }
   if is_backward { @trail.reverse(0, @trail.size()) }
 }
 

@@ -8,7 +8,7 @@ import ./checkerboard
 import ./floor { Floor }
 import ./path
 import ./refusal
-import ./room { Room }
+import ./room
 import ./search
 
 pub type Cell = cell.Cell
@@ -56,8 +56,8 @@ pub fn grow(region: [Cell], edit rng: random.Rng, options: Options = Options {})
   if start is some(cell) and end == cell and floor.size() > 1 { fail :same_ends(floor.cells[cell]) }
   checkerboard.check(floor.cells, options.start, options.end)
 
-  room = Room { cells: List.filled_by(floor.size(), cell => cell), entry: start, exit: end }
-  trail = search.cover(floor, room, options.effort else default_effort(floor.size()), edit rng)
+  rooms = room.rooms_in_order(floor, start, end, edit rng)
+  trail = search.cover(floor, rooms, options.effort else default_effort(floor.size()), edit rng)
   if trail.size() < floor.size() { return :incomplete(trail.path()) }
 
   route = trail.path()

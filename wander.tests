@@ -66,6 +66,62 @@ test "a region that's ruled out by its colors is refused with their counts" {
     == "no path from (0, 0) to (3, 3) can cover 8 dark and 8 light checkerboard cells"
 }
 
+test "a region with three dead ends is refused, be they cells or whole rooms" {
+  expect reason(cells_in("####\n.#..\n.#.."))
+    == "the route has too few free ends to stop in every dead end: (0, 0), (3, 0), (1, 2)"
+
+  expect outcome(cells_in("##..##\n######\n..#...\n..#...\n..##..\n..##..")) fails :dead_ends([
+    _,
+    _,
+    _,
+  ])
+}
+
+test "a room's own colors can rule out a region" {
+  expect reason(cells_in("###..\n.####"), Options { start: Cell(0, 0) })
+    == "no path from (1, 0) to (2, 1) can cover 2 dark and 2 light checkerboard cells"
+}
+
+test "rooms that are joined by narrow corridors are covered" {
+  region = cells_in("""
+    #####..####..###
+    ###########..###
+    #####..####..###
+    #####..#########
+    """)
+
+  _ = route(region, Options { start: each(none, some(Cell(0, 0))) }, each(0..10))
+}
+
+// The cells of a rectangle that are picked by the bits of a number.
+fn shape(width: Size, height: Size, bits: Int) -> List<Cell> {
+  rectangle(width, height).filter(cell => ((bits >> (cell.y * width + cell.x)) & 1) == 1)
+}
+
+// Expects a route if there's one to find, and otherwise a refusal or an incomplete path.
+fn expect_model_agrees(region: [Cell], options: Options, seed: Int) {
+  if model.has_route(region, options) {
+    _ = route(region, options, seed)
+  } else {
+    found = outcome(region, Options { ..options, effort: 300 }, seed) catch _ { return }
+    expect found is :incomplete(path) and model.is_path_in(path.cells, region)
+  }
+}
+
+test "each shape within 4 by 3 gets a route exactly if it has one" {
+  for bits in 0..1 << 12 { expect_model_agrees(shape(4, 3, bits), Options {}, bits) }
+}
+
+test "each shape within 3 by 3 gets a route between any ends exactly if it has one" {
+  for bits in 0..1 << 9 {
+    region = shape(3, 3, bits)
+    ends = region.map(cell => some(cell)) + [none]
+    for start in ends {
+      for end in ends { expect_model_agrees(region, Options { start, end }, bits) }
+    }
+  }
+}
+
 test "a region has to be in one piece" {
   expect outcome([]) fails :no_cells
   expect outcome(cells_in("#.\n.#")) fails Refusal.disconnected(Cell(0, 0), Cell(1, 1))
