@@ -1,9 +1,14 @@
 // A region whose cells are numbered from 0, so that the search can keep its facts in lists.
-import graph { Graph }
+import graph { Graph, UnionFind }
 import ./cell { Cell }
 import ./refusal { Refusal }
 
-pub type Floor { pub readonly cells: List<Cell>, numbers: Map<Cell, Int>, steps: Graph }
+pub type Floor {
+  pub readonly cells: List<Cell>,
+  numbers: Map<Cell, Int>,
+  steps: Graph,  // The steps that a route may take.
+  links: Graph,  // The steps that it has to take, one way or the other.
+}
   claim @cells.all_distinct(cell => cell)
 
 // The cells are numbered in reading order, so neither their order here nor any repeats matter.
@@ -22,7 +27,7 @@ pub fn Floor.new(region: [Cell]) -> Floor {
     }
   })
 
-  Floor { cells, numbers, steps }
+  Floor { cells, numbers, steps, links: Graph.of(cells, (edit _, _) => {}) }
 }
 
 pub fn Floor.size(self) -> Size { @cells.size }
@@ -34,9 +39,44 @@ pub fn Floor.number_of(self, cell: Cell) -> Int fails Refusal {
 // The cells that a route could step to from this one.
 pub fn Floor.neighbors(self, cell: Int) -> [u32] { @steps.successors(cell) }
 
+// The cells that have to come just before or just after this one.
+pub fn Floor.linked_to(self, cell: Int) -> [u32] { @links.successors(cell) }
+
+pub fn Floor.are_linked(self, a: Int, b: Int) -> Bool { @linked_to(a).any(cell => cell == b) }
+
 pub fn Floor.check_connected(self) fails Refusal {
   if @cells.is_empty() { fail :no_cells }
+  if @unreachable_from_first() is some(apart) { fail :disconnected(@cells[0], apart) }
+}
 
+fn Floor.unreachable_from_first(self) -> Cell? {
   // allow(slow-guard): the list of starts has one item.
-  if @steps.reached([0]).find(false) is some(apart) { fail :disconnected(@cells[0], @cells[apart]) }
+  @cells[try @steps.reached([0]).find(false)]
+}
+
+// Records the required links of a connected floor. A route has two steps at each cell, and one at
+// each end, so where links take them all, the cell's other steps are dropped.
+pub fn Floor.require_links(edit self, links: [(Cell, Cell)], start: Int?, end: Int?) fails Refusal {
+  var partners = List.filled(@size(), List<Int>()), chains = UnionFind()
+  var steps_left = List.filled_by(@size(), cell => if start == cell or end == cell { 1 } else { 2 })
+  for (one, other) in links {
+    (a, b) = (@number_of(one), @number_of(other))
+    if not one.is_beside(other) { fail :not_neighbors(one, other) }
+    if partners[a].has(b) { continue }
+
+    for (cell, partner) in [(a, b), (b, a)] {
+      if steps_left[cell] == 0 { fail :too_many_links(@cells[cell]) }
+      steps_left[cell] -= 1
+      partners[cell].push(partner)
+    }
+
+    if not chains.union(a, b) { fail :link_loop(one, other) }
+  }
+
+  @links = Graph.of_lists(partners)
+  @steps = @steps.filter_edges((cell, step) => {
+    partners[cell].has(step.target) or (steps_left[cell] > 0 and steps_left[step.target] > 0)
+  })
+
+  if @unreachable_from_first() is some(apart) { fail :cut_off_by_links(@cells[0], apart) }
 }

@@ -17,6 +17,9 @@ pub fn is_route(path: [Cell], region: [Cell], options: Options) -> Bool {
     and path.size == Set.of(region).size
     and (options.start is none or options.start == path[0])
     and (options.end is none or options.end == path[path.size - 1])
+    and options.links.all(
+      ((a, b)) => path.find(a) is some(i) and path.find(b) is some(j) and (i - j).abs() == 1
+    )
 }
 
 // Whether there's any route, by trying every path.

@@ -3,12 +3,17 @@ import ./cell { Cell }
 
 pub type Refusal =
   | no_cells
-  | outside(Cell)             // The options name this cell, which isn't in the region.
-  | same_ends(Cell)           // This is both the start and the end, and the region has other cells.
+  | outside(Cell)  // The options name this cell, which isn't in the region.
+  | same_ends(Cell)  // This is both the start and the end, and the region has other cells.
   | disconnected(Cell, Cell)  // No steps lead from one of these to the other.
+  | not_neighbors(Cell, Cell)  // A link joins these.
+  | too_many_links(Cell)  // It has more than two, or it's a given end and has more than one.
+  | link_loop(Cell, Cell)  // This link closes a loop of links.
+  | cut_off_by_links(Cell, Cell)  // The links leave no way for one route to visit both of these.
   | checkerboard(ColorCounts)
   // A cell from each dead end that holds neither the given start nor the given end. A dead end is a
-  // cell or an area with one way in, and there are more of these than the route has ends to spare.
+  // cell or an area that walls or links leave with one way in, and there are more of these than the
+  // route has ends to spare.
   | dead_ends(List<Cell>)
 
 // A path from `start` to `end` would have to cover this many cells of each color, and can't, since
@@ -23,6 +28,10 @@ Refusal is Shown {
       :outside(cell) => "{cell} isn't in the region"
       :same_ends(cell) => "the route can't both start and end at {cell}"
       :disconnected(a, b) => "there's no way from {a} to {b}"
+      :not_neighbors(a, b) => "{a} and {b} can't be linked, since they aren't neighbors"
+      :too_many_links(cell) => "{cell} has more links than a route could use"
+      :link_loop(a, b) => "the link from {a} to {b} closes a loop"
+      :cut_off_by_links(a, b) => "the links cut {a} off from {b}"
       :checkerboard(counts) => {
         from = counts.start.map(cell => " from {cell}") else ""
         to = counts.end.map(cell => " to {cell}") else ""

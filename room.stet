@@ -29,8 +29,38 @@ pub fn rooms_in_order(floor: Floor, start: Int?, end: Int?, edit rng: Rng) -> Li
     exit: if at == parts.size - 1 { end } else { parts[at + 1][0] },
   })
 
-  for room in rooms { room.check_colors(floor) }
+  for room in rooms {
+    room.check_colors(floor)
+    room.check_way_out(floor)
+  }
+
   rooms
+}
+
+// The cells that the route has to finish this room with, in order: the exit, and before it any
+// chain of links that leads there.
+pub fn Room.way_out(self, floor: Floor) -> List<Int> {
+  exit = @exit else return []
+  var chain: List<Int> = [exit]
+  var next = floor.linked_to(exit).first_where(cell => @cells.has(cell)).map(cell => Int(cell))
+  while next is some(cell) {
+    previous = chain[chain.size - 1]
+    chain.push(cell)
+    if @entry == cell { break }
+    next = floor.linked_to(cell).first_where(other => other != previous).map(other => Int(other))
+  }
+
+  chain.reversed()
+}
+
+// Fails if links lead from the entry to the exit and leave out some of the room.
+fn Room.check_way_out(self, floor: Floor) fails Refusal {
+  chain = @way_out(floor)
+  if chain.first() is some(first) and @entry == first and chain.size < @cells.size {
+    on_chain = Set.of(chain)
+    skipped = @cells.first_where(cell => not on_chain.has(cell)) else panic("the room is larger")
+    fail :cut_off_by_links(floor.cells[first], floor.cells[skipped])
+  }
 }
 
 fn Room.check_colors(self, floor: Floor) {

@@ -4,6 +4,9 @@
 // earlier cell, and the loose portion is reversed, which moves the tip and gives up no cell. Bites
 // steer the tip toward a free cell. If they don't get it there, the search backs up, and it may
 // back up further the longer it has gone without progress.
+//
+// Required links are never undone: the tip follows one as soon as it gets to it, and no bite
+// breaks one.
 import random { Rng }
 import ./floor { Floor }
 import ./flood { Flood }
@@ -22,9 +25,9 @@ type Search {
   effort_left: Int,
   // The rest is about the room that's being covered.
   is_in_room: List<Bool>,
-  first_place: Int = 0,  // Where its first cell is in the trail.
-  full_size: Int = 0,    // The trail's size once it's covered.
-  exit: Int? = none,     // This cell is saved for last.
+  first_place: Int = 0,     // Where its first cell is in the trail.
+  full_size: Int = 0,       // The trail's size once it's covered.
+  way_out: List<Int> = [],  // These cells are saved for last.
   is_head_free: Bool = false,
 }
   claim every method { @trail.floor.cells == old @trail.floor.cells }
@@ -54,12 +57,12 @@ fn Search.cover_room(edit self, room: Room, edit flood: Flood, edit rng: Rng) {
   // It's easier to grow from a given cell than to one, so a room with just an exit goes backward.
   is_backward = room.entry is none and room.exit is not none
   if @trail.size() == 0 {
-    @trail.step_to(room.entry else room.exit else room.cells[rng.below(room.cells.size)])
+    @trail.step_to(room.entry else room.exit else any_possible_end(@trail.floor, room, edit rng))
   }
 
   @first_place = @trail.size() - 1
   @full_size = @first_place + room.cells.size
-  @exit = if is_backward { none } else { room.exit }
+  @way_out = if is_backward { [] } else { room.way_out(@trail.floor) }
   @is_head_free = room.entry is none and room.exit is none
 
   for cell in room.cells { @is_in_room[cell] = true }
@@ -68,11 +71,16 @@ fn Search.cover_room(edit self, room: Room, edit flood: Flood, edit rng: Rng) {
   if is_backward { @trail.reverse(0, @trail.size()) }
 }
 
+fn any_possible_end(floor: Floor, room: Room, edit rng: Rng) -> Int {
+  rng.choice(room.cells.filter(cell => floor.linked_to(cell).size < 2))
+    else panic("links form no loop, so each chain of them has ends")
+}
+
 fn Search.fill(edit self, edit flood: Flood, edit rng: Rng) {
   var longest = List<Int>(), setbacks = 0
   while @trail.size() < @full_size and @effort_left > 0 {
     @effort_left -= 1
-    if @best_step(edit rng) is some(cell) {
+    if (@required_step() else @best_step(edit rng)) is some(cell) {
       @trail.step_to(cell)
     } else if not @bite_toward_free_cell(edit flood, edit rng) {
       if @trail.size() - @first_place > longest.size {
@@ -97,7 +105,16 @@ fn Search.is_free(self, cell: Int) -> Bool { @is_in_room[cell] and not @trail.ha
 fn Search.is_visited(self, cell: Int) -> Bool { @is_in_room[cell] and @trail.has(cell) }
 
 fn Search.can_enter(self, cell: Int) -> Bool {
-  @is_free(cell) and (@exit != cell or @trail.size() == @full_size - 1)
+  cells_left = @full_size - @trail.size()
+  if cells_left <= @way_out.size { return cell == @way_out[@way_out.size - cells_left] }
+
+  // The middle of a chain has no other neighbors, so it's enough to keep out of its ends.
+  @is_free(cell) and @way_out.first() != cell and @way_out.last() != cell
+}
+
+// The cell that a link says has to come next, if any.
+fn Search.required_step(self) -> Int? {
+  Int(try @trail.floor.linked_to(@trail.tip()).first_where(cell => @is_free(cell)))
 }
 
 // Picks the free neighbor with the fewest ways out, since that's the likeliest to be cut off.
@@ -165,7 +182,8 @@ fn Search.best_bite(self, flood: Flood, came_from: Int?, edit rng: Rng) -> Int? 
 fn Search.place_after_bite(self, neighbor: Int) -> Int? {
   if not @is_visited(neighbor) { return none }
   place = @trail.place_of(neighbor) + 1
-  if place == @trail.size() - 1 { none } else { place }
+  if place == @trail.size() - 1 { return none }
+  if @trail.floor.are_linked(neighbor, @trail.order[place]) { none } else { place }
 }
 
 fn Search.bite(edit self, place: Int) {
@@ -173,7 +191,7 @@ fn Search.bite(edit self, place: Int) {
   @trail.reverse(place, @trail.size())
 }
 
-// Gives up some cells, and bites at random so that the trail doesn't just grow back as it was.
+// Gives up some cells, and moves at random so that the trail doesn't just grow back as it was.
 fn Search.back_up(edit self, setbacks: Int, edit rng: Rng) {
   // The chance of giving up k cells or more is about 1/k, so small and large tries cost alike.
   count = min(4 * setbacks / rng.between(1, 4 * setbacks), @trail.size() - 1 - @first_place)
@@ -181,8 +199,20 @@ fn Search.back_up(edit self, setbacks: Int, edit rng: Rng) {
   // Trading the head for the tip lets a bad choice of first cell be undone.
   if @is_head_free and rng.below(2) == 0 { @bite(0) }
   for _ in 0..count { @trail.step_back() }
+  while @required_step() is not none and @trail.size() > @first_place + 1 { @trail.step_back() }
+
   for _ in 0..rng.below(8) {
-    neighbors = @trail.floor.neighbors(@trail.tip())
-    if @place_after_bite(neighbors[rng.below(neighbors.size)]) is some(place) { @bite(place) }
+    if @trail.size() < @full_size { @move_at_random(edit rng) }
+  }
+}
+
+// Some routes need a step that `best_step` would never pick.
+fn Search.move_at_random(edit self, edit rng: Rng) {
+  neighbors = @trail.floor.neighbors(@trail.tip())
+  cell = @required_step() else Int(neighbors[rng.below(neighbors.size)])
+  if @can_enter(cell) {
+    @trail.step_to(cell)
+  } else if @place_after_bite(cell) is some(place) {
+    @bite(place)
   }
 }

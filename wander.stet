@@ -20,6 +20,8 @@ pub type ColorCounts = refusal.ColorCounts
 pub data Options {
   start: Cell? = none,
   end: Cell? = none,
+  // Pairs of neighbors that the route has to step between, in either direction.
+  links: List<(Cell, Cell)> = [],
   // How long to search, in units that each take about as long as one step. With none, it's
   // `default_effort` for the region's size.
   effort: Size? = none,
@@ -48,12 +50,13 @@ pub fn grow(region: [Cell], edit rng: random.Rng, options: Options = Options {})
 
   claim if succeeds and result is :complete(route) { obeys(route.cells, options) }
 
-  floor = Floor(region)
+  var floor = Floor(region)
   floor.check_connected()
 
   start = options.start.map(cell => floor.number_of(cell))
   end = options.end.map(cell => floor.number_of(cell))
   if start is some(cell) and end == cell and floor.size() > 1 { fail :same_ends(floor.cells[cell]) }
+  floor.require_links(options.links, start, end)
   checkerboard.check(floor.cells, options.start, options.end)
 
   rooms = room.rooms_in_order(floor, start, end, edit rng)
@@ -68,6 +71,13 @@ pub fn grow(region: [Cell], edit rng: random.Rng, options: Options = Options {})
 spec fn obeys(route: [Cell], options: Options) -> Bool {
   (options.start is none or options.start == route.first())
     and (options.end is none or options.end == route.last())
+    and every link in options.links { steps_between(route, link.0, link.1) }
+}
+
+spec fn steps_between(route: [Cell], a: Cell, b: Cell) -> Bool {
+  any at in 1..route.size {
+    (route[at - 1] == a and route[at] == b) or (route[at - 1] == b and route[at] == a)
+  }
 }
 
 fn meets_options(route: Path, options: Options) -> Bool {
@@ -75,7 +85,19 @@ fn meets_options(route: Path, options: Options) -> Bool {
 
   if options.start is some(start) and route.start() != start { return false }
   if options.end is some(end) and route.end() != end { return false }
-  true
+
+  var unused = Set.of(options.links)
+  for at in 1..route.cells.size {
+    invariant every link: (Cell, Cell) {
+      unused.has(link)
+        == (options.links.has(link) and not steps_between(route.cells[..at], link.0, link.1))
+    }
+
+    _ = unused.swap_remove((route.cells[at - 1], route.cells[at]))
+    _ = unused.swap_remove((route.cells[at], route.cells[at - 1]))
+  }
+
+  unused.is_empty()
 }
 
 pub fn default_effort(cell_count: Size) -> Size { 5_000_000 + 1000 * cell_count }

@@ -122,6 +122,67 @@ test "each shape within 3 by 3 gets a route between any ends exactly if it has o
   }
 }
 
+// The links between each cell and the next.
+fn chain(cells: [Cell]) -> List<(Cell, Cell)> {
+  List.filled_by(cells.size - 1, at => (cells[at], cells[at + 1]))
+}
+
+test "a route uses its links, however often and whichever way round they're given" {
+  bend = [Cell(2, 2), Cell(3, 2), Cell(3, 3), Cell(3, 4)]
+  links = chain(bend) + chain(bend.reversed()) + chain([Cell(5, 4), Cell(5, 5)])
+  _ = route(rectangle(6, 6), Options { links, end: each(none, some(Cell(5, 5))) }, each(0..10))
+}
+
+test "links that no route could use are refused" {
+  (a, b, c, d) = (Cell(0, 0), Cell(1, 0), Cell(1, 1), Cell(0, 1))
+  region = rectangle(4, 4)
+  expect reason(region, Options { links: [(a, Cell(-1, 0))] }) == "(-1, 0) isn't in the region"
+  expect outcome(region, Options { links: [(a, c)] }) fails Refusal.not_neighbors(a, c)
+  expect outcome(region, Options { links: [(a, a)] }) fails Refusal.not_neighbors(a, a)
+  expect outcome(region, Options { links: chain([a, b, c, d, a]) }) fails Refusal.link_loop(d, a)
+  expect outcome(region, Options {
+    links: chain([a, b, c]),
+    start: b,
+  }) fails Refusal.too_many_links(b)
+
+  expect outcome(region, Options {
+    links: [(b, a), (b, c), (b, Cell(2, 0))],
+  }) fails Refusal.too_many_links(b)
+
+  expect reason(region, Options { links: [(a, b)], start: a, end: b })
+    == "the links cut (0, 0) off from (2, 0)"
+}
+
+test "links can't lead straight from a room's entry to its exit" {
+  region = cells_in("####\n.##.")
+  expect outcome(region, Options { links: [(Cell(1, 0), Cell(2, 0))] }) fails :cut_off_by_links(
+    _, _,
+  )
+}
+
+test "a route is found even if it has to begin with an unlikely step" {
+  links = chain([Cell(0, 0), Cell(0, 1), Cell(1, 1)])
+    + [(Cell(2, 0), Cell(3, 0)), (Cell(2, 2), Cell(2, 3))]
+  _ = route(rectangle(4, 4), Options { start: Cell(1, 2), links }, each(0..10))
+}
+
+test "random small requests get a route exactly if they have one" {
+  var rng = random.new(each(0..8))
+  for _ in 0..500 {
+    region = rectangle(4, 4).filter(_ => rng.chance(0.85))
+    var links = List<(Cell, Cell)>()
+    for a in region {
+      for b in [Cell(a.x + 1, a.y), Cell(a.x, a.y + 1)] {
+        if region.has(b) and rng.chance(0.15) { links.push((a, b)) }
+      }
+    }
+
+    start = if rng.chance(0.5) { rng.choice(region) } else { none }
+    end = if rng.chance(0.5) { rng.choice(region) } else { none }
+    expect_model_agrees(region, Options { start, end, links }, rng.below(1000))
+  }
+}
+
 test "a region has to be in one piece" {
   expect outcome([]) fails :no_cells
   expect outcome(cells_in("#.\n.#")) fails Refusal.disconnected(Cell(0, 0), Cell(1, 1))
