@@ -1,6 +1,6 @@
 // The path that's being grown and reshaped. Other modules choose the moves, but only these methods
 // make them, so no mistake there can repeat a cell or step between cells that aren't neighbors.
-import ./cell { are_neighbors }
+import ./cell { Cell, are_neighbors }
 import ./floor { Floor }
 import ./path { Path }
 
@@ -23,6 +23,8 @@ pub fn Trail.size(self) -> Size { @order.size }
 
 pub fn Trail.tip(self) -> Int { @order[@order.size - 1] }
 
+pub fn Trail.cell_at(self, place: Int) -> Cell { @floor.cells[@order[place]] }
+
 pub fn Trail.has(self, cell: Int) -> Bool { @places[cell] != unvisited }
 
 pub fn Trail.place_of(self, cell: Int) -> Int {
@@ -34,7 +36,7 @@ pub fn Trail.place_of(self, cell: Int) -> Int {
 // Whether the cells at two places are neighbors. A place beyond either end can be joined to any.
 pub fn Trail.can_join(self, a: Int, b: Int) -> Bool {
   if not (0 <= a < @order.size and 0 <= b < @order.size) { return true }
-  @floor.cells[@order[a]].is_beside(@floor.cells[@order[b]])
+  @cell_at(a).is_beside(@cell_at(b))
 }
 
 pub fn Trail.step_to(edit self, cell: Int) {
@@ -58,6 +60,34 @@ pub fn Trail.reverse(edit self, from: Int, to: Int) {
 
   @order[from..to].reverse()
   renumber(@order, edit @places, from, to)
+}
+
+// Swaps the stretches `a..b` and `c..d`. In the grid, this closes `a..c` into a loop and splices it
+// back in somewhere else.
+pub fn Trail.exchange(edit self, a: Int, b: Int, c: Int, d: Int) {
+  require 0 <= a < b < c < d <= @order.size
+  require @can_join(a - 1, c), @can_join(d - 1, b), @can_join(c - 1, a), @can_join(b - 1, d)
+
+  swap_stretches(edit @order, a, b, c, d)
+  renumber(@order, edit @places, a, d)
+}
+
+// The place that the cell now at `at` had before an exchange.
+pub fn place_before_exchange(at: Int, a: Int, b: Int, c: Int, d: Int) -> Int {
+  if at < a or at >= d { return at }
+  if at - a < d - c { return c + (at - a) }
+  if at - a < d - b { return b + (at - a) - (d - c) }
+  at - (d - b)
+}
+
+fn swap_stretches(edit order: [Int], a: Int, b: Int, c: Int, d: Int) {
+  require 0 <= a < b < c < d <= order.size
+  claim every at, cell in order { cell == (old order)[place_before_exchange(at, a, b, c, d)] }
+
+  order[a..b].reverse()
+  order[b..c].reverse()
+  order[c..d].reverse()
+  order[a..d].reverse()
 }
 
 fn renumber(order: [Int], edit places: [Int], from: Int, to: Int) {
