@@ -22,6 +22,12 @@ pub fn is_route(path: [Cell], region: [Cell], options: Options) -> Bool {
     )
 }
 
+pub fn turns(path: [Cell]) -> Int {
+  headings =
+    List.filled_by(path.size - 1, at => (path[at + 1].x - path[at].x, path[at + 1].y - path[at].y))
+  headings.chunks_by(heading => heading).size - min(headings.size, 1)
+}
+
 // Whether there's any route, by trying every path.
 pub fn has_route(region: [Cell], options: Options) -> Bool {
   region.any(first => {

@@ -6,8 +6,10 @@ import random
 import ./cell
 import ./checkerboard
 import ./floor { Floor }
+import ./move { End }
 import ./path
 import ./refusal
+import ./reshape
 import ./room
 import ./search
 
@@ -17,14 +19,21 @@ pub type BadLengths = path.BadLengths
 pub type Refusal = refusal.Refusal
 pub type ColorCounts = refusal.ColorCounts
 
+pub type Percent = Int where 0 <= it <= 100
+
 pub data Options {
   start: Cell? = none,
   end: Cell? = none,
   // Pairs of neighbors that the route has to step between, in either direction.
   links: List<(Cell, Cell)> = [],
+  // The share of the cells between the two ends at which the route should turn. It's a wish: the
+  // region may not allow it, and `Path.turns` says what came of it.
+  twistiness: Percent? = none,
   // How long to search, in units that each take about as long as one step. With none, it's
   // `default_effort` for the region's size.
   effort: Size? = none,
+  // How long to reshape a route once it's complete. A round tries one move for each cell.
+  reshaping_rounds: Size = 400,
 }
 
 pub type Outcome =
@@ -60,12 +69,22 @@ pub fn grow(region: [Cell], edit rng: random.Rng, options: Options = Options {})
   checkerboard.check(floor.cells, options.start, options.end)
 
   rooms = room.rooms_in_order(floor, start, end, edit rng)
-  trail = search.cover(floor, rooms, options.effort else default_effort(floor.size()), edit rng)
+  var trail = search.cover(floor, rooms, options.effort else default_effort(floor.size()), edit rng)
   if trail.size() < floor.size() { return :incomplete(trail.path()) }
 
+  reshape.reshape(edit trail, options.goal(floor.size()), options.reshaping_rounds, edit rng)
   route = trail.path()
   if not meets_options(route, options) { panic("the search ignored an option") }
   :complete(route)
+}
+
+fn Options.goal(self, cell_count: Size) -> reshape.Goal {
+  var free_ends = List<End>()
+  if @start is none { free_ends.push(:head) }
+  if @end is none { free_ends.push(:tip) }
+
+  inner_cells = max(cell_count - 2, 0)
+  reshape.Goal { turns: @twistiness.map(percent => (inner_cells * percent + 50) / 100), free_ends }
 }
 
 spec fn obeys(route: [Cell], options: Options) -> Bool {

@@ -8,7 +8,7 @@ fn outcome(region: [Cell], options: Options = Options {}, seed: Int = 0) -> Outc
 // Grows a route, and expects it to be complete and right.
 fn route(region: [Cell], options: Options = Options {}, seed: Int = 0) -> Path {
   :complete(path) = outcome(region, options, seed) else panic("the route is incomplete")
-  expect model.is_route(path.cells, region, options)
+  expect model.is_route(path.cells, region, options) and path.turns == model.turns(path.cells)
   path
 }
 
@@ -181,6 +181,40 @@ test "random small requests get a route exactly if they have one" {
     end = if rng.chance(0.5) { rng.choice(region) } else { none }
     expect_model_agrees(region, Options { start, end, links }, rng.below(1000))
   }
+}
+
+test "a route gets the twistiness that's wanted, even with both ends fixed" {
+  twistiness = each(25, 50, 75)
+  ends = each(Options {}, Options { start: Cell(0, 0), end: Cell(0, 5) })
+
+  // There are 100 cells between the ends, so a percent is a turn.
+  expect route(rectangle(17, 6), Options { ..ends, twistiness }, each(0..3)).turns == twistiness
+}
+
+test "a twistiness that's out of reach gets close to the limit" {
+  // A route over an 8 by 8 square has from 14 to 56 turns.
+  seed = each(0..3)
+  expect route(rectangle(8, 8), Options { twistiness: 0 }, seed).turns == 14
+  expect route(rectangle(8, 8), Options { twistiness: 100 }, seed).turns >= 52
+
+  // A route between these corners crosses from each column to the next in an odd number of the six
+  // rows, so it has to run vertically in every column, which takes 32 turns.
+  options = Options { start: Cell(0, 0), end: Cell(16, 5), twistiness: 25 }
+  expect route(rectangle(17, 6), options, seed).turns == 32
+}
+
+test "reshaping never leaves a route further from its twistiness" {
+  (twistiness, seed) = (each(0, 30, 100), each(0..5))
+  grown = route(rectangle(17, 6), Options { twistiness, reshaping_rounds: 0 }, seed)
+  reshaped = route(rectangle(17, 6), Options { twistiness, reshaping_rounds: each(1, 3) }, seed)
+  expect (reshaped.turns - twistiness).abs() <= (grown.turns - twistiness).abs()
+}
+
+test "a route can be regrown around a part that's kept" {
+  (region, seed) = (rectangle(12, 12), each(0..5))
+  first = route(region, seed: seed)
+  links = chain(first.cells).filter(((a, b)) => a.x < 6 and b.x < 6)
+  expect route(region, Options { links, twistiness: 70 }, seed + 100) != first
 }
 
 test "a region has to be in one piece" {
