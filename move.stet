@@ -19,10 +19,9 @@ pub fn end_move(trail: Trail, end: End, edit rng: Rng) -> Move? {
   if to - from > 1 and can_cut(trail, cut) { :reverse(from, to) } else { none }
 }
 
-// Tries to reconnect the trail at a random place, and leaves its ends alone. Where two steps run
+// Tries to reconnect the trail at a cut, and leaves its ends alone. Where two steps run
 // along opposite sides of a 2 by 2 block, they can be traded for the block's other two sides.
-pub fn reconnection(trail: Trail, edit rng: Rng) -> Move? {
-  cut = rng.between(1, trail.size() - 1)
+pub fn reconnection(trail: Trail, cut: Int, edit rng: Rng) -> Move? {
   if not can_cut(trail, cut) { return none }
   across = random_neighbor(trail, cut - 1, edit rng)
 

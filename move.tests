@@ -22,7 +22,7 @@ test "each move gains the turns that it says, and keeps the links" {
     proposed = match rng.below(4) {
       0 => end_move(trail, :head, edit rng)
       1 => end_move(trail, :tip, edit rng)
-      else => reconnection(trail, edit rng)
+      else => reconnection(trail, rng.below(trail.size()), edit rng)
     }
 
     move = proposed else continue
@@ -39,7 +39,10 @@ test "reconnections reach every route between two fixed ends" {
   floor = Floor(rectangle(4, 4))
   var trail = serpentine(floor, 4), seen = Set<List<Int>>()
   for _ in 0..5000 {
-    if reconnection(trail, edit rng) is some(move) { move.apply(edit trail) }
+    if reconnection(trail, rng.below(trail.size()), edit rng) is some(move) {
+      move.apply(edit trail)
+    }
+
     expect trail.order[0] == 0 and trail.tip() == 12
     seen.add(trail.order)
   }

@@ -37,9 +37,11 @@ pub fn reshape(edit trail: Trail, goal: Goal, rounds: Size, edit rng: Rng) {
   var closest = trail, closest_gap = goal.gap(turns)
   for round in 0..rounds {
     strictness = first_strictness + (last_strictness - first_strictness) * F64(round) / F64(rounds)
-    for _ in 0..trail.size() {
+
+    // Going along the trail in order keeps the cells that are looked at in the processor's cache.
+    for cut in 0..trail.size() {
       if round > rounds / 8 and goal.gap(turns) == 0 { return }
-      move = propose(trail, goal, edit rng) else continue
+      move = propose(trail, cut, goal, edit rng) else continue
       if move.span() > cheap_span and rng.below(move.span()) >= cheap_span { continue }
 
       new_turns = turns + move.turns_gained(trail)
@@ -56,10 +58,10 @@ pub fn reshape(edit trail: Trail, goal: Goal, rounds: Size, edit rng: Rng) {
   trail = closest
 }
 
-fn propose(trail: Trail, goal: Goal, edit rng: Rng) -> Move? {
+fn propose(trail: Trail, cut: Int, goal: Goal, edit rng: Rng) -> Move? {
   if rng.below(end_move_rarity) == 0 and rng.choice(goal.free_ends) is some(end) {
     end_move(trail, end, edit rng)
   } else {
-    reconnection(trail, edit rng)
+    reconnection(trail, cut, edit rng)
   }
 }
