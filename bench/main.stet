@@ -57,6 +57,11 @@ fn main() {
     })
   }
 
+  for side in [100, 200, 300] {
+    region = wander.rectangle(side, side).filter(cell => cell.x % 4 < 2 or cell.y % 4 < 2)
+    report("{side} square with pillars", 10, (edit _) => Request { region })
+  }
+
   for side in [10, 20, 40] {
     report("{side} doubled blob", 20, (edit rng) => Request {
       region: doubled(tangle(side, 60, edit rng)),

@@ -1,0 +1,42 @@
+// Grows routes over large regions of awkward shapes, with the default effort, and times them.
+import random
+import wander { Cell, Options }
+
+const side = 200
+
+data WrongOutcome { name: Text }
+
+fn run(name: Str, region: [Cell], options: Options, is_possible: Bool = true) {
+  var rng = random.new(1)
+  began = Clock.monotonic()
+  outcome = wander.grow(region, edit rng, options)
+  Console.print("{name}: {region.size} cells in {(Clock.monotonic() - began).ms()} ms")
+  if (outcome is :complete(_)) != is_possible { fail WrongOutcome { name } }
+}
+
+fn main() {
+  size = side * side
+  square = wander.rectangle(side, side)
+  middle = Cell(side / 2, side / 2 - 1)
+
+  run("square", square, Options {})
+  run("square with ends, twisty", square, Options {
+    start: Cell(0, 0),
+    end: middle,
+    twistiness: 100,
+  })
+
+  run("corridor", wander.rectangle(size, 1), Options {})
+  run("ladder", wander.rectangle(size / 2, 2), Options {})
+
+  // Each block of 2 by 2 is a room of its own.
+  rooms = wander.rectangle(size / 5 * 3, 2).filter(cell => cell.y == 0 or cell.x % 3 != 2)
+  run("row of rooms", rooms, Options {})
+
+  // Pillars of 2 by 2 leave aisles that are two cells wide.
+  run("pillars", square.filter(cell => cell.x % 4 < 2 or cell.y % 4 < 2), Options {})
+
+  // These ends wall in a corner, which no rule notices, so all of the effort is spent.
+  ends = Options { start: Cell(1, 0), end: Cell(0, 1) }
+  run("no route", square.filter(cell => cell != Cell(side - 1, side - 1)), ends, false)
+}
