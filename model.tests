@@ -28,6 +28,20 @@ pub fn turns(path: [Cell]) -> Int {
   headings.chunks_by(heading => heading).size - min(headings.size, 1)
 }
 
+// Whether the plainest count of colors or of dead ends shows that there's no route.
+pub fn is_plainly_impossible(region: [Cell], options: Options) -> Bool {
+  dark = region.filter(cell => (cell.x + cell.y) % 2 == 0)
+  light = region.filter(cell => (cell.x + cell.y) % 2 != 0)
+  given = [options.start, options.end].filter_map(end => end)
+  dead_ends = region.filter(cell => region.count(other => touch(cell, other)) == 1)
+
+  (dark.size - light.size).abs() > 1
+    or (dark.size > light.size and given.any(end => light.has(end)))
+    or (dark.size < light.size and given.any(end => dark.has(end)))
+    or (dark.size == light.size and given.size == 2 and dark.has(given[0]) == dark.has(given[1]))
+    or Set.of(dead_ends + given).size > 2
+}
+
 // Whether there's any route, by trying every path.
 pub fn has_route(region: [Cell], options: Options) -> Bool {
   region.any(first => {

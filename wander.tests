@@ -98,13 +98,15 @@ fn shape(width: Size, height: Size, bits: Int) -> List<Cell> {
   rectangle(width, height).filter(cell => ((bits >> (cell.y * width + cell.x)) & 1) == 1)
 }
 
-// Expects a route if there's one to find, and otherwise a refusal or an incomplete path.
+// Expects a route if there's one to find. Otherwise it expects a refusal, or an incomplete path if
+// neither colors nor dead ends rule the request out.
 fn expect_model_agrees(region: [Cell], options: Options, seed: Int) {
   if model.has_route(region, options) {
     _ = route(region, options, seed)
   } else {
     found = outcome(region, Options { ..options, effort: 300 }, seed) catch _ { return }
     expect found is :incomplete(path) and model.is_path_in(path.cells, region)
+    expect not model.is_plainly_impossible(region, options)
   }
 }
 
@@ -215,6 +217,32 @@ test "a route can be regrown around a part that's kept" {
   first = route(region, seed: seed)
   links = chain(first.cells).filter(((a, b)) => a.x < 6 and b.x < 6)
   expect route(region, Options { links, twistiness: 70 }, seed + 100) != first
+}
+
+test "a search that can't succeed stops, and gives the longest path that it found" {
+  // These ends are side by side halfway along a passage, so a path can only cover one side of them.
+  options = Options { start: Cell(3, 0), end: Cell(3, 1), effort: 5000 }
+  expect outcome(rectangle(10, 2), options, each(0..5)) is :incomplete(path)
+    and path.start() == Cell(3, 0)
+    and path.cells.size == 13
+}
+
+test "a request that's drawn from a real route is never refused, and is solved" {
+  var rng = random.new(each(0..4))
+  for seed in 0..100 {
+    whole = route(rectangle(8, 8), Options { reshaping_rounds: 40 }, rng.below(1_000_000))
+    region = whole.cells[..rng.between(2, 64)]
+    density = rng.float()
+    options = Options {
+      start: if rng.chance(0.5) { region.first() } else { none },
+      end: if rng.chance(0.5) { region.last() } else { none },
+      links: chain(region).filter(_ => rng.chance(density)),
+      twistiness: rng.between(0, 100),
+      reshaping_rounds: 40,
+    }
+
+    _ = route(region, options, seed)
+  }
 }
 
 test "a region has to be in one piece" {
