@@ -1,3 +1,96 @@
 # wander
 Grows random paths that visit each cell of a region once, for number-trail puzzles, pair-joining
 puzzles and walking labyrinths.
+
+```
+        ╭─────╮ ╭─────╮ ╭─╮
+    ╭───╯ ╭─╮ │ │ ╭─╮ │ │ ╰───╮
+    │ ╭─╮ │ │ │ ╰─╯ │ │ │ ╭─╮ │
+╭───╯ │ │ │ │ │     │ │ │ │ │ ╰───╮
+╰───╮ │ │ │ │ │     │ │ │ │ │ ╭───╯
+    │ │ │ │ │ ╰───A │ │ │ │ │ │
+    ╰─╯ │ │ │ ╭─────╯ ╰─╯ │ ╰─╯
+        ╰─╯ ╰─╯ A─────────╯
+```
+
+It extends a path, and when that's stuck, joins its tip to an earlier cell and reverses the loose
+portion. Once the region is covered, it reshapes the route by end moves and local reconnections,
+toward the twistiness that you want.
+
+## Using it
+Add it to your project with `stet add PATH/TO/THIS/FOLDER local/wander`.
+
+```stet
+import random
+import local/wander { Cell, Options }
+
+fn main() {
+  var rng = random.new(7)  // The same seed gives the same route.
+  options = Options {
+    start: Cell(0, 0),
+    end: Cell(5, 0),
+    links: [(Cell(2, 2), Cell(3, 2))],
+    twistiness: 50,
+  }
+
+  match wander.grow(wander.rectangle(6, 6), edit rng, options) {
+    :complete(route) => {
+      Console.print("{route.turns} turns: {route.cells}")
+      for piece in route.cut([10, 12, 14]) { Console.print("join {piece.start()} to {piece.end()}") }
+    }
+    :incomplete(path) => Console.print("gave up after {path.cells.size} cells")
+  }
+}
+```
+
+A region is any list of `Cell(x, y)`. `rectangle(width, height)` makes one, and so does
+`cells_in("##.\n###")`. demo/main.stet draws labyrinths and a puzzle.
+
+| Option | What it does | Default |
+|-|-|-|
+| `start`, `end` | Fix either end of the route, or both | Anywhere |
+| `links` | Pairs of neighbors that the route has to step between, in either direction | None |
+| `twistiness` | The percentage of cells between the ends that should be turns. It's a wish, so read `turns` for what came of it | Whatever comes, about 55 to 60 |
+| `effort` | How long to search, in units of about one step | 5 million, and 1,000 for each cell |
+| `reshaping_rounds` | How long to reshape. More rounds get nearer to an extreme twistiness | 400 |
+
+`grow` ends in one of three ways:
+- `:complete(route)`, with its `cells` in order and its count of `turns`.
+- `:incomplete(path)`, the longest path that it found before effort ran out. There may be no route,
+  or another seed or more effort may find one.
+- It fails with a `Refusal`, when there's certainly no route. That's `:checkerboard` with the counts,
+  `:dead_ends` with a cell from each, or another of the cases in refusal.stet. Each prints as a
+  sentence.
+
+`path.cut(lengths)` returns paths with those numbers of cells. It fails with `BadLengths` unless each
+is at least 1 and they add up to the whole.
+
+## How far it goes
+An open square takes under 1 ms at 10 by 10, about 60 ms at 100 by 100, and about 12 s at 1,000 by
+1,000, or a minute if its twistiness is out of reach. At 100 by 100, any twistiness from about 5
+to 87 is within reach.
+
+The default effort often isn't enough for a cluttered floor of more than about 50,000 cells, for a
+two-wide passage that's hundreds of thousands long, or for a floor of 20 by 20 or more on which links
+fix half of the steps, scattered all over. bench/main.stet measures how often such requests are solved.
+
+## What's proved
+- Every path, whether it's complete, partial or cut from another, repeats no cell and steps only
+  between neighbors. What `grow` returns stays inside the region.
+- A complete route visits every cell of the region.
+- `turns` is the number of times that the path changes direction.
+- `cut` accepts exactly the lengths described above, and its pieces have those lengths and make up
+  the whole path in order.
+- The checkerboard test never rejects cells that some path covers with the given ends. Choosing the
+  parts of a region that it's applied to is only tested.
+
+## What's checked on every call
+A complete route has the ends and links that you asked for. The check is proved right, and `grow`
+would panic rather than return a route that fails it. The search also tests that each move joins
+neighbors as it makes it, which the first proof above relies on.
+
+## What's only tested
+- That a route is found when there is one, that refusals are true, and that plain checkerboard
+  counts and dead ends are always refused. These are compared with a search of every path, on all
+  shapes within 4 by 3, on all shapes and ends within 3 by 3, and on random 4 by 4 requests with links.
+- That the search stops, that a seed repeats its route, and that twistiness is reached or approached.
