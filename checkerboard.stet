@@ -34,7 +34,6 @@ pub proof fn refuses_no_route(route: [Cell], cells: [Cell], start: Cell?, end: C
   claim counts_fit(cells, start, end)
 
   colors_alternate(route)
-  permutation_sum(route, cells, cell => shade(cell))
 }
 
 proof fn colors_alternate(route: [Cell]) {

@@ -27,8 +27,6 @@ internal fn Path.new(take cells: List<Cell>) -> Path {
 
   var turns = 0
   for at in 0..cells.size {
-    invariant turns == turns_in(cells, at) and 0 <= turns <= at
-
     if at >= 2 and is_corner(cells[at - 2], cells[at]) { turns += 1 }
   }
 

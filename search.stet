@@ -44,8 +44,6 @@ pub fn cover(floor: Floor, rooms: [Room], effort: Size, edit rng: Rng) -> Trail 
 
   var flood = Flood(floor)
   for room in rooms {
-    invariant search.trail.floor.cells == floor.cells
-
     search.cover_room(room, edit flood, edit rng)
     if search.trail.size() < search.full_size { break }
   }

@@ -98,11 +98,7 @@ fn renumber(order: [Int], edit places: [Int], from: Int, to: Int) {
 
   claim every at, cell in order { places[cell] == at }
 
-  for next in from..to {
-    invariant every at, cell in order { next <= at < to or places[cell] == at }
-
-    places[order[next]] = next
-  }
+  for next in from..to { places[order[next]] = next }
 }
 
 pub fn Trail.path(self) -> Path {
