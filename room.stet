@@ -14,6 +14,8 @@ pub data Room { cells: List<Int>, entry: Int?, exit: Int? }
 // Returns the rooms of a connected floor in the order that a route has to take them.
 pub fn rooms_in_order(floor: Floor, start: Int?, end: Int?, edit rng: Rng) -> List<Room>
     fails Refusal {
+  require floor.size() >= 1
+
   dead_ends = find_dead_ends(floor)
   open = dead_ends.filter(cells => not cells.any(cell => start == cell or end == cell))
   if open.size > Int(start is none) + Int(end is none) {
