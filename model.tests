@@ -1,7 +1,7 @@
 // What SPEC.md asks for, written slowly and plainly. It calls none of the package's functions.
 import ./wander { Cell, Options }
 
-fn touch(a: Cell, b: Cell) -> Bool {
+pub fn touch(a: Cell, b: Cell) -> Bool {
   (i128(a.x) - i128(b.x)).abs() + (i128(a.y) - i128(b.y)).abs() == 1
 }
 

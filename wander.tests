@@ -1,4 +1,5 @@
 import ./model
+import ./reasons { Ground }
 
 fn outcome(region: [Cell], options: Options = Options {}, seed: Int = 0) -> Outcome {
   var rng = random.new(seed)
@@ -98,9 +99,24 @@ fn shape(width: Size, height: Size, bits: Int) -> List<Cell> {
   rectangle(width, height).filter(cell => ((bits >> (cell.y * width + cell.x)) & 1) == 1)
 }
 
+// Expects a refusal exactly if the model has grounds for one, and then a true reason on the first
+// of those grounds. Returns the ground.
+fn expect_right_reason(region: [Cell], options: Options, seed: Int) -> Ground? {
+  request = reasons.Request { region, options }
+  ground = request.first_ground()
+  _ = outcome(region, Options { ..options, effort: 0 }, seed) catch refused {
+    expect ground is some(first) and request.is_reason(refused, first)
+    return ground
+  }
+
+  expect ground is none
+  none
+}
+
 // Expects a route if there's one to find. Otherwise it expects a refusal, or an incomplete path if
 // neither colors nor dead ends rule the request out.
 fn expect_model_agrees(region: [Cell], options: Options, seed: Int) {
+  _ = expect_right_reason(region, options, seed)
   if model.has_route(region, options) {
     _ = route(region, options, seed)
   } else {
@@ -160,6 +176,9 @@ test "links can't lead straight from a room's entry to its exit" {
   expect outcome(region, Options { links: [(Cell(1, 0), Cell(2, 0))] }) fails :cut_off_by_links(
     _, _,
   )
+
+  options = Options { start: Cell(0, 0), links: [(Cell(1, 0), Cell(2, 0))] }
+  expect outcome(region, options) fails :cut_off_by_links(Cell { x: 1, y: 0 }, Cell { y: 1, .. })
 }
 
 test "a route is found even if it has to begin with an unlikely step" {
@@ -182,6 +201,62 @@ test "random small requests get a route exactly if they have one" {
     start = if rng.chance(0.5) { rng.choice(region) } else { none }
     end = if rng.chance(0.5) { rng.choice(region) } else { none }
     expect_model_agrees(region, Options { start, end, links }, rng.below(1000))
+  }
+}
+
+// A region of overlapping blocks, which has more rooms and doors than scattered holes would make.
+fn random_blocks(edit rng: random.Rng) -> List<Cell> {
+  var region = Set<Cell>(), corner = Cell(0, 0)
+  for _ in 0..rng.between(1, 6) {
+    block = rectangle(rng.between(1, 3), rng.between(1, 3))
+      .map(cell => Cell(corner.x + cell.x, corner.y + cell.y))
+
+    region.extend(block)
+    joint = block[rng.below(block.size)]
+    corner = Cell(joint.x + rng.between(-1, 1), joint.y + rng.between(0, 1))
+  }
+
+  region.keys()
+}
+
+// Options that now and then name a cell outside the region, or link two that aren't neighbors.
+fn careless_options(region: [Cell], edit rng: random.Rng) -> Options {
+  cells = if rng.chance(0.1) { region + [Cell(-9, 0), Cell(0, -1)] } else { copy region }
+  density = rng.float() * 0.3
+  var links = List<(Cell, Cell)>()
+  for a in cells {
+    for b in cells {
+      if rng.chance(if model.touch(a, b) { density / 2.0 } else { 0.0002 }) { links.push((a, b)) }
+    }
+  }
+
+  rng.shuffle(edit links)
+  Options {
+    start: if rng.chance(0.3) { rng.choice(cells) } else { none },
+    end: if rng.chance(0.3) { rng.choice(cells) } else { none },
+    links,
+  }
+}
+
+test "a careless request is refused for a true reason, and the first that applies" {
+  var rng = random.new(0), seen = Set<Ground?>()
+  for seed in 0..6000 {
+    region = random_blocks(edit rng)
+    seen.add(expect_right_reason(region, careless_options(region, edit rng), seed))
+  }
+
+  expect seen.has(none) and Ground.all.all(ground => seen.has(ground))
+}
+
+// Random links seldom run from one door of a room to the other.
+test "each choice of links in a room between two doors gets a route or the right reason" {
+  (region, room) = (cells_in("####.\n.####"), cells_in(".###\n.###"))
+  steps =
+    room.flat_map(a => room.filter(b => a.is_beside(b) and a.x + a.y < b.x + b.y).map(b => (a, b)))
+  ends = each(Options {}, Options { start: Cell(4, 1) }, Options { end: Cell(4, 1) })
+  for bits in 0..1 << steps.size {
+    links = steps.filter(step => steps.find(step) is some(at) and ((bits >> at) & 1) == 1)
+    expect_model_agrees(region, Options { ..ends, links }, bits)
   }
 }
 
