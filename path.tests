@@ -25,3 +25,6 @@ test "lengths that would lose a cell or invent one are refused" {
   expect hook().cut([5, 0]) fails :too_short(1)
   expect hook().cut([-1, 6]) fails :too_short(0)
 }
+
+expect "{BadLengths.too_short(2)}" == "the length at index 2 is less than 1"
+expect "{BadLengths.wrong_total(5)}" == "the lengths have to add up to 5"
