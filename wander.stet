@@ -79,6 +79,15 @@ pub fn grow(region: [Cell], edit rng: random.Rng, options: Options = Options {})
 }
 
 fn Options.goal(self, cell_count: Size) -> reshape.Goal {
+  claim result.free_ends.has(:head) == (@start is none)
+  claim result.free_ends.has(:tip) == (@end is none)
+  claim (result.turns is none) == (@twistiness is none)
+
+  // The goal is less than half a turn below the exact share, and at most half a turn above it.
+  claim if @twistiness is some(percent) and result.turns is some(turns) and cell_count >= 2 {
+    -50 < 100 * turns - percent * (cell_count - 2) <= 50
+  }
+
   var free_ends = List<End>()
   if @start is none { free_ends.push(:head) }
   if @end is none { free_ends.push(:tip) }
