@@ -10,6 +10,8 @@ pub type Floor {
   links: Graph,  // The steps that it has to take, one way or the other.
 }
   claim @cells.all_distinct(cell => cell)
+  claim every number, cell in @cells { @numbers.get(cell) == number }
+  claim every cell, number in @numbers { @cells.get(number) == cell }
 
 // The cells are numbered in reading order, so neither their order here nor any repeats matter.
 pub fn Floor.new(region: [Cell]) -> Floor {
@@ -33,6 +35,9 @@ pub fn Floor.new(region: [Cell]) -> Floor {
 pub fn Floor.size(self) -> Size { @cells.size }
 
 pub fn Floor.number_of(self, cell: Cell) -> Int fails Refusal {
+  claim succeeds == @cells.has(cell)
+  claim if succeeds { @cells.get(result) == cell }
+
   @numbers.get(cell) else fail :outside(cell)
 }
 

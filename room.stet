@@ -15,6 +15,11 @@ pub data Room { cells: List<Int>, entry: Int?, exit: Int? }
 pub fn rooms_in_order(floor: Floor, start: Int?, end: Int?, edit rng: Rng) -> List<Room>
     fails Refusal {
   require floor.size() >= 1
+  claim if succeeds {
+    every at, room in result {
+      if at == 0 { room.entry == start } else { room.entry is not none }
+    }
+  }
 
   dead_ends = find_dead_ends(floor)
   open = dead_ends.filter(cells => not cells.any(cell => start == cell or end == cell))

@@ -25,7 +25,7 @@ type Search {
   effort_left: Int,
   // The rest is about the room that's being covered.
   is_in_room: List<Bool>,
-  first_place: Int = 0,     // Where its first cell is in the trail.
+  first_place: Size = 0,    // Where its first cell is in the trail.
   full_size: Int = 0,       // The trail's size once it's covered.
   way_out: List<Int> = [],  // These cells are saved for last.
   is_head_free: Bool = false,
@@ -35,6 +35,9 @@ type Search {
 // Returns a trail that covers the rooms, or else the longest that was found when effort ran out.
 pub fn cover(floor: Floor, rooms: [Room], effort: Size, edit rng: Rng) -> Trail {
   claim result.floor.cells == floor.cells
+  claim if rooms.all(room => room.entry is not none) and result.order.first() is some(head) {
+    rooms.first()?.entry == head
+  }
 
   var search = Search {
     trail: Trail(floor),
@@ -43,7 +46,12 @@ pub fn cover(floor: Floor, rooms: [Room], effort: Size, edit rng: Rng) -> Trail 
   }
 
   var flood = Flood(floor)
-  for room in rooms {
+  for at, room in rooms {
+    invariant if at == 0 { search.trail.order.size == 0 }
+    invariant if at > 0 and rooms.all(each => each.entry is not none) {
+      search.head() == rooms[0].entry
+    }
+
     search.cover_room(room, edit flood, edit rng)
     if search.trail.size() < search.full_size { break }
   }
@@ -51,7 +59,16 @@ pub fn cover(floor: Floor, rooms: [Room], effort: Size, edit rng: Rng) -> Trail 
   search.trail
 }
 
+spec fn Search.head(self) -> Int? { @trail.order.first() }
+
+// Whether the trail still begins where it did, unless it's free to begin anywhere.
+spec fn Search.keeps_head_of(self, before: Search) -> Bool {
+  before.is_head_free or before.head() is none or @head() == before.head()
+}
+
 fn Search.cover_room(edit self, room: Room, edit flood: Flood, edit rng: Rng) {
+  claim if room.entry is some(entry) { @head() == ((old self).head() else entry) }
+
   // It's easier to grow from a given cell than to one, so a room with just an exit goes backward.
   is_backward = room.entry is none and room.exit is not none
   if @trail.size() == 0 {
@@ -75,8 +92,18 @@ fn any_possible_end(floor: Floor, room: Room, edit rng: Rng) -> Int {
 }
 
 fn Search.fill(edit self, edit flood: Flood, edit rng: Rng) {
+  claim @keeps_head_of(old self)
+
   var longest = List<Int>(), setbacks = 0
   while @trail.size() < @full_size and @effort_left > 0 {
+    invariant @keeps_head_of(old self)
+    invariant if not @is_head_free
+        and (old self).head() is some(head)
+        and @first_place == 0
+        and longest.size > 0 {
+      longest[0] == head
+    }
+
     @effort_left -= 1
     if (@required_step() else @best_step(edit rng)) is some(cell) {
       @trail.step_to(cell)
@@ -130,6 +157,8 @@ fn Search.best_step(self, edit rng: Rng) -> Int? {
 
 // Returns whether the tip got to where it can step again.
 fn Search.bite_toward_free_cell(edit self, edit flood: Flood, edit rng: Rng) -> Bool {
+  claim @keeps_head_of(old self)
+
   distance = @aim_at_free_cell(edit flood) else return false
   var came_from: Int? = none
   for _ in 0..8 * distance + 16 {
@@ -164,6 +193,8 @@ fn Search.aim_at_free_cell(edit self, edit flood: Flood) -> Int? {
 // Returns the place of the cell that would become the tip. It favors those that are near the
 // flood's source, and avoids undoing the last bite.
 fn Search.best_bite(self, flood: Flood, came_from: Int?, edit rng: Rng) -> Int? {
+  claim result != 0
+
   var best: Int? = none, best_score = Int.max_value()
   for neighbor in @trail.floor.neighbors(@trail.tip()) {
     place = @place_after_bite(neighbor) else continue
@@ -178,6 +209,8 @@ fn Search.best_bite(self, flood: Flood, came_from: Int?, edit rng: Rng) -> Int? 
 
 // Where the loose portion would begin if the tip joined this neighbor, or none if it can't.
 fn Search.place_after_bite(self, neighbor: Int) -> Int? {
+  claim if result is some(place) { place != 0 }
+
   if not @is_visited(neighbor) { return none }
   place = @trail.place_of(neighbor) + 1
   if place == @trail.size() - 1 { return none }
@@ -191,21 +224,36 @@ fn Search.bite(edit self, place: Int) {
 
 // Gives up some cells, and moves at random so that the trail doesn't just grow back as it was.
 fn Search.back_up(edit self, setbacks: Int, edit rng: Rng) {
+  claim @keeps_head_of(old self)
+
   // The chance of giving up k cells or more is about 1/k, so small and large tries cost alike.
   count = min(4 * setbacks / rng.between(1, 4 * setbacks), @trail.size() - 1 - @first_place)
 
   // Trading the head for the tip lets a bad choice of first cell be undone.
   if @is_head_free and rng.below(2) == 0 { @bite(0) }
-  for _ in 0..count { @trail.step_back() }
-  while @required_step() is not none and @trail.size() > @first_place + 1 { @trail.step_back() }
+  for given_up in 0..count {
+    invariant @keeps_head_of(old self) and @trail.order.size == old @trail.order.size - given_up
+
+    @trail.step_back()
+  }
+
+  while @required_step() is not none and @trail.size() > @first_place + 1 {
+    invariant @keeps_head_of(old self)
+
+    @trail.step_back()
+  }
 
   for _ in 0..rng.below(8) {
+    invariant @keeps_head_of(old self)
+
     if @trail.size() < @full_size { @move_at_random(edit rng) }
   }
 }
 
 // Some routes need a step that `best_step` would never pick.
 fn Search.move_at_random(edit self, edit rng: Rng) {
+  claim @keeps_head_of(old self)
+
   neighbors = @trail.floor.neighbors(@trail.tip())
   cell = @required_step() else Int(neighbors[rng.below(neighbors.size)])
   if @can_enter(cell) {

@@ -103,13 +103,21 @@ fn renumber(order: [Int], edit places: [Int], from: Int, to: Int) {
 
 pub fn Trail.path(self) -> Path {
   require @order.size >= 1
-  claim result.cells.size == @order.size
+  claim result.cells.size == @order.size and result.cells[0] == @cell_at(0)
   claim every cell in result.cells { @floor.cells.has(cell) }
-  claim if @order.size == @floor.cells.size {
+  claim if @order.size >= @floor.cells.size {
     every cell in @floor.cells { result.cells.has(cell) }
+  }
+
+  claim if @order.size < @floor.cells.size {
+    any cell in @floor.cells { not result.cells.has(cell) }
   }
 
   cells = @order.map(cell => @floor.cells[cell])
   proof pigeonhole(cells, cell => cell, @floor.cells)
+  proof if @floor.cells.all(cell => cells.has(cell)) {
+    pigeonhole(@floor.cells, cell => cell, cells)
+  }
+
   Path(cells)
 }

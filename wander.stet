@@ -48,7 +48,7 @@ spec fn Outcome.path(self) -> Path {
 
 // Grows a random route that visits each cell of the region once.
 pub fn grow(region: [Cell], edit rng: random.Rng, options: Options = Options {}) -> Outcome
-    fails Refusal {
+    fails Refusal uses nothing {
   claim if succeeds {
     every cell in result.path().cells { region.has(cell) }
   }
@@ -58,6 +58,12 @@ pub fn grow(region: [Cell], edit rng: random.Rng, options: Options = Options {})
   }
 
   claim if succeeds and result is :complete(route) { obeys(route.cells, options) }
+
+  // A path that's marked incomplete really misses a cell, and still begins at the start.
+  claim if succeeds and result is :incomplete(path) {
+    (any cell in region { not path.cells.has(cell) })
+      and (options.start is none or options.start == path.cells[0])
+  }
 
   var floor = Floor(region)
   floor.check_connected()
