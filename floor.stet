@@ -1,13 +1,14 @@
 // A region whose cells are numbered from 0, so that the search can keep its facts in lists.
-import graph { Graph, UnionFind }
+import graph { UnionFind }
+import ./adjacency { Adjacency }
 import ./cell { Cell }
 import ./refusal { Refusal }
 
 pub type Floor {
   pub readonly cells: List<Cell>,
   numbers: Map<Cell, Int>,
-  steps: Graph,  // The steps that a route may take.
-  links: Graph,  // The steps that it has to take, one way or the other.
+  steps: Adjacency,  // The steps that a route may take.
+  links: Adjacency,  // The steps that it has to take, one way or the other.
 }
   claim @cells.all_distinct(cell => cell)
   claim every number, cell in @cells { @numbers.get(cell) == number }
@@ -21,15 +22,20 @@ pub fn Floor.new(region: [Cell]) -> Floor {
   var numbers = Map<Cell, Int>()
   for number, cell in cells { numbers[cell] = number }
 
-  steps = Graph.of(cells, (edit edges, cell) => {
+  var steps = Adjacency(), links = Adjacency(), beside = List<Int>()
+  for cell in cells {
+    beside.clear()
     for (right, down) in [(0, -1), (-1, 0), (1, 0), (0, 1)] {
       x = cell.x.checked_add(right) else continue
       y = cell.y.checked_add(down) else continue
-      if numbers.get(Cell { x, y }) is some(neighbor) { edges.add(neighbor) }
+      if numbers.get(Cell { x, y }) is some(neighbor) { beside.push(neighbor) }
     }
-  })
 
-  Floor { cells, numbers, steps, links: Graph.of(cells, (edit _, _) => {}) }
+    steps.push(beside)
+    links.push([])
+  }
+
+  Floor { cells, numbers, steps, links }
 }
 
 pub fn Floor.size(self) -> Size { @cells.size }
@@ -42,10 +48,10 @@ pub fn Floor.number_of(self, cell: Cell) -> Int fails Refusal {
 }
 
 // The cells that a route could step to from this one.
-pub fn Floor.neighbors(self, cell: Int) -> [u32] { @steps.successors(cell) }
+pub fn Floor.neighbors(self, cell: Int) -> [u32] { @steps.of(cell) }
 
 // The cells that have to come just before or just after this one.
-pub fn Floor.linked_to(self, cell: Int) -> [u32] { @links.successors(cell) }
+pub fn Floor.linked_to(self, cell: Int) -> [u32] { @links.of(cell) }
 
 pub fn Floor.are_linked(self, a: Int, b: Int) -> Bool { @linked_to(a).any(cell => cell == b) }
 
@@ -55,8 +61,7 @@ pub fn Floor.check_connected(self) fails Refusal {
 }
 
 fn Floor.unreachable_from_first(self) -> Cell? {
-  // allow(slow-guard): the list of starts has one item.
-  @cells[try @steps.reached([0]).find(false)]
+  @cells[try @steps.reached_from_first().find(false)]
 }
 
 // Records the required links of a connected floor. A route has two steps at each cell, and one at
@@ -78,10 +83,20 @@ pub fn Floor.require_links(edit self, links: [(Cell, Cell)], start: Int?, end: I
     if not chains.union(a, b) { fail :link_loop(one, other) }
   }
 
-  @links = Graph.of_lists(partners)
-  @steps = @steps.filter_edges((cell, step) => {
-    partners[cell].has(step.target) or (steps_left[cell] > 0 and steps_left[step.target] > 0)
-  })
+  var required = Adjacency(), allowed = Adjacency(), kept = List<Int>()
+  for cell in 0..@size() {
+    kept.clear()
+    for other in @neighbors(cell) {
+      if partners[cell].has(other) or (steps_left[cell] > 0 and steps_left[other] > 0) {
+        kept.push(other)
+      }
+    }
+
+    required.push(partners[cell])
+    allowed.push(kept)
+  }
+
+  (@links, @steps) = (required, allowed)
 
   if @unreachable_from_first() is some(apart) { fail :cut_off_by_links(@cells[0], apart) }
 }

@@ -1,0 +1,67 @@
+// For each cell's number, the numbers of up to four cells that it's joined to. It's a Graph with
+// the claims that proofs about a floor need.
+import graph { Graph }
+
+pub type Adjacency { graph: Graph }
+  claim @graph.first_edge(@graph.node_count) == @graph.targets.size
+  claim every cell in 0..@graph.node_count {
+    0 <= @graph.first_edge(cell + 1) - @graph.first_edge(cell) <= 4
+  }
+
+pub fn Adjacency.new() -> Adjacency {
+  claim result.size() == 0
+
+  Adjacency { graph: Graph() }
+}
+
+pub fn Adjacency.size(self) -> Size { @graph.node_count }
+
+pub fn Adjacency.of(self, cell: Int) -> [u32] {
+  claim result.size <= 4
+
+  @graph.successors(cell)
+}
+
+pub spec fn Adjacency.joins(self, a: Int, b: Int) -> Bool {
+  opaque
+
+  0 <= a < @size() and any other in @of(a) { other == b }
+}
+
+// Adds the next cell.
+pub fn Adjacency.push(edit self, others: [Int]) {
+  require others.size <= 4
+  claim @size() == (old self).size() + 1
+  claim every a: Int {
+    every b: Int {
+      @joins(a, b) == if a == (old self).size() { others.has(b) } else { (old self).joins(a, b) }
+    }
+  }
+
+  for at, other in others {
+    invariant @graph.targets.size == old @graph.targets.size + at
+    invariant every i in 0..old @graph.targets.size { @graph.targets[i] == (old @graph.targets)[i] }
+    invariant every i in 0..at { @graph.targets[old @graph.targets.size + i] == others[i] }
+
+    @graph.add(other)
+  }
+
+  @graph.end_node()
+  prove every a in 0..(old self).size() { @of(a) == (old self).of(a) }
+  prove @of((old self).size()).size == others.size
+  prove every i, other in others { @of((old self).size())[i] == other }
+}
+
+// A flag for each cell, which is set if joins lead there from the first cell.
+pub fn Adjacency.reached_from_first(self) -> List<Bool> {
+  require @size() >= 1
+  claim result.size == @size() and result[0]
+  claim every a in 0..result.size {
+    every b in 0..result.size {
+      if result[a] and @joins(a, b) { result[b] }
+    }
+  }
+
+  // allow(slow-guard): the list of starts has one item.
+  @graph.reached([0])
+}
