@@ -2,6 +2,7 @@
 // of the floor, so a route that has passed one can't come back, and covers a room at a time. Each
 // step along a narrow corridor is a room of two cells. In graph theory these are cut vertices and
 // biconnected components.
+import cost
 import random { Rng }
 import ./checkerboard
 import ./floor { Floor }
@@ -47,10 +48,16 @@ pub fn rooms_in_order(floor: Floor, start: Int?, end: Int?, edit rng: Rng) -> Li
 // The cells that the route has to finish this room with, in order: the exit, and before it any
 // chain of links that leads there.
 pub fn Room.way_out(self, floor: Floor) -> List<Int> {
+  claim cost.steps() <= 20 * @cells.size + 20
+
   exit = @exit else return []
   var chain: List<Int> = [exit]
   var next = floor.linked_to(exit).first_where(cell => @cells.has(cell)).map(cell => Int(cell))
   while next is some(cell) {
+    invariant chain.size <= @cells.size + 1 and cost.steps() <= 4 * @cells.size + 10 * chain.size
+    decreases @cells.size + 1 - chain.size
+
+    if chain.size > @cells.size { panic("a chain of links ends within its room") }
     previous = chain[chain.size - 1]
     chain.push(cell)
     if @entry == cell { break }

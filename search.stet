@@ -7,6 +7,7 @@
 //
 // Required links are never undone: the tip follows one as soon as it gets to it, and no bite
 // breaks one.
+import cost
 import random { Rng }
 import ./floor { Floor }
 import ./flood { Flood }
@@ -31,13 +32,22 @@ type Search {
   is_head_free: Bool = false,
 }
   claim every method { @trail.floor.cells == old @trail.floor.cells }
+  claim every method { @effort_left <= old @effort_left }
+
+// The last move can cost more than was left, so `effort_left` may be below zero.
+pub data Attempt { trail: Trail, effort_left: Int }
 
 // Returns a trail that covers the rooms, or else the longest that was found when effort ran out.
-pub fn cover(floor: Floor, rooms: [Room], effort: Size, edit rng: Rng) -> Trail {
-  claim result.floor.cells == floor.cells
-  claim if rooms.all(room => room.entry is not none) and result.order.first() is some(head) {
-    rooms.first()?.entry == head
-  }
+pub fn cover(floor: Floor, rooms: [Room], effort: Size, edit rng: Rng) -> Attempt {
+  // Each room shares one cell with the room before it.
+  require rooms.size >= 1 and rooms.sum(room => room.cells.size - 1) == floor.size() - 1
+  proved require every at in 1..rooms.size { rooms[at].entry is not none }
+  claim result.trail.floor.cells == floor.cells
+  claim if rooms[0].entry is some(start) { result.trail.order.first() == start }
+  claim result.trail.order.size == floor.cells.size or result.effort_left <= 0
+
+  // Effort limits the work, apart from setting up and from finishing the last move.
+  claim cost.steps() <= steps_per_unit * (effort + 13 * (floor.cells.size + rooms.size))
 
   var search = Search {
     trail: Trail(floor),
@@ -48,16 +58,40 @@ pub fn cover(floor: Floor, rooms: [Room], effort: Size, edit rng: Rng) -> Trail 
   var flood = Flood(floor)
   for at, room in rooms {
     invariant if at == 0 { search.trail.order.size == 0 }
-    invariant if at > 0 and rooms.all(each => each.entry is not none) {
-      search.head() == rooms[0].entry
+    invariant if at > 0 and rooms[0].entry is some(start) { search.head() == start }
+    invariant if at > 0 {
+      search.trail.order.size > rooms[..at].sum(each => each.cells.size - 1)
     }
+
+    invariant flood.size() == floor.cells.size and search.effort_left >= -12 * search.dearest_move()
+    invariant cost.steps()
+      <= steps_per_unit * effort
+        - search.credit_with(flood)
+        + 50 * rooms[..at].sum(each => each.cells.size - 1)
+        + 300 * at
+        + (if at == 0 { 5 } else { 8 }) * floor.cells.size
+        + 10
 
     search.cover_room(room, edit flood, edit rng)
     if search.trail.size() < search.full_size { break }
   }
 
-  search.trail
+  Attempt { trail: search.trail, effort_left: search.effort_left }
 }
+
+// A unit of effort pays for at most this many of the prover's steps, which are about one pass of a
+// loop each. It's generous, since the prover allows 64 for each random number.
+const steps_per_unit = 4000
+
+// The steps that are paid for and not yet taken. A cell on the trail has paid ahead for being taken
+// off again.
+spec fn Search.credit(self) -> Int { steps_per_unit * @effort_left + 20 * @trail.order.size }
+
+// A cell in the flood has paid ahead too, for being cleared.
+spec fn Search.credit_with(self, flood: Flood) -> Int { @credit() + flood.reached.size }
+
+// No bite or flood costs more effort than this.
+spec fn Search.dearest_move(self) -> Int { @trail.floor.cells.size + 1 }
 
 spec fn Search.head(self) -> Int? { @trail.order.first() }
 
@@ -67,7 +101,19 @@ spec fn Search.keeps_head_of(self, before: Search) -> Bool {
 }
 
 fn Search.cover_room(edit self, room: Room, edit flood: Flood, edit rng: Rng) {
+  proved require flood.size() == @trail.floor.cells.size
   claim if room.entry is some(entry) { @head() == ((old self).head() else entry) }
+  claim @full_size == max(old @trail.order.size, 1) - 1 + room.cells.size
+  claim @trail.order.size >= @full_size or @effort_left <= 0
+  claim flood.size() == (old flood).size()
+  claim @effort_left >= min(old @effort_left, -12 * @dearest_move())
+
+  claim cost.steps()
+    <= (old self).credit_with(old flood)
+      - @credit_with(flood)
+      + 50 * room.cells.size
+      + 200
+      + if room.entry is none and room.exit is not none { 3 * @trail.order.size } else { 0 }
 
   // It's easier to grow from a given cell than to one, so a room with just an exit goes backward.
   is_backward = room.entry is none and room.exit is not none
@@ -92,10 +138,20 @@ fn any_possible_end(floor: Floor, room: Room, edit rng: Rng) -> Int {
 }
 
 fn Search.fill(edit self, edit flood: Flood, edit rng: Rng) {
+  proved require flood.size() == @trail.floor.cells.size
+  claim @trail.order.size >= @full_size or @effort_left <= 0
+  claim @effort_left >= min(old @effort_left, -12 * @dearest_move())
+
   claim @keeps_head_of(old self)
+  claim cost.steps() <= (old self).credit_with(old flood) - @credit_with(flood) + 10
 
   var longest = List<Int>(), setbacks = 0
   while @trail.size() < @full_size and @effort_left > 0 {
+    decreases @effort_left
+    invariant @effort_left >= min(old @effort_left, -12 * @dearest_move())
+
+    invariant cost.steps() + 30 * longest.size
+      <= (old self).credit_with(old flood) - @credit_with(flood) + 5
     invariant @keeps_head_of(old self)
     invariant if not @is_head_free
         and (old self).head() is some(head)
@@ -120,8 +176,19 @@ fn Search.fill(edit self, edit flood: Flood, edit rng: Rng) {
   }
 
   if @trail.size() - @first_place < longest.size {
-    while @trail.size() > @first_place { @trail.step_back() }
-    for cell in longest { @trail.step_to(cell) }
+    while @trail.size() > @first_place {
+      invariant cost.steps() + 30 * longest.size
+        <= (old self).credit_with(old flood) - @credit_with(flood) + 7
+
+      @trail.step_back()
+    }
+
+    for at, cell in longest {
+      invariant cost.steps() + 30 * (longest.size - at)
+        <= (old self).credit_with(old flood) - @credit_with(flood) + 9
+
+      @trail.step_to(cell)
+    }
   }
 }
 
@@ -144,6 +211,8 @@ fn Search.required_step(self) -> Int? {
 
 // Picks the free neighbor with the fewest ways out, since that's the likeliest to be cut off.
 fn Search.best_step(self, edit rng: Rng) -> Int? {
+  claim cost.steps() <= 300
+
   var best: Int? = none, best_score = Int.max_value()
   for cell in @trail.floor.neighbors(@trail.tip()) {
     if not @can_enter(cell) { continue }
@@ -157,11 +226,18 @@ fn Search.best_step(self, edit rng: Rng) -> Int? {
 
 // Returns whether the tip got to where it can step again.
 fn Search.bite_toward_free_cell(edit self, edit flood: Flood, edit rng: Rng) -> Bool {
+  proved require flood.size() == @trail.floor.cells.size
+  claim flood.size() == (old flood).size()
+  claim @effort_left >= min(old @effort_left, 0) - @dearest_move()
+
   claim @keeps_head_of(old self)
+  claim cost.steps() <= (old self).credit_with(old flood) - @credit_with(flood) + 500
 
   distance = @aim_at_free_cell(edit flood) else return false
   var came_from: Int? = none
   for _ in 0..8 * distance + 16 {
+    invariant cost.steps() <= (old self).credit_with(old flood) - @credit_with(flood) + 150
+
     if @effort_left <= 0 { break }
     tip = @trail.tip()
     @bite(@best_bite(flood, came_from, edit rng) else return false)
@@ -175,6 +251,9 @@ fn Search.bite_toward_free_cell(edit self, edit flood: Flood, edit rng: Rng) -> 
 // Floods the floor from the nearest free cell that bites could lead to, and returns its distance
 // from the tip. A bite never changes the tip's color on a checkerboard, so that distance is odd.
 fn Search.aim_at_free_cell(edit self, edit flood: Flood) -> Int? {
+  claim flood.size() == (old flood).size() and @effort_left >= old @effort_left - flood.size()
+  claim cost.steps() <= (old self).credit_with(old flood) - @credit_with(flood) + 140
+
   floor = @trail.floor
   found = flood.spread(floor, @is_in_room, @trail.tip(), (cell, distance) => {
     distance % 2 == 1
@@ -194,6 +273,7 @@ fn Search.aim_at_free_cell(edit self, edit flood: Flood) -> Int? {
 // flood's source, and avoids undoing the last bite.
 fn Search.best_bite(self, flood: Flood, came_from: Int?, edit rng: Rng) -> Int? {
   claim result != 0
+  claim cost.steps() <= 300
 
   var best: Int? = none, best_score = Int.max_value()
   for neighbor in @trail.floor.neighbors(@trail.tip()) {
@@ -218,13 +298,17 @@ fn Search.place_after_bite(self, neighbor: Int) -> Int? {
 }
 
 fn Search.bite(edit self, place: Int) {
+  claim cost.steps() <= 100 * (old @effort_left - @effort_left)
+
   @effort_left -= 1 + (@trail.size() - place) / moved_cells_per_unit
   @trail.reverse(place, @trail.size())
 }
 
 // Gives up some cells, and moves at random so that the trail doesn't just grow back as it was.
 fn Search.back_up(edit self, setbacks: Int, edit rng: Rng) {
+  claim @effort_left >= old @effort_left - 8 * @dearest_move()
   claim @keeps_head_of(old self)
+  claim cost.steps() <= (old self).credit() - @credit() + 1500
 
   // The chance of giving up k cells or more is about 1/k, so small and large tries cost alike.
   count = min(4 * setbacks / rng.between(1, 4 * setbacks), @trail.size() - 1 - @first_place)
@@ -233,18 +317,22 @@ fn Search.back_up(edit self, setbacks: Int, edit rng: Rng) {
   if @is_head_free and rng.below(2) == 0 { @bite(0) }
   for given_up in 0..count {
     invariant @keeps_head_of(old self) and @trail.order.size == old @trail.order.size - given_up
+    invariant cost.steps() <= (old self).credit() - @credit() + 140
 
     @trail.step_back()
   }
 
   while @required_step() is not none and @trail.size() > @first_place + 1 {
     invariant @keeps_head_of(old self)
+    invariant cost.steps() <= (old self).credit() - @credit() + 140
 
     @trail.step_back()
   }
 
-  for _ in 0..rng.below(8) {
+  for moves in 0..rng.below(8) {
     invariant @keeps_head_of(old self)
+    invariant cost.steps() <= (old self).credit() - @credit() + 250 + 130 * moves
+    invariant @effort_left >= old @effort_left - (moves + 1) * @dearest_move()
 
     if @trail.size() < @full_size { @move_at_random(edit rng) }
   }
@@ -252,7 +340,9 @@ fn Search.back_up(edit self, setbacks: Int, edit rng: Rng) {
 
 // Some routes need a step that `best_step` would never pick.
 fn Search.move_at_random(edit self, edit rng: Rng) {
+  claim @effort_left >= old @effort_left - @dearest_move()
   claim @keeps_head_of(old self)
+  claim cost.steps() <= (old self).credit() - @credit() + 120
 
   neighbors = @trail.floor.neighbors(@trail.tip())
   cell = @required_step() else Int(neighbors[rng.below(neighbors.size)])

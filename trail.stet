@@ -9,7 +9,7 @@ const unvisited = -1
 // `order` has the numbers of the visited cells from the head to the tip, and `places` has each
 // cell's index in `order`.
 pub type Trail { pub readonly floor: read Floor, pub readonly order: List<Int>, places: List<Int> }
-  claim @places.size == @floor.cells.size
+  claim @order.size <= @places.size and @places.size == @floor.cells.size
   claim every at, cell in @order { 0 <= cell < @places.size and @places[cell] == at }
   claim every at in 1..@order.size {
     are_neighbors(@floor.cells[@order[at - 1]], @floor.cells[@order[at]])
@@ -45,6 +45,7 @@ pub fn Trail.step_to(edit self, cell: Int) {
 
   @places[cell] = @order.size
   @order.push(cell)
+  proof pigeonhole_in_range(@order, each => each, 0, @places.size)
 }
 
 pub fn Trail.step_back(edit self) {

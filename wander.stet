@@ -65,6 +65,16 @@ pub fn grow(region: [Cell], edit rng: random.Rng, options: Options = Options {})
       and (options.start is none or options.start == path.cells[0])
   }
 
+  // It searches once, with the effort that it was given, and only gives up if that's spent.
+  claim search.cover.calls.size <= 1
+  claim before search.cover(searched, _, given, _) {
+    given == (options.effort else default_effort(searched.size()))
+  }
+
+  claim if succeeds and result is :incomplete(_) {
+    last search.cover returned attempt and attempt.effort_left <= 0
+  }
+
   var floor = Floor(region)
   floor.check_connected()
 
@@ -75,7 +85,8 @@ pub fn grow(region: [Cell], edit rng: random.Rng, options: Options = Options {})
   checkerboard.check(floor.cells, options.start, options.end)
 
   rooms = room.rooms_in_order(floor, start, end, edit rng)
-  var trail = search.cover(floor, rooms, options.effort else default_effort(floor.size()), edit rng)
+  effort = options.effort else default_effort(floor.size())
+  var trail = search.cover(floor, rooms, effort, edit rng).trail
   if trail.size() < floor.size() { return :incomplete(trail.path()) }
 
   reshape.reshape(edit trail, options.goal(floor.size()), options.reshaping_rounds, edit rng)

@@ -36,6 +36,18 @@ test "running out of effort gives a partial path that's marked incomplete" {
     and effort / 2 < path.cells.size <= effort + 1
 }
 
+test "all the rooms share one allowance of effort, and a step takes one unit" {
+  // Each step along a corridor is a room.
+  (corridor, effort) = (rectangle(30, 1), each(0..29))
+  expect outcome(corridor, Options { effort }) is :incomplete(path)
+    and path.cells.size == effort + 1
+  _ = route(corridor, Options { effort: 29 })
+}
+
+test "the default effort is 5 million, and 1,000 for each cell" {
+  expect default_effort(0) == 5_000_000 and default_effort(2000) == 7_000_000
+}
+
 test "a route starts and ends where it's asked to" {
   start = each(none, some(Cell(0, 0)), some(Cell(3, 3)))
   end = each(none, some(Cell(1, 0)), some(Cell(7, 4)))
