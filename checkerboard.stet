@@ -58,7 +58,7 @@ spec fn may_have_shade(end: Cell?, wanted: Int) -> Bool {
 }
 
 // Whether the ends can have shades that account for the surplus of one color.
-spec fn counts_fit(cells: [Cell], start: Cell?, end: Cell?) -> Bool {
+pub spec fn counts_fit(cells: [Cell], start: Cell?, end: Cell?) -> Bool {
   any first in [1, -1] {
     any last in [1, -1] {
       may_have_shade(start, first)

@@ -1,8 +1,11 @@
 // A region whose cells are numbered from 0, so that the search can keep its facts in lists.
-import graph { UnionFind }
 import ./adjacency { Adjacency }
-import ./cell { Cell }
+import ./cell { Cell, are_neighbors }
+import ./chains { Chains }
 import ./refusal { Refusal }
+import ./tour { Tour, flag_stays }
+
+const directions = [(0, -1), (-1, 0), (1, 0), (0, 1)]
 
 pub type Floor {
   pub readonly cells: List<Cell>,
@@ -13,22 +16,36 @@ pub type Floor {
   claim @cells.all_distinct(cell => cell)
   claim every number, cell in @cells { @numbers.get(cell) == number }
   claim every cell, number in @numbers { @cells.get(number) == cell }
+  claim @steps.size() == @cells.size and @links.size() == @cells.size
 
 // The cells are numbered in reading order, so neither their order here nor any repeats matter.
 pub fn Floor.new(region: [Cell]) -> Floor {
   claim every cell: Cell { result.cells.has(cell) == region.has(cell) }
+  claim every tour: Tour {
+    if tour.walks(result.cells) { result.allows(tour) }
+  }
 
   cells = Set.of(region).keys().sorted_by(cell => (cell.y, cell.x))
   var numbers = Map<Cell, Int>()
   for number, cell in cells { numbers[cell] = number }
+  prove every number, cell in cells { numbers.get(cell) == number }
 
   var steps = Adjacency(), links = Adjacency(), beside = List<Int>()
-  for cell in cells {
-    beside.clear()
-    for (right, down) in [(0, -1), (-1, 0), (1, 0), (0, 1)] {
-      x = cell.x.checked_add(right) else continue
-      y = cell.y.checked_add(down) else continue
-      if numbers.get(Cell { x, y }) is some(neighbor) { beside.push(neighbor) }
+  for number, cell in cells {
+    invariant steps.size() == number and links.size() == number
+    invariant every a: Int {
+      every b: Int { not links.joins(a, b) }
+    }
+
+    invariant every a in 0..number {
+      every b in 0..cells.size {
+        if are_neighbors(cells[a], cells[b]) { steps.joins(a, b) }
+      }
+    }
+
+    list_neighbors(cell, numbers, edit beside)
+    prove every b in 0..cells.size {
+      if are_neighbors(cell, cells[b]) { beside.has(b) }
     }
 
     steps.push(beside)
@@ -36,6 +53,28 @@ pub fn Floor.new(region: [Cell]) -> Floor {
   }
 
   Floor { cells, numbers, steps, links }
+}
+
+// Fills `found` with the numbers of the cells that are beside this one.
+fn list_neighbors(cell: Cell, numbers: Map<Cell, Int>, edit found: List<Int>) {
+  claim every other: Cell {
+    if are_neighbors(cell, other) and numbers.get(other) is some(number) { found.has(number) }
+  }
+
+  found.clear()
+  for at, (right, down) in directions {
+    invariant every other: Cell {
+      if (any i in 0..at {
+        other.x == cell.x + directions[i].0 and other.y == cell.y + directions[i].1
+      }) and numbers.get(other) is some(number) {
+        found.has(number)
+      }
+    }
+
+    x = cell.x.checked_add(right) else continue
+    y = cell.y.checked_add(down) else continue
+    if numbers.get(Cell { x, y }) is some(neighbor) { found.push(neighbor) }
+  }
 }
 
 pub fn Floor.size(self) -> Size { @cells.size }
@@ -55,48 +94,121 @@ pub fn Floor.linked_to(self, cell: Int) -> [u32] { @links.of(cell) }
 
 pub fn Floor.are_linked(self, a: Int, b: Int) -> Bool { @linked_to(a).any(cell => cell == b) }
 
+// Whether a tour takes only the steps that a route may, and all of those that it has to.
+pub spec fn Floor.allows(self, tour: Tour) -> Bool {
+  tour.walks(@cells) and every a: Int {
+    every b: Int {
+      (not tour.joins(a, b) or @may_step(a, b)) and (not @must_step(a, b) or tour.joins(a, b))
+    }
+  }
+}
+
+pub spec fn Floor.may_step(self, a: Int, b: Int) -> Bool { @steps.joins(a, b) }
+
+pub spec fn Floor.must_step(self, a: Int, b: Int) -> Bool { @links.joins(a, b) }
+
+// Whether both cells of a link are on the floor, and the tour steps between them.
+pub spec fn Floor.is_used(self, link: (Cell, Cell), tour: Tour) -> Bool {
+  @numbers.get(link.0) is some(a) and @numbers.get(link.1) is some(b) and tour.joins(a, b)
+}
+
 pub fn Floor.check_connected(self) fails Refusal {
+  claim every tour: Tour {
+    if @allows(tour) { succeeds }
+  }
+
   if @cells.is_empty() { fail :no_cells }
   if @unreachable_from_first() is some(apart) { fail :disconnected(@cells[0], apart) }
 }
 
 fn Floor.unreachable_from_first(self) -> Cell? {
-  @cells[try @steps.reached_from_first().find(false)]
-}
-
-// Records the required links of a connected floor. A route has two steps at each cell, and one at
-// each end, so where links take them all, the cell's other steps are dropped.
-pub fn Floor.require_links(edit self, links: [(Cell, Cell)], start: Int?, end: Int?) fails Refusal {
-  var partners = List.filled(@size(), List<Int>()), chains = UnionFind()
-  var steps_left = List.filled_by(@size(), cell => if start == cell or end == cell { 1 } else { 2 })
-  for (one, other) in links {
-    (a, b) = (@number_of(one), @number_of(other))
-    if not one.is_beside(other) { fail :not_neighbors(one, other) }
-    if partners[a].has(b) { continue }
-
-    for (cell, partner) in [(a, b), (b, a)] {
-      if steps_left[cell] == 0 { fail :too_many_links(@cells[cell]) }
-      steps_left[cell] -= 1
-      partners[cell].push(partner)
-    }
-
-    if not chains.union(a, b) { fail :link_loop(one, other) }
+  claim every tour: Tour {
+    if @allows(tour) { result is none }
   }
 
-  var required = Adjacency(), allowed = Adjacency(), kept = List<Int>()
-  for cell in 0..@size() {
-    kept.clear()
-    for other in @neighbors(cell) {
-      if partners[cell].has(other) or (steps_left[cell] > 0 and steps_left[other] > 0) {
-        kept.push(other)
+  reached = @steps.reached_from_first()
+  prove every tour: Tour {
+    if @allows(tour) {
+      every cell in 0..reached.size { reached[cell] }
+    }
+  } by {
+    prove every at in 1..tour.size() {
+      tour.joins(tour.order[at - 1], tour.order[at])
+        and tour.joins(tour.order[at], tour.order[at - 1])
+    }
+
+    flag_stays(tour, reached, 0, tour.size())
+    prove every cell in 0..reached.size {
+      reached[tour.order[tour.places[cell]]] == reached[tour.order[tour.places[0]]]
+    }
+  }
+
+  @cells[try reached.find(false)]
+}
+
+// Records the required links of a connected floor, and drops the steps that they rule out.
+pub fn Floor.require_links(edit self, links: [(Cell, Cell)], start: Int?, end: Int?) fails Refusal {
+  spec before = old self
+
+  claim @cells == before.cells
+  claim every tour: Tour {
+    if before.allows(tour)
+        and tour.has_ends(start, end)
+        and links.all(link => before.is_used(link, tour)) {
+      succeeds and @allows(tour)
+    }
+  }
+
+  var chains = Chains(@size(), start, end)
+  for (one, other) in links {
+    invariant every tour: Tour {
+      if @allows(tour) and tour.has_ends(start, end) and links.all(link => @is_used(link, tour)) {
+        chains.fit(tour)
       }
     }
 
-    required.push(partners[cell])
-    allowed.push(kept)
+    (a, b) = (@number_of(one), @number_of(other))
+    if not one.is_beside(other) { fail :not_neighbors(one, other) }
+    chains.link(@cells, a, b)
   }
 
-  (@links, @steps) = (required, allowed)
-
+  @follow(chains)
   if @unreachable_from_first() is some(apart) { fail :cut_off_by_links(@cells[0], apart) }
+}
+
+fn Floor.follow(edit self, chains: Chains) {
+  claim @cells == old @cells
+  claim every tour: Tour {
+    if (old self).allows(tour) and chains.fit(tour) { @allows(tour) }
+  }
+
+  var steps = Adjacency(), links = Adjacency(), kept = List<Int>()
+  for cell in 0..@size() {
+    invariant steps.size() == cell and links.size() == cell
+    invariant every a: Int {
+      every b: Int {
+        if links.joins(a, b) { 0 <= a < chains.partners.size and chains.partners[a].has(b) }
+      }
+    }
+
+    invariant every a in 0..cell {
+      every b: Int {
+        if @may_step(a, b) and chains.permit(a, b) { steps.joins(a, b) }
+      }
+    }
+
+    kept.clear()
+    for at, other in @neighbors(cell) {
+      invariant every b in @neighbors(cell)[..at] {
+        if chains.permit(cell, b) { kept.has(b) }
+      }
+
+      if chains.permit(cell, other) { kept.push(other) }
+    }
+
+    steps.push(kept)
+    links.push(chains.partners[cell])
+  }
+
+  (@steps, @links) = (steps, links)
 }

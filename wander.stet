@@ -12,6 +12,7 @@ import ./refusal
 import ./reshape
 import ./room
 import ./search
+import ./tour { Tour, lists_each_once, path_is_tour }
 
 pub type Cell = cell.Cell
 pub type Path = path.Path
@@ -58,11 +59,17 @@ pub fn grow(region: [Cell], edit rng: random.Rng, options: Options = Options {})
   }
 
   claim if succeeds and result is :complete(route) { obeys(route.cells, options) }
+  claim if succeeds and result is :complete(route) { is_route(route.cells, region, options) }
 
   // A path that's marked incomplete really misses a cell, and still begins at the start.
   claim if succeeds and result is :incomplete(path) {
     (any cell in region { not path.cells.has(cell) })
       and (options.start is none or options.start == path.cells[0])
+  }
+
+  // It refuses no request that has a route, unless it's for what it finds in the rooms.
+  claim if fails and room.rooms_in_order never called {
+    every route: List<Cell> { not is_route(route, region, options) }
   }
 
   // It searches once, with the effort that it was given, and only gives up if that's spent.
@@ -76,14 +83,15 @@ pub fn grow(region: [Cell], edit rng: random.Rng, options: Options = Options {})
   }
 
   var floor = Floor(region)
-  floor.check_connected()
+  prove every route: List<Cell> {
+    if is_route(route, region, options) {
+      any tour: Tour { floor.allows(tour) and follows(tour, floor, options) }
+    }
+  } by {
+    tour_of(route, floor, options)
+  }
 
-  start = options.start.map(cell => floor.number_of(cell))
-  end = options.end.map(cell => floor.number_of(cell))
-  if start is some(cell) and end == cell and floor.size() > 1 { fail :same_ends(floor.cells[cell]) }
-  floor.require_links(options.links, start, end)
-  checkerboard.check(floor.cells, options.start, options.end)
-
+  (start, end) = apply_options(edit floor, options)
   rooms = room.rooms_in_order(floor, start, end, edit rng)
   effort = options.effort else default_effort(floor.size())
   var trail = search.cover(floor, rooms, effort, edit rng).trail
@@ -93,6 +101,48 @@ pub fn grow(region: [Cell], edit rng: random.Rng, options: Options = Options {})
   route = trail.path()
   if not meets_options(route, options) { panic("the search ignored an option") }
   :complete(route)
+}
+
+// Records the links on a new floor, and returns the numbers of the start and the end. It makes all
+// the refusals that don't depend on rooms.
+fn apply_options(edit floor: Floor, options: Options) -> (Int?, Int?) fails Refusal {
+  claim floor.cells == old floor.cells
+  claim if succeeds {
+    result.0.map(start => floor.cells.get(start)) == options.start.map(start => some(start))
+  }
+
+  claim every tour: Tour {
+    if (old floor).allows(tour) and follows(tour, old floor, options) {
+      succeeds and floor.allows(tour) and tour.has_ends(result.0, result.1)
+    }
+  }
+
+  floor.check_connected()
+  start = options.start.map(cell => floor.number_of(cell))
+  end = options.end.map(cell => floor.number_of(cell))
+  if start is some(cell) and end == cell and floor.size() > 1 { fail :same_ends(floor.cells[cell]) }
+  prove every tour: Tour {
+    if follows(tour, floor, options) { tour.has_ends(start, end) }
+  }
+
+  floor.require_links(options.links, start, end)
+
+  prove every tour: Tour {
+    if tour.walks(floor.cells) and tour.has_ends(start, end) {
+      checkerboard.counts_fit(floor.cells, options.start, options.end)
+    }
+  } by {
+    lists_each_once(tour, floor.cells)
+    checkerboard.refuses_no_route(
+      tour.cells_of(floor.cells),
+      floor.cells,
+      options.start,
+      options.end,
+    )
+  }
+
+  checkerboard.check(floor.cells, options.start, options.end)
+  (start, end)
 }
 
 fn Options.goal(self, cell_count: Size) -> reshape.Goal {
@@ -111,6 +161,35 @@ fn Options.goal(self, cell_count: Size) -> reshape.Goal {
 
   inner_cells = max(cell_count - 2, 0)
   reshape.Goal { turns: @twistiness.map(percent => (inner_cells * percent + 50) / 100), free_ends }
+}
+
+// A route is a path over just the cells of the region, with the ends and links that were asked for.
+spec fn is_route(route: [Cell], region: [Cell], options: Options) -> Bool {
+  path.is_path(route)
+    and (every cell: Cell { route.has(cell) == region.has(cell) })
+    and obeys(route, options)
+}
+
+spec fn follows(tour: Tour, floor: Floor, options: Options) -> Bool {
+  tour.size() == floor.cells.size
+    and (options.start is none or options.start == floor.cells[tour.order[0]])
+    and (options.end is none or options.end == floor.cells[tour.order[tour.size() - 1]])
+    and options.links.all(link => floor.is_used(link, tour))
+}
+
+proof fn tour_of(route: [Cell], floor: Floor, options: Options) {
+  require is_route(route, floor.cells, options)
+  claim any tour: Tour { tour.walks(floor.cells) and follows(tour, floor, options) }
+
+  path_is_tour(route, floor.cells)
+  prove every tour: Tour {
+    if tour.walks(floor.cells) and tour.cells_of(floor.cells) == route {
+      follows(tour, floor, options)
+    }
+  } by {
+    prove every at, cell in route { floor.cells[tour.order[at]] == cell }
+    prove every link in options.links { floor.is_used(link, tour) }
+  }
 }
 
 spec fn obeys(route: [Cell], options: Options) -> Bool {

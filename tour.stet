@@ -1,0 +1,91 @@
+// Any order of all of a floor's cells, by their numbers. It's only for proofs, which show that a
+// request has no route by showing that no tour fits it.
+import ./cell { Cell, are_neighbors }
+import ./path { is_path }
+
+// `places` has each cell's index in `order`.
+pub spec type Tour { pub readonly order: List<Int>, pub readonly places: List<Int> }
+  claim @order.size >= 1 and @places.size == @order.size
+  claim every at, cell in @order { 0 <= cell < @places.size and @places[cell] == at }
+  claim every cell, at in @places { 0 <= at < @order.size and @order[at] == cell }
+
+pub spec fn Tour.size(self) -> Int { @order.size }
+
+// Whether `b` comes straight after `a`.
+pub spec fn Tour.leads(self, a: Int, b: Int) -> Bool {
+  0 <= a < @size() and 0 <= b < @size() and @places[a] + 1 == @places[b]
+}
+
+pub spec fn Tour.joins(self, a: Int, b: Int) -> Bool { @leads(a, b) or @leads(b, a) }
+
+pub spec fn Tour.has_ends(self, start: Int?, end: Int?) -> Bool {
+  (start is none or start == @order.first()) and (end is none or end == @order.last())
+}
+
+// Whether it's a path over these cells.
+pub spec fn Tour.walks(self, cells: [Cell]) -> Bool {
+  @size() == cells.size and every a in 0..cells.size {
+    every b in 0..cells.size {
+      if @joins(a, b) { are_neighbors(cells[a], cells[b]) }
+    }
+  }
+}
+
+pub spec fn Tour.cells_of(self, cells: [Cell]) -> [Cell] {
+  @order.map(cell => cells.get(cell) else Cell { x: 0, y: 0 })
+}
+
+pub proof fn path_is_tour(route: [Cell], cells: [Cell]) {
+  require is_path(route), cells.all_distinct(cell => cell)
+  require every cell: Cell { route.has(cell) == cells.has(cell) }
+  claim any tour: Tour { tour.walks(cells) and tour.cells_of(cells) == route }
+
+  pigeonhole(route, cell => cell, cells)
+  pigeonhole(cells, cell => cell, route)
+  order = route.map(cell => cells.find(cell) else 0)
+  places = cells.map(cell => route.find(cell) else 0)
+  prove every at, cell in order { 0 <= cell < places.size and cells[cell] == route[at] }
+  prove every cell, at in places { 0 <= at < order.size and cells[cell] == route[at] }
+  tour = Tour { order, places }
+  prove tour.walks(cells)
+  prove tour.cells_of(cells) == route
+}
+
+pub proof fn lists_each_once(tour: Tour, cells: [Cell]) {
+  require tour.walks(cells), cells.all_distinct(cell => cell)
+  claim is_path(tour.cells_of(cells)) and is_permutation(tour.cells_of(cells), cells)
+
+  route = tour.cells_of(cells)
+  prove every at in 1..tour.size() { tour.joins(tour.order[at - 1], tour.order[at]) }
+  prove every cell in 0..cells.size { route[tour.places[cell]] == cells[cell] }
+  same_items_once(route, cells)
+}
+
+pub proof fn same_items_once<T: Exact>(a: [T], b: [T]) {
+  require a.all_distinct(item => item), b.all_distinct(item => item)
+  require every item in a { b.has(item) }
+  require every item in b { a.has(item) }
+  claim is_permutation(a, b)
+
+  prove every item in a + b { a.count_of(item) == b.count_of(item) } by {
+    counted_once(a, item)
+    counted_once(b, item)
+  }
+}
+
+proof fn counted_once<T: Exact>(items: [T], item: T) {
+  require items.all_distinct(each => each)
+  claim items.count_of(item) == if items.has(item) { 1 } else { 0 }
+
+  if items.size > 0 { counted_once(items[..items.size - 1], item) }
+}
+
+// If no step between two places changes a flag, the cells there all have the same flag.
+pub proof fn flag_stays(tour: Tour, flags: [Bool], from: Int, to: Int) {
+  require flags.size == tour.size(), 0 <= from, to <= tour.size()
+  require every at in from + 1..to { flags[tour.order[at - 1]] == flags[tour.order[at]] }
+  claim every at in from..to { flags[tour.order[at]] == flags[tour.order[from]] }
+  decreases max(to, 0)
+
+  if to > from + 1 { flag_stays(tour, flags, from, to - 1) }
+}
