@@ -5,8 +5,10 @@
 import cost
 import random { Rng }
 import ./checkerboard
+import ./doors
 import ./floor { Floor }
 import ./refusal { Refusal }
+import ./tour { Tour, stays_near, stretch_is_path }
 
 // The route comes in at `entry` and leaves at `exit`, which are among the room's cells. Where one
 // is none, the route may start or end anywhere in the room.
@@ -16,6 +18,10 @@ pub data Room { cells: List<Int>, entry: Int?, exit: Int? }
 pub fn rooms_in_order(floor: Floor, start: Int?, end: Int?, edit rng: Rng) -> List<Room>
     fails Refusal {
   require floor.size() >= 1
+  claim every tour: Tour {
+    if floor.allows(tour) and tour.has_ends(start, end) { succeeds }
+  }
+
   claim if succeeds {
     every at, room in result {
       if at == 0 { room.entry == start } else { room.entry is not none }
@@ -25,6 +31,7 @@ pub fn rooms_in_order(floor: Floor, start: Int?, end: Int?, edit rng: Rng) -> Li
   dead_ends = find_dead_ends(floor)
   open = dead_ends.filter(cells => not cells.any(cell => start == cell or end == cell))
   if open.size > Int(start is none) + Int(end is none) {
+    if not doors.needs_three_ends(floor, open, start, end) { panic("the dead ends aren't real") }
     fail :dead_ends(open.map(cells => floor.cells[cells[0]]).sorted_by(cell => (cell.y, cell.x)))
   }
 
@@ -37,9 +44,15 @@ pub fn rooms_in_order(floor: Floor, start: Int?, end: Int?, edit rng: Rng) -> Li
     exit: if at == parts.size - 1 { end } else { parts[at + 1][0] },
   })
 
-  for room in rooms {
-    room.check_colors(floor)
-    room.check_way_out(floor)
+  for at, room in rooms {
+    room.check(floor) catch refusal {
+      earlier = rooms[..at].flat_map(each => each.cells.filter(cell => each.exit != cell))
+      if not doors.is_one_stretch(floor, room.cells, room.entry, room.exit, earlier, start, end) {
+        panic("the room isn't real")
+      }
+
+      fail refusal
+    }
   }
 
   rooms
@@ -48,6 +61,8 @@ pub fn rooms_in_order(floor: Floor, start: Int?, end: Int?, edit rng: Rng) -> Li
 // The cells that the route has to finish this room with, in order: the exit, and before it any
 // chain of links that leads there.
 pub fn Room.way_out(self, floor: Floor) -> List<Int> {
+  claim result.last() == @exit
+  claim every at in 1..result.size { floor.must_step(result[at], result[at - 1]) }
   claim cost.steps() <= 20 * @cells.size + 20
 
   exit = @exit else return []
@@ -55,6 +70,9 @@ pub fn Room.way_out(self, floor: Floor) -> List<Int> {
   var next = floor.linked_to(exit).first_where(cell => @cells.has(cell)).map(cell => Int(cell))
   while next is some(cell) {
     invariant chain.size <= @cells.size + 1 and cost.steps() <= 4 * @cells.size + 10 * chain.size
+    invariant chain.size >= 1 and chain[0] == exit
+    invariant if next is some(linked) { floor.must_step(chain[chain.size - 1], linked) }
+    invariant every at in 1..chain.size { floor.must_step(chain[at - 1], chain[at]) }
     decreases @cells.size + 1 - chain.size
 
     if chain.size > @cells.size { panic("a chain of links ends within its room") }
@@ -67,10 +85,36 @@ pub fn Room.way_out(self, floor: Floor) -> List<Int> {
   chain.reversed()
 }
 
+fn Room.check(self, floor: Floor) fails Refusal {
+  claim every tour: Tour {
+    if floor.allows(tour) and tour.crosses(@cells, @entry, @exit) { succeeds }
+  }
+
+  @check_colors(floor)
+  @check_way_out(floor)
+}
+
 // Fails if links lead from the entry to the exit and leave out some of the room.
 fn Room.check_way_out(self, floor: Floor) fails Refusal {
+  claim every tour: Tour {
+    if floor.allows(tour) and tour.crosses(@cells, @entry, @exit) { succeeds }
+  }
+
   chain = @way_out(floor)
   if chain.first() is some(first) and @entry == first and chain.size < @cells.size {
+    prove every tour: Tour {
+      not (floor.allows(tour) and tour.crosses(@cells, @entry, @exit))
+    } by {
+      stays_near(tour, chain)
+      prove every from in 0..tour.size() {
+        every to in from..tour.size() {
+          if tour.is_stretch(@cells, from, to) { @cells.size <= to - from + 1 }
+        }
+      } by {
+        pigeonhole_in_range(@cells, cell => tour.places.get(cell) else 0, from, to + 1)
+      }
+    }
+
     on_chain = Set.of(chain)
     skipped = @cells.first_where(cell => not on_chain.has(cell)) else panic("the room is larger")
     fail :cut_off_by_links(floor.cells[first], floor.cells[skipped])
@@ -78,11 +122,36 @@ fn Room.check_way_out(self, floor: Floor) fails Refusal {
 }
 
 fn Room.check_colors(self, floor: Floor) {
-  checkerboard.check(
-    @cells.map(cell => floor.cells[cell]),
-    @entry.map(cell => floor.cells[cell]),
-    @exit.map(cell => floor.cells[cell]),
-  )
+  claim every tour: Tour {
+    if floor.allows(tour) and tour.crosses(@cells, @entry, @exit) { succeeds }
+  }
+
+  cells = @cells.map(cell => floor.cells[cell])
+  entry = @entry.map(cell => floor.cells[cell])
+  exit = @exit.map(cell => floor.cells[cell])
+  prove every tour: Tour {
+    if floor.allows(tour) and tour.crosses(@cells, @entry, @exit) {
+      checkerboard.counts_fit(cells, entry, exit)
+    }
+  } by {
+    prove every from in 0..tour.size() {
+      every to in from..tour.size() {
+        if tour.is_stretch(@cells, from, to) {
+          checkerboard.counts_fit(cells, floor.cells[tour.order[from]], floor.cells[tour.order[to]])
+        }
+      }
+    } by {
+      stretch_is_path(tour, floor.cells, @cells, cells, from, to)
+      checkerboard.refuses_no_route(
+        tour.cells_of(floor.cells)[from..to + 1],
+        cells,
+        floor.cells[tour.order[from]],
+        floor.cells[tour.order[to]],
+      )
+    }
+  }
+
+  checkerboard.check(cells, entry, exit)
 }
 
 // A dead end is a room with just one door, so a route has to start or end there. This returns the

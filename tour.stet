@@ -31,6 +31,29 @@ pub spec fn Tour.walks(self, cells: [Cell]) -> Bool {
   }
 }
 
+// Whether it covers these cells in one stretch, from `entry` to `exit` or the other way.
+pub spec fn Tour.crosses(self, cells: [Int], entry: Int?, exit: Int?) -> Bool {
+  any from in 0..@size() {
+    any to in from..@size() {
+      @is_stretch(cells, from, to)
+        and ((@has_at(from, entry) and @has_at(to, exit))
+          or (@has_at(from, exit) and @has_at(to, entry)))
+    }
+  }
+}
+
+// Whether these are the cells at the places `from..=to`, in any order.
+pub spec fn Tour.is_stretch(self, cells: [Int], from: Int, to: Int) -> Bool {
+  0 <= from <= to < @size()
+    and cells.all_distinct(cell => cell)
+    and (every cell in cells { 0 <= cell < @size() and from <= @places[cell] <= to })
+    and every at in from..=to { cells.has(@order[at]) }
+}
+
+pub spec fn Tour.has_at(self, place: Int, cell: Int?) -> Bool {
+  cell is none or cell == @order.get(place)
+}
+
 pub spec fn Tour.cells_of(self, cells: [Cell]) -> [Cell] {
   @order.map(cell => cells.get(cell) else Cell { x: 0, y: 0 })
 }
@@ -61,7 +84,41 @@ pub proof fn lists_each_once(tour: Tour, cells: [Cell]) {
   same_items_once(route, cells)
 }
 
-pub proof fn same_items_once<T: Exact>(a: [T], b: [T]) {
+// `stretch` has the numbers of `part`, which are some of the cells.
+pub proof fn stretch_is_path(
+  tour: Tour,
+  cells: [Cell],
+  stretch: [Int],
+  part: [Cell],
+  from: Int,
+  to: Int,
+) {
+  require tour.walks(cells), cells.all_distinct(cell => cell), tour.is_stretch(stretch, from, to)
+  require part.size == stretch.size, every at, cell in stretch { part[at] == cells[cell] }
+
+  spec route = tour.cells_of(cells)[from..to + 1]
+  claim is_path(route) and is_permutation(route, part)
+
+  lists_each_once(tour, cells)
+  prove every at, cell in stretch { route[tour.places[cell] - from] == part[at] }
+  prove every at, cell in route {
+    stretch.has(tour.order[from + at]) and cell == cells[tour.order[from + at]]
+  }
+
+  same_items_once(route, part)
+}
+
+// A chain of steps can't span more places than it has steps.
+pub proof fn stays_near(tour: Tour, chain: [Int]) {
+  require chain.size >= 1, every at in 1..chain.size { tour.joins(chain[at], chain[at - 1]) }
+  claim -chain.size
+    < (tour.places.get(chain[0]) else 0) - (tour.places.get(chain[chain.size - 1]) else 0)
+    < chain.size
+
+  if chain.size > 1 { stays_near(tour, chain[..chain.size - 1]) }
+}
+
+proof fn same_items_once<T: Exact>(a: [T], b: [T]) {
   require a.all_distinct(item => item), b.all_distinct(item => item)
   require every item in a { b.has(item) }
   require every item in b { a.has(item) }

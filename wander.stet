@@ -67,8 +67,8 @@ pub fn grow(region: [Cell], edit rng: random.Rng, options: Options = Options {})
       and (options.start is none or options.start == path.cells[0])
   }
 
-  // It refuses no request that has a route, unless it's for what it finds in the rooms.
-  claim if fails and room.rooms_in_order never called {
+  // It refuses no request that has a route.
+  claim if fails {
     every route: List<Cell> { not is_route(route, region, options) }
   }
 
