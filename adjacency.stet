@@ -38,18 +38,9 @@ pub fn Adjacency.push(edit self, others: [Int]) {
     }
   }
 
-  for at, other in others {
-    invariant @graph.targets.size == old @graph.targets.size + at
-    invariant every i in 0..old @graph.targets.size { @graph.targets[i] == (old @graph.targets)[i] }
-    invariant every i in 0..at { @graph.targets[old @graph.targets.size + i] == others[i] }
-
-    @graph.add(other)
-  }
+  for other in others { @graph.add(other) }
 
   @graph.end_node()
-  prove every a in 0..(old self).size() { @of(a) == (old self).of(a) }
-  prove @of((old self).size()).size == others.size
-  prove every i, other in others { @of((old self).size())[i] == other }
 }
 
 // A flag for each cell, which is set if joins lead there from the first cell.

@@ -115,11 +115,6 @@ fn has_one_door(floor: Floor, area: [Bool], door: Int) -> Bool {
   prove every tour: Tour {
     if floor.allows(tour) { splits(tour, area, door) }
   } by {
-    prove every at in 1..tour.size() {
-      tour.joins(tour.order[at - 1], tour.order[at])
-        and tour.joins(tour.order[at], tour.order[at - 1])
-    }
-
     flag_stays(tour, area, 0, tour.places[door])
     flag_stays(tour, area, tour.places[door] + 1, tour.size())
   }
@@ -134,12 +129,7 @@ fn flags_for(cells: [Int], floor: Floor) -> List<Bool> {
   }
 
   var flags = List.filled(floor.size(), false)
-  for at, cell in cells {
-    invariant flags.size == floor.cells.size and cells[..at].all_distinct(each => each)
-    invariant every each: Int {
-      cells[..at].has(each) == (0 <= each < flags.size and flags[each])
-    }
-
+  for cell in cells {
     if flags[cell] { panic("an area lists each of its cells once") }
     flags[cell] = true
   }

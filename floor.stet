@@ -44,9 +44,6 @@ pub fn Floor.new(region: [Cell]) -> Floor {
     }
 
     list_neighbors(cell, numbers, edit beside)
-    prove every b in 0..cells.size {
-      if are_neighbors(cell, cells[b]) { beside.has(b) }
-    }
 
     steps.push(beside)
     links.push([])
@@ -132,15 +129,7 @@ fn Floor.unreachable_from_first(self) -> Cell? {
       every cell in 0..reached.size { reached[cell] }
     }
   } by {
-    prove every at in 1..tour.size() {
-      tour.joins(tour.order[at - 1], tour.order[at])
-        and tour.joins(tour.order[at], tour.order[at - 1])
-    }
-
     flag_stays(tour, reached, 0, tour.size())
-    prove every cell in 0..reached.size {
-      reached[tour.order[tour.places[cell]]] == reached[tour.order[tour.places[0]]]
-    }
   }
 
   @cells[try reached.find(false)]

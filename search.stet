@@ -148,7 +148,6 @@ fn Search.fill(edit self, edit flood: Flood, edit rng: Rng) {
   var longest = List<Int>(), setbacks = 0
   while @trail.size() < @full_size and @effort_left > 0 {
     decreases @effort_left
-    invariant @effort_left >= min(old @effort_left, -12 * @dearest_move())
 
     invariant cost.steps() + 30 * longest.size
       <= (old self).credit_with(old flood) - @credit_with(flood) + 5
@@ -183,12 +182,7 @@ fn Search.fill(edit self, edit flood: Flood, edit rng: Rng) {
       @trail.step_back()
     }
 
-    for at, cell in longest {
-      invariant cost.steps() + 30 * (longest.size - at)
-        <= (old self).credit_with(old flood) - @credit_with(flood) + 9
-
-      @trail.step_to(cell)
-    }
+    for cell in longest { @trail.step_to(cell) }
   }
 }
 

@@ -81,7 +81,6 @@ pub proof fn lists_each_once(tour: Tour, cells: [Cell]) {
   route = tour.cells_of(cells)
   prove every at in 1..tour.size() { tour.joins(tour.order[at - 1], tour.order[at]) }
   prove every cell in 0..cells.size { route[tour.places[cell]] == cells[cell] }
-  same_items_once(route, cells)
 }
 
 // `stretch` has the numbers of `part`, which are some of the cells.
@@ -99,8 +98,6 @@ pub proof fn stretch_is_path(
   spec route = tour.cells_of(cells)[from..to + 1]
   claim is_path(route) and is_permutation(route, part)
 
-  lists_each_once(tour, cells)
-  prove every at, cell in stretch { route[tour.places[cell] - from] == part[at] }
   prove every at, cell in route {
     stretch.has(tour.order[from + at]) and cell == cells[tour.order[from + at]]
   }
@@ -123,18 +120,6 @@ proof fn same_items_once<T: Exact>(a: [T], b: [T]) {
   require every item in a { b.has(item) }
   require every item in b { a.has(item) }
   claim is_permutation(a, b)
-
-  prove every item in a + b { a.count_of(item) == b.count_of(item) } by {
-    counted_once(a, item)
-    counted_once(b, item)
-  }
-}
-
-proof fn counted_once<T: Exact>(items: [T], item: T) {
-  require items.all_distinct(each => each)
-  claim items.count_of(item) == if items.has(item) { 1 } else { 0 }
-
-  if items.size > 0 { counted_once(items[..items.size - 1], item) }
 }
 
 // If no step between two places changes a flag, the cells there all have the same flag.

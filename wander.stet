@@ -121,9 +121,6 @@ fn apply_options(edit floor: Floor, options: Options) -> (Int?, Int?) fails Refu
   start = options.start.map(cell => floor.number_of(cell))
   end = options.end.map(cell => floor.number_of(cell))
   if start is some(cell) and end == cell and floor.size() > 1 { fail :same_ends(floor.cells[cell]) }
-  prove every tour: Tour {
-    if follows(tour, floor, options) { tour.has_ends(start, end) }
-  }
 
   floor.require_links(options.links, start, end)
 
@@ -182,14 +179,6 @@ proof fn tour_of(route: [Cell], floor: Floor, options: Options) {
   claim any tour: Tour { tour.walks(floor.cells) and follows(tour, floor, options) }
 
   path_is_tour(route, floor.cells)
-  prove every tour: Tour {
-    if tour.walks(floor.cells) and tour.cells_of(floor.cells) == route {
-      follows(tour, floor, options)
-    }
-  } by {
-    prove every at, cell in route { floor.cells[tour.order[at]] == cell }
-    prove every link in options.links { floor.is_used(link, tour) }
-  }
 }
 
 spec fn obeys(route: [Cell], options: Options) -> Bool {
