@@ -143,15 +143,12 @@ spec fn splits(tour: Tour, area: [Bool], door: Int) -> Bool {
     and 0 <= door < area.size
     and not area[door]
     and every cell in 0..area.size {
-      if cell != door {
-        area[cell]
-          == area[
-            tour.order[if tour.places[cell] < tour.places[door] { 0 } else { tour.size() - 1 }]
-          ]
-      }
+      end = if tour.places[cell] < tour.places[door] { 0 } else { tour.size() - 1 }
+      cell == door or area[cell] == area[tour.order[end]]
     }
 }
 
+// What lies behind each door is one end of the tour, so the room is what's left in the middle.
 proof fn stretch_between(
   tour: Tour,
   room: [Int],

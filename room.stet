@@ -4,6 +4,7 @@
 // biconnected components.
 import cost
 import random { Rng }
+import ./cell { Cell }
 import ./checkerboard
 import ./doors
 import ./floor { Floor }
@@ -104,14 +105,7 @@ fn Room.check_way_out(self, floor: Floor) fails Refusal {
     prove every tour: Tour {
       not (floor.allows(tour) and tour.crosses(@cells, @entry, @exit))
     } by {
-      stays_near(tour, chain)
-      prove every from in 0..tour.size() {
-        every to in from..tour.size() {
-          if tour.is_stretch(@cells, from, to) { @cells.size <= to - from + 1 }
-        }
-      } by {
-        pigeonhole_in_range(@cells, cell => tour.places.get(cell) else 0, from, to + 1)
-      }
+      takes_no_shortcut(tour, self, chain)
     }
 
     on_chain = Set.of(chain)
@@ -133,21 +127,7 @@ fn Room.check_colors(self, floor: Floor) {
       checkerboard.counts_fit(cells, entry, exit)
     }
   } by {
-    prove every from in 0..tour.size() {
-      every to in from..tour.size() {
-        if tour.is_stretch(@cells, from, to) {
-          checkerboard.counts_fit(cells, floor.cells[tour.order[from]], floor.cells[tour.order[to]])
-        }
-      }
-    } by {
-      stretch_is_path(tour, floor.cells, @cells, cells, from, to)
-      checkerboard.refuses_no_route(
-        tour.cells_of(floor.cells)[from..to + 1],
-        cells,
-        floor.cells[tour.order[from]],
-        floor.cells[tour.order[to]],
-      )
-    }
+    colors_fit(tour, floor, self, cells)
   }
 
   checkerboard.check(cells, entry, exit)
@@ -205,4 +185,41 @@ fn split_at_doors(floor: Floor, root: Int) -> List<List<Int>> {
   }
 
   parts
+}
+
+// The stretch that covers a room is a path, so the room's colors pass the test for one.
+proof fn colors_fit(tour: Tour, floor: Floor, room: Room, cells: [Cell]) {
+  require tour.walks(floor.cells), tour.crosses(room.cells, room.entry, room.exit)
+  require cells.size == room.cells.size
+  require every at, cell in room.cells { floor.cells.get(cell) == cells[at] }
+
+  spec route = tour.cells_of(floor.cells)
+  claim every from in 0..tour.size() {
+    every to in from..tour.size() {
+      if tour.is_stretch(room.cells, from, to) {
+        checkerboard.counts_fit(cells, route[from], route[to])
+      }
+    }
+  } by {
+    stretch_is_path(tour, floor.cells, room.cells, cells, from, to)
+    checkerboard.refuses_no_route(route[from..to + 1], cells, route[from], route[to])
+  }
+}
+
+// A room's entry and exit are too far apart in a tour for a shorter chain of its steps to join
+// them.
+proof fn takes_no_shortcut(tour: Tour, room: Room, chain: [Int]) {
+  require tour.crosses(room.cells, room.entry, room.exit)
+  require chain.size >= 1, chain.first() == room.entry, chain.last() == room.exit
+  require every at in 1..chain.size { tour.joins(chain[at], chain[at - 1]) }
+  claim chain.size >= room.cells.size
+
+  stays_near(tour, chain)
+  prove every from in 0..tour.size() {
+    every to in from..tour.size() {
+      if tour.is_stretch(room.cells, from, to) { room.cells.size <= to - from + 1 }
+    }
+  } by {
+    pigeonhole_in_range(room.cells, cell => tour.places.get(cell) else 0, from, to + 1)
+  }
 }

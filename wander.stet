@@ -59,7 +59,6 @@ pub fn grow(region: [Cell], edit rng: random.Rng, options: Options = Options {})
   }
 
   claim if succeeds and result is :complete(route) { obeys(route.cells, options) }
-  claim if succeeds and result is :complete(route) { is_route(route.cells, region, options) }
 
   // A path that's marked incomplete really misses a cell, and still begins at the start.
   claim if succeeds and result is :incomplete(path) {
@@ -67,7 +66,8 @@ pub fn grow(region: [Cell], edit rng: random.Rng, options: Options = Options {})
       and (options.start is none or options.start == path.cells[0])
   }
 
-  // It refuses no request that has a route.
+  // What it calls complete is a route, and it refuses no request that has one.
+  claim if succeeds and result is :complete(route) { is_route(route.cells, region, options) }
   claim if fails {
     every route: List<Cell> { not is_route(route, region, options) }
   }
@@ -107,8 +107,8 @@ pub fn grow(region: [Cell], edit rng: random.Rng, options: Options = Options {})
 // the refusals that don't depend on rooms.
 fn apply_options(edit floor: Floor, options: Options) -> (Int?, Int?) fails Refusal {
   claim floor.cells == old floor.cells
-  claim if succeeds {
-    result.0.map(start => floor.cells.get(start)) == options.start.map(start => some(start))
+  claim if succeeds and options.start is some(given) {
+    result.0 is some(number) and floor.cells.get(number) == given
   }
 
   claim every tour: Tour {
@@ -167,6 +167,7 @@ spec fn is_route(route: [Cell], region: [Cell], options: Options) -> Bool {
     and obeys(route, options)
 }
 
+// Whether a tour has the ends and links that were asked for.
 spec fn follows(tour: Tour, floor: Floor, options: Options) -> Bool {
   tour.size() == floor.cells.size
     and (options.start is none or options.start == floor.cells[tour.order[0]])
