@@ -14,6 +14,18 @@ fn run(name: Str, region: [Cell], options: Options, is_possible: Bool = true) {
   if (outcome is :complete(_)) != is_possible { fail WrongOutcome { name } }
 }
 
+fn run_refused(name: Str, region: [Cell], words: Str) {
+  var rng = random.new(1)
+  began = Clock.monotonic()
+  _ = wander.grow(region, edit rng) catch refusal {
+    Console.print("{name}: refused {region.size} cells in {(Clock.monotonic() - began).ms()} ms")
+    if "{refusal}".starts_with(words) { return }
+    fail WrongOutcome { name }
+  }
+
+  fail WrongOutcome { name }
+}
+
 fn main() {
   size = side * side
   square = wander.rectangle(side, side)
@@ -39,4 +51,13 @@ fn main() {
   // These ends wall in a corner, which no rule notices, so all of the effort is spent.
   ends = Options { start: Cell(1, 0), end: Cell(0, 1) }
   run("no route", square.filter(cell => cell != Cell(side - 1, side - 1)), ends, false)
+
+  // Each tooth is a dead end, and they're dark and light by turns.
+  comb = wander.rectangle(size / 4 * 3, 2).filter(cell => cell.y == 0 or cell.x % 3 == 0)
+  run_refused("comb", comb, "the route has too few free ends")
+
+  // Halfway along is one block of 2 by 2, whose doors are at opposite corners.
+  half = wander.rectangle(size / 2, 1)
+  bend = half + half.map(cell => Cell(cell.x + size / 2 - 2, 1))
+  run_refused("corridor with a bend", bend, "no path from")
 }
