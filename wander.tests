@@ -367,6 +367,14 @@ test "a search that can't succeed stops, and gives the longest path that it foun
     and path.cells.size == 13
 }
 
+test "the longest path is given whichever move the effort runs out on" {
+  // The same search is cut short at each point, after it has had time to find its 13 cells.
+  for effort in 2000..3500 {
+    options = Options { start: Cell(3, 0), end: Cell(3, 1), effort }
+    expect outcome(rectangle(10, 2), options) is :incomplete(path) and path.cells.size == 13
+  }
+}
+
 test "a request that's drawn from a real route is never refused, and is solved" {
   var rng = random.new(each(0..4))
   for seed in 0..100 {
