@@ -21,13 +21,15 @@
 - Neither the order of a region's cells nor any repeats change the route. A link may be repeated too.
 - A region that's empty or in several pieces is refused. The start may equal the end only in a region
   of one cell.
-- A dead end is a cell, or a whole area, with just one way in. Links can make one.
+- A dead end is a cell, or a whole area, with just one way in. Links can make one, since a cell with
+  two links, or a given end with one, is no way in or out for its other neighbors.
 - Colors are also counted in each part of the region that lies between two one-cell doorways.
 - If several reasons apply, the first of these is given: the region's being empty or in pieces, the
   ends, the links, the whole region's colors, dead ends, and then each part's colors and links.
 - A request with no route that none of those reasons catches uses up its effort, and is incomplete.
 - A partial path begins at the start, if one was given. It needn't have the end or the links, and it
   isn't reshaped.
+- A complete route is stirred even if no twistiness is given, unless `reshaping_rounds` is 0.
 - Reshaping doesn't use up effort, and never leaves a route further from its twistiness than it began.
 - A twistiness is rounded to the nearest whole number of turns, with a half rounded up.
 - Routes are varied, but they aren't all equally likely.

@@ -75,22 +75,43 @@ two-wide passage that's hundreds of thousands long, or for a floor of 20 by 20 o
 fix half of the steps, scattered all over. bench/main.stet measures how often such requests are solved.
 
 ## What's proved
+These hold for every call that doesn't panic. That `grow` never panics is only tested.
 - Every path, whether it's complete, partial or cut from another, repeats no cell and steps only
   between neighbors. What `grow` returns stays inside the region.
-- A complete route visits every cell of the region.
+- A complete route visits every cell of the region. An incomplete path misses at least one, and
+  begins at the start if you gave one.
+- A request that has a route is never refused. For dead ends and for the parts between doorways, this
+  rests on a check that's described below. Which reason is given is only tested.
+- The search runs once, with the effort that you gave it, and gives up only when that's spent. It
+  ends, and its work is at most in proportion to that effort plus the number of cells and of parts.
+  The factors are loose (4,000 loop passes or so for a unit, and 52,000 for a cell), so this says
+  little about real time. It leaves out the checks before the search, and reshaping after it.
 - `turns` is the number of times that the path changes direction.
+- The number of turns that reshaping aims for is the nearest to your twistiness, with a half rounded
+  up. Getting there is only tested.
 - `cut` accepts exactly the lengths described above, and its pieces have those lengths and make up
   the whole path in order.
-- The checkerboard test never rejects cells that some path covers with the given ends. Choosing the
-  parts of a region that it's applied to is only tested.
+
+The compiler also checks that `grow` reads no clock and no random numbers but yours, so the same
+numbers give the same answer.
 
 ## What's checked on every call
-A complete route has the ends and links that you asked for. The check is proved right, and `grow`
-would panic rather than return a route that fails it. The search also tests that each move joins
-neighbors as it makes it, which the first proof above relies on.
+The code that plans and finds a route isn't proved right, so `grow` tests these, and would panic
+rather than give an answer that fails one.
+- A complete route has the ends and links that you asked for. The check is proved right.
+- Before a refusal for dead ends, or for one part's colors or links, the floor really has such dead
+  ends or such a part. These checks (doors.stet) are proved never to pass a false refusal.
+- Each move joins neighbors, and the sizes of the parts add up to the region's. The proofs above rely
+  on both.
 
 ## What's only tested
-- That a route is found when there is one, that refusals are true, and that plain checkerboard
-  counts and dead ends are always refused. These are compared with a search of every path, on all
-  shapes within 4 by 3, on all shapes and ends within 3 by 3, and on random 4 by 4 requests with links.
-- That the search stops, that a seed repeats its route, and that twistiness is reached or approached.
+- That a route is found when there is one. This is compared with a search of every path, on all shapes
+  within 4 by 3, on all shapes and ends within 3 by 3, and on random 4 by 4 requests with links.
+- That a request which is ruled out by colors, dead ends or links is always refused, that the reason's
+  cells and counts are true, and that reasons come in the order that NOTES.md gives. These are
+  compared with a plain model (reasons.tests) on the same requests, and on 6,000 random ones with
+  rooms, doorways and mistakes.
+- What each move costs in effort, and that a partial path is the longest that was found.
+- That reshaping stirs a route, reaches or approaches its twistiness, and never ends further from it.
+- That the order of the cells doesn't matter, and that large regions are solved or refused without a
+  panic (test/large.stet).
