@@ -98,10 +98,6 @@ pub proof fn stretch_is_path(
   spec route = tour.cells_of(cells)[from..to + 1]
   claim is_path(route) and is_permutation(route, part)
 
-  prove every at, cell in route {
-    stretch.has(tour.order[from + at]) and cell == cells[tour.order[from + at]]
-  }
-
   same_items_once(route, part)
 }
 
