@@ -83,9 +83,9 @@ These hold for every call that doesn't panic. That `grow` never panics is only t
 - A request that has a route is never refused. For dead ends and for the parts between doorways, this
   rests on a check that's described below. Which reason is given is only tested.
 - The search runs once, with the effort that you gave it, and gives up only when that's spent. It
-  ends, and its work is at most in proportion to that effort plus the number of cells and of parts.
-  The factors are loose (4,000 loop passes or so for a unit, and 52,000 for a cell), so this says
-  little about real time. It leaves out the checks before the search, and reshaping after it.
+  ends, and the cells that it places, moves or floods come to at most 40 for each unit of effort, plus
+  about 500 for each cell of the region. That's a count kept beside those operations, and not a time.
+  It leaves out the checks before the search, and reshaping after it.
 - `turns` is the number of times that the path changes direction.
 - The number of turns that reshaping aims for is the nearest to your twistiness, with a half rounded
   up. Getting there is only tested.

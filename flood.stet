@@ -1,9 +1,13 @@
 // A breadth-first search that can be run again and again, at a cost that depends only on how far
 // it spreads.
-import cost
 import ./floor { Floor }
+import ./work { Work }
 
-pub type Flood { distances: List<Int?>, pub readonly reached: List<Int> = [] }
+pub type Flood {
+  distances: List<Int?>,
+  pub readonly reached: List<Int> = [],
+  pub readonly work: ProofOnly<Work> = proof_only(Work {}),  // Over all of its floods.
+}
 
 // The number of cells that it has room for.
 pub spec fn Flood.size(self) -> Int { @distances.size }
@@ -19,29 +23,32 @@ pub fn Flood.spread(
   source: Int,
   is_goal: fn(Int, Int) -> Bool,
 ) -> Int? {
-  claim cost.steps() <= old @reached.size + 50 * @reached.size
   claim @reached.size <= @size() and @size() == (old self).size()
+  claim @work.cells == old @work.cells + @reached.size
 
   for cell in @reached { @distances[cell] = none }
   @reached.clear()
   @reached.push(source)
   @distances[source] = 0
+  @work = proof_only(@work.plus(1))
 
   var next = 0
   while next < @reached.size {
     invariant @reached.size + @distances.count(distance => distance is none) <= @distances.size
+    invariant @work.cells == old @work.cells + @reached.size
     decreases @distances.size - next
-    invariant next <= @reached.size and cost.steps() <= old @reached.size + 40 * next + 5
 
     cell = @reached[next]
     distance = @distances[cell] else panic("a cell that was reached has a distance")
     if is_goal(cell, distance) { return cell }
     for neighbor in floor.neighbors(cell) {
       invariant @reached.size + @distances.count(each => each is none) <= @distances.size
+      invariant @work.cells == old @work.cells + @reached.size
 
       if is_inside[neighbor] and @distances[neighbor] is none {
         @distances[neighbor] = distance + 1
         @reached.push(neighbor)
+        @work = proof_only(@work.plus(1))
       }
     }
 

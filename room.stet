@@ -2,7 +2,6 @@
 // of the floor, so a route that has passed one can't come back, and covers a room at a time. Each
 // step along a narrow corridor is a room of two cells. In graph theory these are cut vertices and
 // biconnected components.
-import cost
 import random { Rng }
 import ./cell { Cell }
 import ./checkerboard
@@ -64,13 +63,12 @@ pub fn rooms_in_order(floor: Floor, start: Int?, end: Int?, edit rng: Rng) -> Li
 pub fn Room.way_out(self, floor: Floor) -> List<Int> {
   claim result.last() == @exit
   claim every at in 1..result.size { floor.must_step(result[at], result[at - 1]) }
-  claim cost.steps() <= 20 * @cells.size + 20
 
   exit = @exit else return []
   var chain: List<Int> = [exit]
   var next = floor.linked_to(exit).first_where(cell => @cells.has(cell)).map(cell => Int(cell))
   while next is some(cell) {
-    invariant chain.size <= @cells.size + 1 and cost.steps() <= 4 * @cells.size + 10 * chain.size
+    invariant chain.size <= @cells.size + 1
     invariant if next is some(linked) { floor.must_step(chain[chain.size - 1], linked) }
     invariant every at in 1..chain.size { floor.must_step(chain[at - 1], chain[at]) }
     decreases @cells.size + 1 - chain.size

@@ -7,12 +7,12 @@
 //
 // Required links are never undone: the tip follows one as soon as it gets to it, and no bite
 // breaks one.
-import cost
 import random { Rng }
 import ./floor { Floor }
 import ./flood { Flood }
 import ./room { Room }
 import ./trail { Trail }
+import ./work { Work }
 
 // A step costs one unit of effort, and these take about as long as a step.
 const moved_cells_per_unit = 32
@@ -35,19 +35,21 @@ type Search {
   claim every method { @effort_left <= old @effort_left }
 
 // The last move can cost more than was left, so `effort_left` may be below zero.
-pub data Attempt { trail: Trail, effort_left: Int }
+pub data Attempt { trail: Trail, effort_left: Int, work: ProofOnly<Work> }
 
 // Returns a trail that covers the rooms, or else the longest that was found when effort ran out.
 pub fn cover(floor: Floor, rooms: [Room], effort: Size, edit rng: Rng) -> Attempt {
   // Each room shares one cell with the room before it.
   require rooms.size >= 1 and rooms.sum(room => room.cells.size - 1) == floor.size() - 1
+  require rooms.all(room => room.cells.size >= 1)
   proved require every at in 1..rooms.size { rooms[at].entry is not none }
   claim result.trail.floor.cells == floor.cells
   claim if rooms[0].entry is some(start) { result.trail.order.first() == start }
   claim result.trail.order.size == floor.cells.size or result.effort_left <= 0
 
   // Effort limits the work, apart from setting up and from finishing the last move.
-  claim cost.steps() <= steps_per_unit * (effort + 13 * (floor.cells.size + rooms.size))
+  claim terminates
+  claim result.work.cells <= work_per_unit * effort + 500 * (floor.cells.size + 1)
 
   var search = Search {
     trail: Trail(floor),
@@ -57,38 +59,31 @@ pub fn cover(floor: Floor, rooms: [Room], effort: Size, edit rng: Rng) -> Attemp
 
   var flood = Flood(floor)
   for at, room in rooms {
-    invariant if at == 0 { search.trail.order.size == 0 }
+    invariant (at == 0) == (search.trail.order.size == 0)
     invariant if at > 0 and rooms[0].entry is some(start) { search.head() == start }
     invariant if at > 0 {
       search.trail.order.size > rooms[..at].sum(each => each.cells.size - 1)
     }
 
     invariant flood.size() == floor.cells.size and search.effort_left >= -12 * search.dearest_move()
-    invariant cost.steps()
-      <= steps_per_unit * effort
-        - search.credit_with(flood)
-        + 50 * rooms[..at].sum(each => each.cells.size - 1)
-        + 300 * at
-        + (if at == 0 { 5 } else { 8 }) * floor.cells.size
-        + 10
+    invariant search.budget_with(flood)
+      <= work_per_unit * effort + if at == 0 { 0 } else { floor.cells.size + 1 }
 
     search.cover_room(room, edit flood, edit rng)
     if search.trail.size() < search.full_size { break }
   }
 
-  Attempt { trail: search.trail, effort_left: search.effort_left }
+  spec work = search.trail.work.plus(flood.work.cells)
+  Attempt { trail: search.trail, effort_left: search.effort_left, work: proof_only(work) }
 }
 
-// A unit of effort pays for at most this many of the prover's steps, which are about one pass of a
-// loop each. It's generous, since the prover allows 64 for each random number.
-const steps_per_unit = 4000
+// A unit of effort pays for at most this many cells to be placed, moved or flooded.
+const work_per_unit = 40
 
-// The steps that are paid for and not yet taken. A cell on the trail has paid ahead for being taken
-// off again.
-spec fn Search.credit(self) -> Int { steps_per_unit * @effort_left + 20 * @trail.order.size }
+// The work that's been done on the trail, and that the remaining effort could pay for.
+spec fn Search.budget(self) -> Int { @trail.work.cells + work_per_unit * @effort_left }
 
-// A cell in the flood has paid ahead too, for being cleared.
-spec fn Search.credit_with(self, flood: Flood) -> Int { @credit() + flood.reached.size }
+spec fn Search.budget_with(self, flood: Flood) -> Int { @budget() + flood.work.cells }
 
 // No bite or flood costs more effort than this.
 spec fn Search.dearest_move(self) -> Int { @trail.floor.cells.size + 1 }
@@ -108,12 +103,11 @@ fn Search.cover_room(edit self, room: Room, edit flood: Flood, edit rng: Rng) {
   claim flood.size() == (old flood).size()
   claim @effort_left >= min(old @effort_left, -12 * @dearest_move())
 
-  claim cost.steps()
-    <= (old self).credit_with(old flood)
-      - @credit_with(flood)
-      + 50 * room.cells.size
-      + 200
-      + if room.entry is none and room.exit is not none { 3 * @trail.order.size } else { 0 }
+  // The first cell is free of charge, and so is turning the trail round.
+  claim @budget_with(flood)
+    <= (old self).budget_with(old flood)
+      + Int(old @trail.order.size == 0)
+      + if room.entry is none { @trail.order.size } else { 0 }
 
   // It's easier to grow from a given cell than to one, so a room with just an exit goes backward.
   is_backward = room.entry is none and room.exit is not none
@@ -143,14 +137,12 @@ fn Search.fill(edit self, edit flood: Flood, edit rng: Rng) {
   claim @effort_left >= min(old @effort_left, -12 * @dearest_move())
 
   claim @keeps_head_of(old self)
-  claim cost.steps() <= (old self).credit_with(old flood) - @credit_with(flood) + 10
+  claim @budget_with(flood) <= (old self).budget_with(old flood)
 
   var longest = List<Int>(), setbacks = 0
   while @trail.size() < @full_size and @effort_left > 0 {
     decreases @effort_left
-
-    invariant cost.steps() + 30 * longest.size
-      <= (old self).credit_with(old flood) - @credit_with(flood) + 5
+    invariant @budget_with(flood) <= (old self).budget_with(old flood) - longest.size
     invariant @keeps_head_of(old self)
     invariant if not @is_head_free
         and (old self).head() is some(head)
@@ -175,12 +167,7 @@ fn Search.fill(edit self, edit flood: Flood, edit rng: Rng) {
   }
 
   if @trail.size() - @first_place < longest.size {
-    while @trail.size() > @first_place {
-      invariant cost.steps() + 30 * longest.size
-        <= (old self).credit_with(old flood) - @credit_with(flood) + 7
-
-      @trail.step_back()
-    }
+    while @trail.size() > @first_place { @trail.step_back() }
 
     for cell in longest { @trail.step_to(cell) }
   }
@@ -205,8 +192,6 @@ fn Search.required_step(self) -> Int? {
 
 // Picks the free neighbor with the fewest ways out, since that's the likeliest to be cut off.
 fn Search.best_step(self, edit rng: Rng) -> Int? {
-  claim cost.steps() <= 300
-
   var best: Int? = none, best_score = Int.max_value()
   for cell in @trail.floor.neighbors(@trail.tip()) {
     if not @can_enter(cell) { continue }
@@ -225,13 +210,11 @@ fn Search.bite_toward_free_cell(edit self, edit flood: Flood, edit rng: Rng) -> 
   claim @effort_left >= min(old @effort_left, 0) - @dearest_move()
 
   claim @keeps_head_of(old self)
-  claim cost.steps() <= (old self).credit_with(old flood) - @credit_with(flood) + 500
+  claim @budget_with(flood) <= (old self).budget_with(old flood) + 2
 
   distance = @aim_at_free_cell(edit flood) else return false
   var came_from: Int? = none
   for _ in 0..8 * distance + 16 {
-    invariant cost.steps() <= (old self).credit_with(old flood) - @credit_with(flood) + 150
-
     if @effort_left <= 0 { break }
     tip = @trail.tip()
     @bite(@best_bite(flood, came_from, edit rng) else return false)
@@ -246,7 +229,7 @@ fn Search.bite_toward_free_cell(edit self, edit flood: Flood, edit rng: Rng) -> 
 // from the tip. A bite never changes the tip's color on a checkerboard, so that distance is odd.
 fn Search.aim_at_free_cell(edit self, edit flood: Flood) -> Int? {
   claim flood.size() == (old flood).size() and @effort_left >= old @effort_left - flood.size()
-  claim cost.steps() <= (old self).credit_with(old flood) - @credit_with(flood) + 140
+  claim @budget_with(flood) <= (old self).budget_with(old flood) + 2
 
   floor = @trail.floor
   found = flood.spread(floor, @is_in_room, @trail.tip(), (cell, distance) => {
@@ -267,7 +250,6 @@ fn Search.aim_at_free_cell(edit self, edit flood: Flood) -> Int? {
 // flood's source, and avoids undoing the last bite.
 fn Search.best_bite(self, flood: Flood, came_from: Int?, edit rng: Rng) -> Int? {
   claim result != 0
-  claim cost.steps() <= 300
 
   var best: Int? = none, best_score = Int.max_value()
   for neighbor in @trail.floor.neighbors(@trail.tip()) {
@@ -292,7 +274,7 @@ fn Search.place_after_bite(self, neighbor: Int) -> Int? {
 }
 
 fn Search.bite(edit self, place: Int) {
-  claim cost.steps() <= 100 * (old @effort_left - @effort_left)
+  claim @budget() <= (old self).budget()
 
   @effort_left -= 1 + (@trail.size() - place) / moved_cells_per_unit
   @trail.reverse(place, @trail.size())
@@ -302,7 +284,7 @@ fn Search.bite(edit self, place: Int) {
 fn Search.back_up(edit self, setbacks: Int, edit rng: Rng) {
   claim @effort_left >= old @effort_left - 8 * @dearest_move()
   claim @keeps_head_of(old self)
-  claim cost.steps() <= (old self).credit() - @credit() + 1500
+  claim @budget() <= (old self).budget() + 7
 
   // The chance of giving up k cells or more is about 1/k, so small and large tries cost alike.
   count = min(4 * setbacks / rng.between(1, 4 * setbacks), @trail.size() - 1 - @first_place)
@@ -311,22 +293,20 @@ fn Search.back_up(edit self, setbacks: Int, edit rng: Rng) {
   if @is_head_free and rng.below(2) == 0 { @bite(0) }
   for given_up in 0..count {
     invariant @keeps_head_of(old self) and @trail.order.size == old @trail.order.size - given_up
-    invariant cost.steps() <= (old self).credit() - @credit() + 140
 
     @trail.step_back()
   }
 
   while @required_step() is not none and @trail.size() > @first_place + 1 {
     invariant @keeps_head_of(old self)
-    invariant cost.steps() <= (old self).credit() - @credit() + 140
 
     @trail.step_back()
   }
 
   for moves in 0..rng.below(8) {
     invariant @keeps_head_of(old self)
-    invariant cost.steps() <= (old self).credit() - @credit() + 250 + 130 * moves
     invariant @effort_left >= old @effort_left - (moves + 1) * @dearest_move()
+    invariant @budget() <= (old self).budget() + moves
 
     if @trail.size() < @full_size { @move_at_random(edit rng) }
   }
@@ -336,7 +316,7 @@ fn Search.back_up(edit self, setbacks: Int, edit rng: Rng) {
 fn Search.move_at_random(edit self, edit rng: Rng) {
   claim @effort_left >= old @effort_left - @dearest_move()
   claim @keeps_head_of(old self)
-  claim cost.steps() <= (old self).credit() - @credit() + 120
+  claim @budget() <= (old self).budget() + 1
 
   neighbors = @trail.floor.neighbors(@trail.tip())
   cell = @required_step() else Int(neighbors[rng.below(neighbors.size)])

@@ -3,12 +3,18 @@
 import ./cell { Cell, are_neighbors }
 import ./floor { Floor }
 import ./path { Path }
+import ./work { Work }
 
 const unvisited = -1
 
 // `order` has the numbers of the visited cells from the head to the tip, and `places` has each
 // cell's index in `order`.
-pub type Trail { pub readonly floor: read Floor, pub readonly order: List<Int>, places: List<Int> }
+pub type Trail {
+  pub readonly floor: read Floor,
+  pub readonly order: List<Int>,
+  places: List<Int>,
+  pub readonly work: ProofOnly<Work> = proof_only(Work {}),
+}
   claim @order.size <= @places.size and @places.size == @floor.cells.size
   claim every at, cell in @order { 0 <= cell < @places.size and @places[cell] == at }
   claim every at in 1..@order.size {
@@ -45,6 +51,7 @@ pub fn Trail.step_to(edit self, cell: Int) {
 
   @places[cell] = @order.size
   @order.push(cell)
+  @work = proof_only(@work.plus(1))
   proof pigeonhole_in_range(@order, each => each, 0, @places.size)
 }
 
@@ -61,6 +68,7 @@ pub fn Trail.reverse(edit self, from: Int, to: Int) {
 
   @order[from..to].reverse()
   renumber(@order, edit @places, from, to)
+  @work = proof_only(@work.plus(to - from))
 }
 
 // Swaps the stretches `a..b` and `c..d`. In the grid, this closes `a..c` into a loop and splices it
@@ -71,6 +79,7 @@ pub fn Trail.exchange(edit self, a: Int, b: Int, c: Int, d: Int) {
 
   swap_stretches(edit @order, a, b, c, d)
   renumber(@order, edit @places, a, d)
+  @work = proof_only(@work.plus(d - a))
 }
 
 // The place that the cell now at `at` had before an exchange.
