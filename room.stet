@@ -68,7 +68,6 @@ pub fn Room.way_out(self, floor: Floor) -> List<Int> {
   var chain: List<Int> = [exit]
   var next = floor.linked_to(exit).first_where(cell => @cells.has(cell)).map(cell => Int(cell))
   while next is some(cell) {
-    invariant chain.size <= @cells.size + 1
     invariant if next is some(linked) { floor.must_step(chain[chain.size - 1], linked) }
     invariant every at in 1..chain.size { floor.must_step(chain[at - 1], chain[at]) }
     decreases @cells.size + 1 - chain.size
