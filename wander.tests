@@ -199,6 +199,15 @@ test "a route is found even if it has to begin with an unlikely step" {
   _ = route(rectangle(4, 4), Options { start: Cell(1, 2), links }, each(0..10))
 }
 
+test "a route is found even if the search begins at a cell where none ends" {
+  links = chain([Cell(0, 1), Cell(0, 2)]) + chain([Cell(2, 0), Cell(2, 1), Cell(2, 2)])
+  _ = route(cells_in("###\n#.#\n###\n###"), Options { links }, each(0..10))
+}
+
+test "a route is found even if the search sets off the wrong way along a passage" {
+  _ = route(rectangle(500, 2), Options { start: Cell(125, 0), end: Cell(375, 1) }, each(0..10))
+}
+
 test "random small requests get a route exactly if they have one" {
   var rng = random.new(each(0..8))
   for _ in 0..500 {
