@@ -402,6 +402,35 @@ test "a request that's drawn from a real route is never refused, and is solved" 
   }
 }
 
+// A hole and a few links leave the tip little room to bite its way out of a bad beginning.
+test "every seed solves a small floor with a hole, whichever of a route's ends and links it has" {
+  var rng = random.new(each(0..4))
+  for _ in 0..500 {
+    (width, height) = (rng.between(3, 4), 4)
+    hole = Cell(rng.between(1, width - 2), rng.between(1, height - 2))
+    region = rectangle(width, height).filter(cell => cell != hole)
+    known = route(region, Options { reshaping_rounds: 8 }, rng.below(1_000_000))
+    options = Options {
+      start: if rng.chance(0.2) { known.start() } else { none },
+      end: if rng.chance(0.2) { known.end() } else { none },
+      links: chain(known.cells).filter(_ => rng.chance(0.4)),
+      reshaping_rounds: 0,
+    }
+
+    for seed in 0..5 { _ = route(region, options, seed) }
+  }
+}
+
+test "every seed solves a long passage, wherever along it a route's ends are" {
+  var rng = random.new(each(0..4))
+  for _ in 0..10 {
+    region = rectangle(2 * rng.between(100, 250), rng.between(2, 4))
+    known = route(region, Options { start: rng.choice(region) }, rng.below(1_000_000))
+    options = Options { start: known.start(), end: known.end(), reshaping_rounds: 0 }
+    for seed in 0..3 { _ = route(region, options, seed) }
+  }
+}
+
 test "a region has to be in one piece" {
   expect outcome([]) fails :no_cells
   expect outcome(cells_in("#.\n.#")) fails Refusal.disconnected(Cell(0, 0), Cell(1, 1))
