@@ -70,9 +70,11 @@ An open square takes under 1 ms at 10 by 10, about 60 ms at 100 by 100, and abou
 1,000, or a minute if its twistiness is out of reach. At 100 by 100, any twistiness from about 5
 to 87 is within reach.
 
-The default effort often isn't enough for a cluttered floor of more than about 50,000 cells, for a
-two-wide passage that's hundreds of thousands long, or for a floor of 20 by 20 or more on which links
-fix half of the steps, scattered all over. bench/main.stet measures how often such requests are solved.
+The default effort often isn't enough for these. bench/main.stet measures the first two.
+- A cluttered floor of more than about 50,000 cells.
+- A floor of 20 by 20 or more on which links fix half of the steps, scattered all over.
+- A two-wide passage that's hundreds of thousands long, or just a few thousand if both ends are given
+  partway along it.
 
 ## What's proved
 These hold for every call that doesn't panic. That `grow` never panics is only tested.
@@ -107,6 +109,7 @@ rather than give an answer that fails one.
 ## What's only tested
 - That a route is found when there is one. This is compared with a search of every path, on all shapes
   within 4 by 3, on all shapes and ends within 3 by 3, and on random 4 by 4 requests with links.
+  Requests drawn from real routes, on small floors with a hole and in long passages, are solved too.
 - That a request which is ruled out by colors, dead ends or links is always refused, that the reason's
   cells and counts are true, and that reasons come in the order that NOTES.md gives. These are
   compared with a plain model (reasons.tests) on the same requests, and on 6,000 random ones with

@@ -3,13 +3,15 @@
 // The tip steps to a free neighbor whenever it has one. When it's stuck it bites: it joins an
 // earlier cell, and the loose portion is reversed, which moves the tip and gives up no cell. Bites
 // steer the tip toward a free cell. If they don't get it there, the search backs up, and it may
-// back up further the longer it has gone without progress.
+// back up further the longer it has gone without progress. If that gets nowhere either, it starts
+// the room over, since its first cell or its first steps may be what's wrong.
 //
 // Required links are never undone: the tip follows one as soon as it gets to it, and no bite
 // breaks one.
 import random { Rng }
 import ./floor { Floor }
 import ./flood { Flood }
+import ./progress { Progress }
 import ./room { Room }
 import ./trail { Trail }
 import ./work { Work }
@@ -121,7 +123,7 @@ fn Search.cover_room(edit self, room: Room, edit flood: Flood, edit rng: Rng) {
   @is_head_free = room.entry is none and room.exit is none
 
   for cell in room.cells { @is_in_room[cell] = true }
-  @fill(edit flood, edit rng)
+  @fill(room, edit flood, edit rng)
   for cell in room.cells { @is_in_room[cell] = false }
   if is_backward { @trail.reverse(0, @trail.size()) }
 }
@@ -131,7 +133,7 @@ fn any_possible_end(floor: Floor, room: Room, edit rng: Rng) -> Int {
     else panic("links form no loop, so each chain of them has ends")
 }
 
-fn Search.fill(edit self, edit flood: Flood, edit rng: Rng) {
+fn Search.fill(edit self, room: Room, edit flood: Flood, edit rng: Rng) {
   proved require flood.size() == @trail.floor.cells.size
   claim @trail.order.size >= @full_size or @effort_left <= 0
   claim @effort_left >= min(old @effort_left, -12 * @dearest_move())
@@ -139,7 +141,8 @@ fn Search.fill(edit self, edit flood: Flood, edit rng: Rng) {
   claim @keeps_head_of(old self)
   claim @budget_with(flood) <= (old self).budget_with(old flood)
 
-  var longest = List<Int>(), setbacks = 0
+  allowance = @effort_left
+  var longest = List<Int>(), progress = Progress(0)
   while @trail.size() < @full_size and @effort_left > 0 {
     decreases @effort_left
     invariant @budget_with(flood) <= (old self).budget_with(old flood) - longest.size
@@ -158,11 +161,16 @@ fn Search.fill(edit self, edit flood: Flood, edit rng: Rng) {
       if @trail.size() - @first_place > longest.size {
         longest = copy @trail.order[@first_place..]
         @effort_left -= longest.size / moved_cells_per_unit
-        setbacks = 0
       }
 
-      setbacks += 1
-      @back_up(setbacks, edit rng)
+      spent = allowance - @effort_left
+      progress.add_setback(@trail.size(), spent)
+      if progress.has_stalled(spent) {
+        @start_over(room, edit rng)
+        progress = Progress(spent)
+      } else {
+        @back_up(progress.setbacks, edit rng)
+      }
     }
   }
 
@@ -309,6 +317,19 @@ fn Search.back_up(edit self, setbacks: Int, edit rng: Rng) {
     invariant @budget() <= (old self).budget() + moves
 
     if @trail.size() < @full_size { @move_at_random(edit rng) }
+  }
+}
+
+// Gives up all of the room but its first cell, and chooses that afresh if it's free.
+fn Search.start_over(edit self, room: Room, edit rng: Rng) {
+  claim @keeps_head_of(old self)
+  claim @budget() <= (old self).budget() + 1
+
+  while @trail.size() > @first_place + 1 { @trail.step_back() }
+
+  if @is_head_free {
+    @trail.step_back()
+    @trail.step_to(any_possible_end(@trail.floor, room, edit rng))
   }
 }
 
