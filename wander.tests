@@ -48,6 +48,10 @@ test "the default effort is 5 million, and 1,000 for each cell" {
   expect default_effort(0) == 5_000_000 and default_effort(2000) == 7_000_000
 }
 
+test "the default effort stops at the most that can be asked for" {
+  expect default_effort(1 << 56) == 1 << 56
+}
+
 test "a route starts and ends where it's asked to" {
   start = each(none, some(Cell(0, 0)), some(Cell(3, 3)))
   end = each(none, some(Cell(1, 0)), some(Cell(7, 4)))
