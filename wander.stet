@@ -214,7 +214,11 @@ fn meets_options(route: Path, options: Options) -> Bool {
   unused.is_empty()
 }
 
-pub fn default_effort(cell_count: Size) -> Size { 5_000_000 + 1000 * cell_count }
+pub fn default_effort(cell_count: Size) -> Size {
+  claim never panics
+
+  5_000_000 + 1000 * cell_count
+}
 
 // Returns the cells of a rectangle whose top left corner is (0, 0), row by row.
 pub fn rectangle(width: Size, height: Size) -> List<Cell> {
