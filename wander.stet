@@ -214,10 +214,11 @@ fn meets_options(route: Path, options: Options) -> Bool {
   unused.is_empty()
 }
 
+// 5 million, and 1,000 for each cell, up to the most that `Options.effort` can hold.
 pub fn default_effort(cell_count: Size) -> Size {
   claim never panics
 
-  5_000_000 + 1000 * cell_count
+  Size(min(5_000_000 + 1000 * i128(cell_count), Size.largest()))
 }
 
 // Returns the cells of a rectangle whose top left corner is (0, 0), row by row.

@@ -49,7 +49,7 @@ test "the default effort is 5 million, and 1,000 for each cell" {
 }
 
 test "the default effort stops at the most that can be asked for" {
-  expect default_effort(1 << 56) == 1 << 56
+  expect default_effort(Size.largest()) == Size.largest()
 }
 
 test "a route starts and ends where it's asked to" {
