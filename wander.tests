@@ -446,3 +446,7 @@ test "a picture's columns are counted in characters" {
 }
 
 expect rectangle(0, 3).is_empty()
+
+test "a rectangle with no width is made at once, however tall it is" {
+  expect rectangle(0, Size.largest()).is_empty()
+}
