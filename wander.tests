@@ -450,3 +450,7 @@ expect rectangle(0, 3).is_empty()
 test "a rectangle with no width is made at once, however tall it is" {
   expect rectangle(0, Size.largest()).is_empty()
 }
+
+test "a rectangle with a side of 0 is empty, whatever its other side is" (side: Size) {
+  expect rectangle(0, side).is_empty() and rectangle(side, 0).is_empty()
+}
