@@ -223,12 +223,7 @@ pub fn default_effort(cell_count: Size) -> Size {
 
 // Returns the cells of a rectangle whose top left corner is (0, 0), row by row.
 pub fn rectangle(width: Size, height: Size) -> List<Cell> {
-  var cells = List<Cell>()
-  for y in 0..height {
-    for x in 0..width { cells.push(Cell { x, y }) }
-  }
-
-  cells
+  List.filled_by(width * height, at => Cell { x: at % width, y: at / width })
 }
 
 // Returns a cell for each `mark` in a picture, whose first character is at (0, 0).
