@@ -89,8 +89,9 @@ These hold for every call that doesn't panic. That `grow` never panics is only t
   about 500 for each cell of the region. That's a count kept beside those operations, and not a time.
   It leaves out the checks before the search, and reshaping after it.
 - `turns` is the number of times that the path changes direction.
-- The number of turns that reshaping aims for is the nearest to your twistiness, with a half rounded
-  up. Getting there is only tested.
+- Each complete route goes to reshaping, with your number of rounds, and with the number of turns
+  that's nearest to your twistiness, a half being rounded up. What reshaping does with those is only
+  tested.
 - `cut` accepts exactly the lengths described above, and its pieces have those lengths and make up
   the whole path in order.
 

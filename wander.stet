@@ -82,6 +82,12 @@ pub fn grow(region: [Cell], edit rng: random.Rng, options: Options = Options {})
     last search.cover returned attempt and attempt.effort_left <= 0
   }
 
+  // A complete route has been reshaped for the rounds, and toward the twistiness, that were given.
+  claim if succeeds and result is :complete(_) { reshape.reshape returned _ }
+  claim before reshape.reshape(grown, goal, rounds, _) {
+    rounds == options.reshaping_rounds and aims_for(goal, options.twistiness, grown.order.size)
+  }
+
   var floor = Floor(region)
   prove every route: List<Cell> {
     if is_route(route, region, options) {
@@ -145,12 +151,7 @@ fn apply_options(edit floor: Floor, options: Options) -> (Int?, Int?) fails Refu
 fn Options.goal(self, cell_count: Size) -> reshape.Goal {
   claim result.free_ends.has(:head) == (@start is none)
   claim result.free_ends.has(:tip) == (@end is none)
-  claim (result.turns is none) == (@twistiness is none)
-
-  // The goal is less than half a turn below the exact share, and at most half a turn above it.
-  claim if @twistiness is some(percent) and result.turns is some(turns) and cell_count >= 2 {
-    -50 < 100 * turns - percent * (cell_count - 2) <= 50
-  }
+  claim aims_for(result, @twistiness, cell_count)
 
   var free_ends = List<End>()
   if @start is none { free_ends.push(:head) }
@@ -158,6 +159,12 @@ fn Options.goal(self, cell_count: Size) -> reshape.Goal {
 
   inner_cells = max(cell_count - 2, 0)
   reshape.Goal { turns: @twistiness.map(percent => (inner_cells * percent + 50) / 100), free_ends }
+}
+
+// The goal is less than half a turn below the exact share, and at most half a turn above it.
+spec fn aims_for(goal: reshape.Goal, twistiness: Percent?, cell_count: Int) -> Bool {
+  percent = twistiness else return goal.turns is none
+  goal.turns is some(turns) and -50 < 100 * turns - percent * max(cell_count - 2, 0) <= 50
 }
 
 // A route is a path over just the cells of the region, with the ends and links that were asked for.
