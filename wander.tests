@@ -327,6 +327,21 @@ test "stirring moves each end that's free" {
     and (ends.end is not none or ends_moved >= 10)
 }
 
+test "stirring moves the ends even where that means reversing a very long route" {
+  // Each end move on a ring spans all but one of its 604 cells.
+  ring = rectangle(301, 3).filter(cell => cell.y != 1 or cell.x % 300 == 0)
+  moved = List.filled_by(5, seed => seed).count(seed => {
+    route(ring, seed: seed) != route(ring, Options { reshaping_rounds: 0 }, seed)
+  })
+
+  expect moved >= 3
+}
+
+test "a route with free ends may start in either dead end" {
+  starts = List.filled_by(20, seed => route(rectangle(5, 1), seed: seed).start())
+  expect Set.of(starts) == Set.of([Cell(0, 0), Cell(4, 0)])
+}
+
 test "with no twistiness, about 55 to 60 cells in 100 are turns" {
   turns = List.filled_by(10, seed => route(rectangle(20, 20), seed: seed).turns).sum()
   expect 55 <= 100 * turns / (10 * 398) <= 60
