@@ -5,6 +5,14 @@
   cells are neighbors when they share a side. There are no hexagons, and no walls between neighbors.
 - **May a cut fall on a required link?** SPEC.md doesn't say. It may: links bind the route, and the
   caller's lengths alone say where it's cut.
+- **Do the given ends make dead ends?** They don't, unless they have links. So ends at (1, 0) and
+  (0, 1) aren't refused for walling in the corner (0, 0). Nor are (1, 0) and (1, 3) on a floor of 3 by
+  4, though the start can lead into only one of the corners beside it. Such a request uses up its
+  effort, and is incomplete. The alternative is to look for dead ends again with the given ends taken
+  out, and to add a reason for that.
+- **Do floors with many scattered links have to be solved?** Large ones often end as incomplete, which
+  SPEC.md allows (README.md has the sizes). The alternative is a search that works out which steps
+  the links force.
 
 ## Rules that must always hold
 1. A path never repeats a cell, never leaves my region and steps only between neighbors, whether or

@@ -68,7 +68,8 @@ is at least 1 and they add up to the whole.
 ## How far it goes
 An open square takes under 1 ms at 10 by 10, about 60 ms at 100 by 100, and about 12 s at 1,000 by
 1,000, or a minute if its twistiness is out of reach. At 100 by 100, any twistiness from about 5
-to 87 is within reach.
+to 87 is within reach. With both ends given, on a floor with holes, reshaping can't always turn one
+route into another, so a new seed may reach a twistiness that more rounds don't.
 
 The default effort often isn't enough for these. bench/main.stet measures the first two.
 - A cluttered floor of more than about 50,000 cells.
@@ -87,7 +88,8 @@ These hold for every call that doesn't panic. That `grow` never panics is only t
 - The search runs once, with the effort that you gave it, and gives up only when that's spent. It
   ends, and the cells that it places, moves or floods come to at most 40 for each unit of effort, plus
   about 500 for each cell of the region. That's a count kept beside those operations, and not a time.
-  It leaves out the checks before the search, and reshaping after it.
+  It leaves out the checks before the search, and reshaping after it. "Spent" is by the search's own
+  account: nothing proves that it charges only for work that it did.
 - `turns` is the number of times that the path changes direction.
 - Each complete route goes to reshaping, with your number of rounds, and with the number of turns
   that's nearest to your twistiness, a half being rounded up. What reshaping does with those is only
@@ -114,7 +116,8 @@ rather than give an answer that fails one.
 - That a request which is ruled out by colors, dead ends or links is always refused, that the reason's
   cells and counts are true, and that reasons come in the order that NOTES.md gives. These are
   compared with a plain model (reasons.tests) on the same requests, and on 6,000 random ones with
-  rooms, doorways and mistakes.
+  rooms, doorways and mistakes. The model knows only the package's own grounds for refusing, and some
+  ends or links leave no route without meeting any of those.
 - What each move costs in effort, and that a partial path is the longest that was found.
 - That reshaping stirs a route, reaches or approaches its twistiness, and never ends further from it.
 - That the order of the cells doesn't matter, and that large regions are solved or refused without a
