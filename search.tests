@@ -33,9 +33,9 @@ test "a flood costs a unit for each two cells that it reaches" {
 }
 
 test "a search gives up only when its effort is spent, and overspends by a few moves at most" {
-  // No route joins these two cells, which are side by side halfway along a passage.
-  (floor, effort) = (Floor(rectangle(200, 2)), each(0, 1, 700, 20_000))
+  // No route joins these two cells, which are three apart halfway along a wall.
+  (floor, effort) = (Floor(rectangle(134, 3)), each(0, 1, 700, 20_000))
   var rng = random.new(each(0..3))
-  attempt = cover(floor, rooms_in_order(floor, 100, 300, edit rng), effort, edit rng)
+  attempt = cover(floor, rooms_in_order(floor, 65, 68, edit rng), effort, edit rng)
   expect attempt.trail.size() < floor.size() and -2 * floor.size() <= attempt.effort_left <= 0
 }

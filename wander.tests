@@ -388,18 +388,21 @@ test "a route can be regrown around a part that's kept" {
 }
 
 test "a search that can't succeed stops, and gives the longest path that it found" {
-  // These ends are side by side halfway along a passage, so a path can only cover one side of them.
-  options = Options { start: Cell(3, 0), end: Cell(3, 1), effort: 5000 }
-  expect outcome(rectangle(10, 2), options, each(0..5)) is :incomplete(path)
-    and path.start() == Cell(3, 0)
-    and path.cells.size == 13
+  // No route joins these ends, though no reason rules them out. A path that saves the end for last
+  // can cover all but one of the other 17 cells.
+  (region, options) =
+    (rectangle(6, 3), Options { start: Cell(1, 0), end: Cell(4, 0), effort: 5000 })
+  expect not model.has_route(region, options)
+  expect outcome(region, options, each(0..5)) is :incomplete(path)
+    and path.start() == Cell(1, 0)
+    and path.cells.size == 16
 }
 
 test "the longest path is given whichever move the effort runs out on" {
-  // The same search is cut short at each point, after it has had time to find its 13 cells.
+  // The same search is cut short at each point, after it has had time to find its 16 cells.
   for effort in 2000..3500 {
-    options = Options { start: Cell(3, 0), end: Cell(3, 1), effort }
-    expect outcome(rectangle(10, 2), options) is :incomplete(path) and path.cells.size == 13
+    options = Options { start: Cell(1, 0), end: Cell(4, 0), effort }
+    expect outcome(rectangle(6, 3), options) is :incomplete(path) and path.cells.size == 16
   }
 }
 

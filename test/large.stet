@@ -48,9 +48,10 @@ fn main() {
   // Pillars of 2 by 2 leave aisles that are two cells wide.
   run("pillars", square.filter(cell => cell.x % 4 < 2 or cell.y % 4 < 2), Options {})
 
-  // These ends wall in a corner, which no rule notices, so all of the effort is spent.
-  ends = Options { start: Cell(1, 0), end: Cell(0, 1) }
-  run("no route", square.filter(cell => cell != Cell(side - 1, side - 1)), ends, false)
+  // A step through the corner would close these links into a loop. No rule notices that, so all of
+  // the effort is spent.
+  links: List<(Cell, Cell)> = [(Cell(1, 0), Cell(1, 1)), (Cell(1, 1), Cell(0, 1))]
+  run("no route", square, Options { start: Cell(side - 1, side - 1), end: middle, links }, false)
 
   // Each tooth is a dead end, and they're dark and light by turns.
   comb = wander.rectangle(size / 4 * 3, 2).filter(cell => cell.y == 0 or cell.x % 3 == 0)
