@@ -94,6 +94,22 @@ test "a region with three dead ends is refused, be they cells or whole rooms" {
   ])
 }
 
+const round_floor = """
+  ..####..
+  .######.
+  ########
+  ########
+  ########
+  ########
+  .######.
+  ..####..
+  """
+
+test "a start beside two cells that it leaves as dead ends is refused" {
+  expect reason(cells_in(round_floor), Options { start: Cell(2, 1), end: Cell(3, 3) })
+    == "the given ends leave dead ends, and no route can cover them all: (2, 0), (1, 1)"
+}
+
 test "a room's own colors can rule out a region" {
   expect reason(cells_in("###..\n.####"), Options { start: Cell(0, 0) })
     == "no path from (1, 0) to (2, 1) can cover 2 dark and 2 light checkerboard cells"
