@@ -4,7 +4,16 @@ import ./model { touch }
 import ./wander { Cell, ColorCounts, Options, Refusal }
 
 // The grounds for a refusal, in the order that they're given.
-pub type Ground = shape | ends | links | colors | dead_ends | part_colors | part_links
+pub type Ground =
+  | shape
+  | ends
+  | links
+  | colors
+  | dead_ends
+  | part_colors
+  | part_links
+  | pieces_left
+  | dead_ends_left
 
 // The region has no repeats.
 pub data Request { region: [Cell], options: Options }
@@ -16,12 +25,19 @@ pub fn Request.first_ground(self) -> Ground? {
 pub fn Request.is_reason(self, refusal: Refusal, ground: Ground) -> Bool {
   // Any cell of a dead end may stand for it.
   if refusal is :dead_ends(cells) and ground == :dead_ends {
-    open = @open_dead_ends()
-    return cells.size == open.size and open.all(area => cells.any(cell => area.has(cell)))
+    return names_each(cells, @open_dead_ends())
+  }
+
+  if refusal is :dead_ends_left_by_ends(cells) and ground == :dead_ends_left {
+    return names_each(cells, @dead_ends_of(@cells_left()))
   }
 
   // One part's links may be looked at before another's colors.
   @reasons(ground).has(refusal) or (ground == :part_colors and @reasons(:part_links).has(refusal))
+}
+
+fn names_each(cells: [Cell], areas: [List<Cell>]) -> Bool {
+  cells.size == areas.size and areas.all(area => cells.any(cell => area.has(cell)))
 }
 
 // Every true reason on one ground, given that no earlier ground has any.
@@ -35,6 +51,9 @@ fn Request.reasons(self, ground: Ground) -> List<Refusal> {
     :dead_ends => @dead_end_reasons()
     :part_colors => @parts().flat_map(part => part.color_reasons())
     :part_links => @parts().flat_map(part => @shortcut_reasons(part))
+    :pieces_left =>
+      pairs_apart(@pieces_of(@cells_left())).map(((a, b)) => Refusal.cut_off_by_ends(a, b))
+    :dead_ends_left => @dead_end_left_reasons()
   }
 }
 
@@ -86,6 +105,23 @@ fn Request.shortcut_reasons(self, part: Part) -> List<Refusal> {
     .map(((a, b)) => Refusal.cut_off_by_links(a, b))
 }
 
+fn Request.dead_end_left_reasons(self) -> List<Refusal> {
+  areas = @dead_ends_of(@cells_left())
+  if @can_serve(areas, [@options.start, @options.end]) { return [] }
+  [:dead_ends_left_by_ends(areas.map(area => area[0]))]
+}
+
+// Tries every way of giving each area one of these ends to itself. An end that's none is free.
+fn Request.can_serve(self, areas: [List<Cell>], ends: [Cell?]) -> Bool {
+  area = areas.first() else return true
+  any at in 0..ends.size {
+    (ends[at].map(end => area.any(cell => @can_step(end, cell))) else true)
+      and @can_serve(areas[1..], ends[..at] + ends[at + 1..])
+  }
+}
+
+fn Request.cells_left(self) -> List<Cell> { @region.filter(cell => not @given_ends().has(cell)) }
+
 fn Request.given_ends(self) -> List<Cell> { [@options.start, @options.end].filter_map(end => end) }
 
 fn Request.outsiders(self, cells: [Cell]) -> List<Refusal> {
@@ -110,12 +146,12 @@ fn Request.pieces_of(self, cells: [Cell]) -> List<List<Cell>> {
   pieces(cells, (a, b) => @can_step(a, b))
 }
 
-// A cell without which the region would fall into several sides.
+// A cell without which some cells would fall into several sides.
 data Door { cell: Cell, sides: List<List<Cell>> }
 
-fn Request.doors(self) -> List<Door> {
-  @region
-    .map(cell => Door { cell, sides: @pieces_of(@region.filter(other => other != cell)) })
+fn Request.doors_of(self, cells: [Cell]) -> List<Door> {
+  cells
+    .map(cell => Door { cell, sides: @pieces_of(cells.filter(other => other != cell)) })
     .filter(door => door.sides.size > 1)
 }
 
@@ -123,13 +159,15 @@ fn Door.parts(self, a: Cell, b: Cell) -> Bool {
   a != @cell and b != @cell and not @sides.any(side => side.has(a) and side.has(b))
 }
 
-// The smallest areas that have one way in, apart from those that hold a given end.
+// The smallest areas among these cells that have one way in from the rest of them.
+fn Request.dead_ends_of(self, cells: [Cell]) -> List<List<Cell>> {
+  doors = @doors_of(cells)
+  doors.flat_map(door => copy door.sides).filter(side => not doors.any(door => side.has(door.cell)))
+}
+
+// The region's dead ends, apart from those that hold a given end.
 fn Request.open_dead_ends(self) -> List<List<Cell>> {
-  doors = @doors()
-  doors
-    .flat_map(door => copy door.sides)
-    .filter(side => not doors.any(door => side.has(door.cell)))
-    .filter(side => not @given_ends().any(end => side.has(end)))
+  @dead_ends_of(@region).filter(area => not @given_ends().any(end => area.has(end)))
 }
 
 // Cells that a route has to cover in one stretch, and where it has to begin and end that.
@@ -137,7 +175,7 @@ data Part { cells: List<Cell>, entry: Cell?, exit: Cell? }
 
 // The parts between doors, each in every direction that a route could cross it.
 fn Request.parts(self) -> List<Part> {
-  doors = @doors()
+  doors = @doors_of(@region)
   var groups = Set<List<Cell>>()
   for a in @region {
     for b in @region.filter(other => @can_step(a, other)) {

@@ -15,6 +15,12 @@ pub type Refusal =
   // cell or an area that walls or links leave with one way in, and there are more of these than the
   // route has ends to spare.
   | dead_ends(List<Cell>)
+  // The last two are about what's left of the region once the given ends are taken out, so moving
+  // an end may cure them.
+  | cut_off_by_ends(Cell, Cell)  // Every way from one of these to the other is through a given end.
+  // A cell from each dead end that's left. Each needs an end of the route to itself, and a given
+  // end can serve only one that it steps straight into.
+  | dead_ends_left_by_ends(List<Cell>)
 
 // A path from `start` to `end` would have to cover this many cells of each color, and can't, since
 // it changes color at each step. A cell is dark if x + y is even. The counts are of the whole
@@ -37,10 +43,13 @@ Refusal is Shown {
         to = counts.end.map(cell => " to {cell}") else ""
         "no path{from}{to} can cover {counts.dark} dark and {counts.light} light checkerboard cells"
       }
-      :dead_ends(cells) => {
-        places = cells.map(cell => "{cell}").join(", ")
-        "the route has too few free ends to stop in every dead end: {places}"
-      }
+      :dead_ends(cells) =>
+        "the route has too few free ends to stop in every dead end: {listed(cells)}"
+      :cut_off_by_ends(a, b) => "the given ends cut {a} off from {b}"
+      :dead_ends_left_by_ends(cells) =>
+        "the given ends leave dead ends, and no route can cover them all: {listed(cells)}"
     }
   }
 }
+
+fn listed(cells: [Cell]) -> Text { cells.map(cell => "{cell}").join(", ") }

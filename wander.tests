@@ -110,6 +110,57 @@ test "a start beside two cells that it leaves as dead ends is refused" {
     == "the given ends leave dead ends, and no route can cover them all: (2, 0), (1, 1)"
 }
 
+test "an end can leave dead ends just as a start can" {
+  options = Options { start: Cell(3, 3), end: Cell(2, 1) }
+  expect outcome(cells_in(round_floor), options) fails Refusal.dead_ends_left_by_ends([
+    Cell(2, 0),
+    Cell(1, 1),
+  ])
+}
+
+test "the other end can serve one of those dead ends, if it's free or is put there" {
+  (region, start, seed) = (cells_in(round_floor), Cell(2, 1), each(0..5))
+  expect [Cell(2, 0), Cell(1, 1)].has(route(region, Options { start }, seed).end())
+  _ = route(region, Options { start, end: Cell(1, 1) }, seed)
+}
+
+test "176 of the round floor's 676 pairs of ends with suitable colors are refused" {
+  region = cells_in(round_floor)
+  var refused = 0
+  for start in region.filter(cell => (cell.x + cell.y) % 2 == 0) {
+    for end in region.filter(cell => (cell.x + cell.y) % 2 == 1) {
+      _ = route(region, Options { start, end, reshaping_rounds: 0 }) catch _ { refused += 1 }
+    }
+  }
+
+  expect refused == 176
+}
+
+test "every dead end that the ends leave is named, even one that could be served" {
+  corners: List<Cell> = [Cell(0, 0), Cell(2, 0), Cell(0, 3), Cell(2, 3)]
+  options = Options { start: Cell(1, 0), end: Cell(1, 3) }
+  expect outcome(rectangle(3, 4), options) fails Refusal.dead_ends_left_by_ends(corners)
+}
+
+test "ends that cut the floor apart are refused, but not those that leave one piece or none" {
+  passage = rectangle(6, 2)
+  expect outcome(passage, Options { start: Cell(2, 0), end: Cell(2, 1) }) fails :cut_off_by_ends(
+    Cell { x: 0 | 1, .. },
+    Cell { x: 3..=5, .. },
+  )
+
+  expect route(passage, Options { start: Cell(0, 0), end: Cell(0, 1) }).turns == 2
+  _ = route(rectangle(2, 1), Options { start: Cell(0, 0), end: Cell(1, 0) })
+}
+
+test "ends that wall in a corner are refused with no effort, unless the colors refuse them first" {
+  options = Options { start: Cell(1, 0), end: Cell(0, 1), effort: 0 }
+  region = rectangle(300, 300).filter(cell => cell != Cell(299, 299))
+  expect outcome(region, options) fails :cut_off_by_ends(Cell { x: 0, y: 0 }, _)
+  expect reason(rectangle(4, 4), options)
+    == "no path from (1, 0) to (0, 1) can cover 8 dark and 8 light checkerboard cells"
+}
+
 test "a room's own colors can rule out a region" {
   expect reason(cells_in("###..\n.####"), Options { start: Cell(0, 0) })
     == "no path from (1, 0) to (2, 1) can cover 2 dark and 2 light checkerboard cells"
@@ -287,6 +338,24 @@ test "a careless request is refused for a true reason, and the first that applie
   }
 
   expect seen.has(none) and Ground.all.all(ground => seen.has(ground))
+}
+
+// Most careless requests are refused before it comes to what their ends leave.
+test "every choice of ends on a drawn floor is refused just if the model says so" {
+  var rng = random.new(each(0..4)), seen = Set<Ground?>()
+  for _ in 0..10 {
+    floor = rectangle(rng.between(3, 5), 4)
+    region = route(floor, seed: rng.below(1_000_000)).cells[rng.below(4)..]
+    links = chain(region).filter(_ => rng.chance(0.15))
+    ends = region.map(cell => some(cell)) + [none]
+    for start in ends {
+      for end in ends {
+        seen.add(expect_right_reason(region, Options { start, end, links }, 0))
+      }
+    }
+  }
+
+  expect seen.has(none) and seen.has(:pieces_left) and seen.has(:dead_ends_left)
 }
 
 // Random links seldom run from one door of a room to the other.
