@@ -5,11 +5,6 @@
   cells are neighbors when they share a side. There are no hexagons, and no walls between neighbors.
 - **May a cut fall on a required link?** SPEC.md doesn't say. It may: links bind the route, and the
   caller's lengths alone say where it's cut.
-- **Do the given ends make dead ends?** They don't, unless they have links. So ends at (1, 0) and
-  (0, 1) aren't refused for walling in the corner (0, 0). Nor are (1, 0) and (1, 3) on a floor of 3 by
-  4, though the start can lead into only one of the corners beside it. Such a request uses up its
-  effort, and is incomplete. The alternative is to look for dead ends again with the given ends taken
-  out, and to add a reason for that.
 - **Do floors with many scattered links have to be solved?** Large ones often end as incomplete, which
   SPEC.md allows (README.md has the sizes). The alternative is a search that works out which steps
   the links force.
@@ -20,7 +15,8 @@
 2. A route that's called complete visits every cell, starts and ends where I asked, and uses every
    link that I required. Anything less is marked incomplete.
 3. My region is refused only if it has no route, and the reason is true. One that's ruled out by
-   checkerboard counts or dead ends is always refused.
+   checkerboard counts, by dead ends, or by the dead ends or pieces that my ends leave is always
+   refused.
 4. The count of turns is the number of times that the path really changes direction.
 5. Cutting gives me paths of exactly the lengths that I chose, and no cell is lost or shared.
 6. The search stops when its effort is spent, and the same random numbers give me the same route.
@@ -32,8 +28,16 @@
 - A dead end is a cell, or a whole area, with just one way in. Links can make one, since a cell with
   two links, or a given end with one, is no way in or out for its other neighbors.
 - Colors are also counted in each part of the region that lies between two one-cell doorways.
+- The given ends are also taken out of the region, and what's left is looked at, with the same ways
+  closed by links. If nothing is left, there's nothing to refuse. These refusals need no effort, are
+  cases of their own, and say that the ends are the cause.
+  - If it's in several pieces, it's refused, naming two cells that are cut off from each other.
+  - Otherwise each of its dead ends needs an end of the route to itself. A free end can serve any
+    one. A given end can serve only one that it can step straight into, and the doorway isn't part
+    of it. If they can't all be served, it's refused, naming a cell from every one of them.
 - If several reasons apply, the first of these is given: the region's being empty or in pieces, the
-  ends, the links, the whole region's colors, dead ends, and then each part's colors and links.
+  ends' being outside it or the same, the links, the whole region's colors, dead ends, each part's
+  colors and links, and then the pieces and the dead ends that the given ends leave.
 - A request with no route that none of those reasons catches uses up its effort, and is incomplete.
 - A partial path begins at the start, if one was given. It needn't have the end or the links, and it
   isn't reshaped.

@@ -57,10 +57,12 @@ A region is any list of `Cell(x, y)`. `rectangle(width, height)` makes one, and 
 `grow` ends in one of three ways:
 - `:complete(route)`, with its `cells` in order and its count of `turns`.
 - `:incomplete(path)`, the longest path that it found before effort ran out. There may be no route,
-  or another seed or more effort may find one.
+  or another seed or more effort may find one. Some requests with no route meet no reason to refuse
+  them, such as a rectangle 6 by 3 from (1, 0) to (4, 0), and those are always incomplete.
 - It fails with a `Refusal`, when there's certainly no route. That's `:checkerboard` with the counts,
   `:dead_ends` with a cell from each, or another of the cases in refusal.stet. Each prints as a
-  sentence.
+  sentence. If it's `:cut_off_by_ends` or `:dead_ends_left_by_ends`, try moving an end: with the
+  given ends taken out, the region is in pieces, or has dead ends that no route can cover.
 
 `path.cut(lengths)` returns paths with those numbers of cells. It fails with `BadLengths` unless each
 is at least 1 and they add up to the whole.
@@ -84,7 +86,10 @@ These hold for every call that doesn't panic. That `grow` never panics is only t
 - A complete route visits every cell of the region. An incomplete path misses at least one, and
   begins at the start if you gave one.
 - A request that has a route is never refused. For dead ends and for the parts between doorways, this
-  rests on a check that's described below. Which reason is given is only tested.
+  rests on checks that are described below. Which reason is given is only tested.
+- When the ends are said to cut two cells off from each other, every way between those goes through a
+  given end. That's by the package's own list of the steps that walls and links leave open, which is
+  proved to hold every step of every route, and otherwise only tested.
 - The search runs once, with the effort that you gave it, and gives up only when that's spent. It
   ends, and the cells that it places, moves or floods come to at most 40 for each unit of effort, plus
   about 500 for each cell of the region. That's a count kept beside those operations, and not a time.
@@ -104,8 +109,9 @@ numbers give the same answer.
 The code that plans and finds a route isn't proved right, so `grow` tests these, and would panic
 rather than give an answer that fails one.
 - A complete route has the ends and links that you asked for. The check is proved right.
-- Before a refusal for dead ends, or for one part's colors or links, the floor really has such dead
-  ends or such a part. These checks (doors.stet) are proved never to pass a false refusal.
+- Before a refusal for dead ends, be they the floor's own or left by the given ends, or for one
+  part's colors or links, the floor really has such dead ends or such a part. These checks
+  (doors.stet) are proved never to let a request that has a route be refused.
 - Each move joins neighbors, and the sizes of the parts add up to the region's. The proofs above rely
   on both.
 
@@ -113,11 +119,12 @@ rather than give an answer that fails one.
 - That a route is found when there is one. This is compared with a search of every path, on all shapes
   within 4 by 3, on all shapes and ends within 3 by 3, and on random 4 by 4 requests with links.
   Requests drawn from real routes, on small floors with a hole and in long passages, are solved too.
-- That a request which is ruled out by colors, dead ends or links is always refused, that the reason's
-  cells and counts are true, and that reasons come in the order that NOTES.md gives. These are
-  compared with a plain model (reasons.tests) on the same requests, and on 6,000 random ones with
-  rooms, doorways and mistakes. The model knows only the package's own grounds for refusing, and some
-  ends or links leave no route without meeting any of those.
+- That a request which is ruled out by colors, dead ends, links or what its ends leave is always
+  refused, that the reason's cells and counts are true, and that reasons come in the order that
+  NOTES.md gives. These are compared with a plain model (reasons.tests) on the same requests, on 6,000
+  random ones with rooms, doorways and mistakes, and on all the ends of 40 drawn floors with links.
+  The model knows only the package's own grounds for refusing, and some ends or links leave no route
+  without meeting any of those.
 - What each move costs in effort, and that a partial path is the longest that was found.
 - That reshaping stirs a route, reaches or approaches its twistiness, and never ends further from it.
 - That the order of the cells doesn't matter, and that large regions are solved or refused without a

@@ -56,3 +56,21 @@ pub fn Adjacency.reached_from_first(self) -> List<Bool> {
   // allow(slow-guard): the list of starts has one item.
   @graph.reached([0])
 }
+
+// The same from any cell, by ways that avoid those that are flagged in `is_avoided`. Those stay
+// flagged.
+pub fn Adjacency.reached_from(self, source: Int, is_avoided: [Bool]) -> List<Bool> {
+  require is_avoided.size == @size(), 0 <= source < @size()
+  claim result.size == @size() and result[source]
+  claim every a in 0..result.size {
+    if is_avoided[a] { result[a] }
+  }
+
+  claim every a in 0..result.size {
+    every b in 0..result.size {
+      if result[a] and not is_avoided[a] and @joins(a, b) { result[b] }
+    }
+  }
+
+  @graph.extend_reached(copy is_avoided, [source])
+}

@@ -40,6 +40,59 @@ fn holds_an_end(floor: Floor, area: [Bool], start: Int?, end: Int?) -> Bool {
   false
 }
 
+// Whether these are separate areas that each have one way in, once the given ends are taken out.
+pub fn are_dead_ends_left(floor: Floor, areas: [List<Int>], start: Int?, end: Int?) -> Bool {
+  claim every tour: Tour {
+    if result and floor.allows(tour) and tour.has_ends(start, end) {
+      tour.serves_each(areas, start, end)
+    }
+  }
+
+  for at, cells in areas {
+    invariant every tour: Tour {
+      if floor.allows(tour) and tour.has_ends(start, end) {
+        tour.serves_each(areas[..at], start, end)
+      }
+    }
+
+    area = flags_for(cells, floor)
+    if areas[..at].any(other => other.any(cell => area[cell])) { return false }
+    if not is_dead_end_left(floor, cells, start, end) { return false }
+  }
+
+  true
+}
+
+fn is_dead_end_left(floor: Floor, cells: [Int], start: Int?, end: Int?) -> Bool {
+  claim every tour: Tour {
+    if result and floor.allows(tour) and tour.has_ends(start, end) {
+      tour.serves(cells, start, end)
+    }
+  }
+
+  area = flags_for(cells, floor)
+  given = [start, end].filter_map(cell => cell)
+  if given.any(cell => area[cell]) { return false }
+  for cell in cells {
+    door = floor.neighbors(cell).first_where(other => not area[other] and not given.has(other))
+      else continue
+
+    is_right = opens_only_on(floor, area, given + [Int(door)])
+    prove every tour: Tour {
+      if is_right and floor.allows(tour) and tour.has_ends(start, end) {
+        tour.serves(cells, start, end)
+      }
+    } by {
+      flag_stays(tour, area, Int(start is not none), tour.places[door])
+      flag_stays(tour, area, tour.places[door] + 1, tour.size() - Int(end is not none))
+    }
+
+    return is_right
+  }
+
+  false
+}
+
 // Whether a route has to cover `room` in one stretch between `entry` and `exit`, because the rest
 // of the floor lies behind those. `earlier` has the cells that are behind the entry.
 pub fn is_one_stretch(
@@ -99,24 +152,36 @@ fn has_one_door(floor: Floor, area: [Bool], door: Int) -> Bool {
     if result and floor.allows(tour) { splits(tour, area, door) }
   }
 
-  if area[door] { return false }
-  for cell, is_inside in area {
-    invariant every a in 0..cell {
-      every b in 0..area.size {
-        if area[a] and floor.may_step(a, b) { area[b] or b == door }
-      }
-    }
-
-    if is_inside and not floor.neighbors(cell).all(other => area[other] or other == door) {
-      return false
-    }
-  }
-
+  if area[door] or not opens_only_on(floor, area, [door]) { return false }
   prove every tour: Tour {
     if floor.allows(tour) { splits(tour, area, door) }
   } by {
     flag_stays(tour, area, 0, tour.places[door])
     flag_stays(tour, area, tour.places[door] + 1, tour.size())
+  }
+
+  true
+}
+
+// Whether every step out of an area is to one of these cells.
+fn opens_only_on(floor: Floor, area: [Bool], ways_out: [Int]) -> Bool {
+  require area.size == floor.size()
+  claim every a in 0..area.size {
+    every b in 0..area.size {
+      if result and area[a] and floor.may_step(a, b) { area[b] or ways_out.has(b) }
+    }
+  }
+
+  for cell, is_inside in area {
+    invariant every a in 0..cell {
+      every b in 0..area.size {
+        if area[a] and floor.may_step(a, b) { area[b] or ways_out.has(b) }
+      }
+    }
+
+    if is_inside and not floor.neighbors(cell).all(other => area[other] or ways_out.has(other)) {
+      return false
+    }
   }
 
   true

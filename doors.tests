@@ -23,3 +23,16 @@ test "a room is one stretch only if the rest of the floor lies behind its doors"
   // A route can pass through this cell from one side to the other, and not begin there.
   expect not is_one_stretch(floor, [2], none, 2, [], none, none)
 }
+
+test "dead ends that the given ends leave have to be separate, and have one way in each" {
+  // The cells are numbered 0 1 2 above 3 4 5.
+  floor = Floor(cells_in("###\n###"))
+  expect are_dead_ends_left(floor, [[0], [2]], 1, none)
+  expect are_dead_ends_left(floor, [[0, 3], [2]], none, 1)
+  expect not are_dead_ends_left(floor, [[0], [2]], none, none)
+  expect not are_dead_ends_left(floor, [[0], [0, 3]], 1, none)
+  expect not are_dead_ends_left(floor, [[0], [2], [4]], 1, none)
+
+  // A given end is no part of what's left.
+  expect not are_dead_ends_left(floor, [[0], [2]], 1, 2)
+}

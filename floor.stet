@@ -91,6 +91,11 @@ pub fn Floor.linked_to(self, cell: Int) -> [u32] { @links.of(cell) }
 
 pub fn Floor.are_linked(self, a: Int, b: Int) -> Bool { @linked_to(a).any(cell => cell == b) }
 
+// Flags the cells that are avoided, and those that steps around them lead to from `source`.
+pub fn Floor.reached_from(self, source: Int, is_avoided: [Bool]) -> List<Bool> {
+  @steps.reached_from(source, is_avoided)
+}
+
 // Whether a tour takes only the steps that a route may, and all of those that it has to.
 pub spec fn Floor.allows(self, tour: Tour) -> Bool {
   tour.walks(@cells) and every a: Int {

@@ -28,16 +28,16 @@ pub fn rooms_in_order(floor: Floor, start: Int?, end: Int?, edit rng: Rng) -> Li
     }
   }
 
-  dead_ends = find_dead_ends(floor)
+  dead_ends = find_dead_ends(floor, 0, [])
   open = dead_ends.filter(cells => not cells.any(cell => start == cell or end == cell))
   if open.size > Int(start is none) + Int(end is none) {
     if not doors.needs_three_ends(floor, open, start, end) { panic("the dead ends aren't real") }
-    fail :dead_ends(open.map(cells => floor.cells[cells[0]]).sorted_by(cell => (cell.y, cell.x)))
+    fail :dead_ends(one_cell_of_each(open, floor))
   }
 
   // Now there are two dead ends or none, so the rooms form a row.
   root = start else if open.is_empty() { 0 } else { open[rng.below(open.size)][0] }
-  parts = split_at_doors(floor, root).reversed()
+  parts = split_at_doors(floor, root, []).reversed()
   rooms = List.filled_by(parts.size, at => Room {
     cells: parts[at],
     entry: if at == 0 { start } else { parts[at][0] },
@@ -131,9 +131,10 @@ fn Room.check_colors(self, floor: Floor) {
 }
 
 // A dead end is a room with just one door, so a route has to start or end there. This returns the
-// cells of each, apart from its door.
-fn find_dead_ends(floor: Floor) -> List<List<Int>> {
-  parts = split_at_doors(floor, 0)
+// cells of each, apart from its door, for a floor without the cells in `taken_out`. What's left has
+// to be in one piece, and `root` is any cell of it.
+pub fn find_dead_ends(floor: Floor, root: Int, taken_out: [Int]) -> List<List<Int>> {
+  parts = split_at_doors(floor, root, taken_out)
   var room_counts = List.filled(floor.size(), 0)
   for cells in parts {
     for cell in cells { room_counts[cell] += 1 }
@@ -142,6 +143,11 @@ fn find_dead_ends(floor: Floor) -> List<List<Int>> {
   parts
     .filter(cells => cells.count(cell => room_counts[cell] > 1) == 1)
     .map(cells => cells.filter(cell => room_counts[cell] == 1).sorted())
+}
+
+// The cells that a refusal names for these dead ends, in reading order.
+pub fn one_cell_of_each(dead_ends: [List<Int>], floor: Floor) -> List<Cell> {
+  dead_ends.map(cells => floor.cells[cells[0]]).sorted_by(cell => (cell.y, cell.x))
 }
 
 // A cell on the depth-first search's stack.
@@ -154,13 +160,16 @@ data Visit {
 
 // Returns the cells of each room, by Hopcroft and Tarjan's search. A room comes after those that
 // lie beyond it as seen from `root`, and its first cell is the one that's nearest to `root`.
-fn split_at_doors(floor: Floor, root: Int) -> List<List<Int>> {
+fn split_at_doors(floor: Floor, root: Int, taken_out: [Int]) -> List<List<Int>> {
   if floor.size() == 1 { return [[root]] }
 
   var parts = List<List<Int>>(), pending: List<Int> = [root]
   var stack: List<Visit> = [Visit { cell: root, lowest: 0, pending_at: 0 }]
   var depths: List<Int?> = List.filled(floor.size(), none)
   depths[root] = 0
+
+  // A cell that's deeper than any other is neither entered nor a way back.
+  for cell in taken_out { depths[cell] = floor.size() }
 
   while stack.pop() is some(visit) {
     if floor.neighbors(visit.cell).get(visit.tried) is some(next) {

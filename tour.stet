@@ -22,6 +22,21 @@ pub spec fn Tour.has_ends(self, start: Int?, end: Int?) -> Bool {
   (start is none or start == @order.first()) and (end is none or end == @order.last())
 }
 
+// Whether it starts or stops in an area, once the given ends are taken off it.
+pub spec fn Tour.serves(self, area: [Int], start: Int?, end: Int?) -> Bool {
+  (@order.get(Int(start is not none)) is some(first) and area.has(first))
+    or (@order.get(@size() - 1 - Int(end is not none)) is some(last) and area.has(last))
+}
+
+// Whether it serves each of these areas, and no two of them share a cell.
+pub spec fn Tour.serves_each(self, areas: [List<Int>], start: Int?, end: Int?) -> Bool {
+  every at in 0..areas.size {
+    @serves(areas[at], start, end) and every before in 0..at {
+      every cell in areas[before] { not areas[at].has(cell) }
+    }
+  }
+}
+
 // Whether it's a path over these cells.
 pub spec fn Tour.walks(self, cells: [Cell]) -> Bool {
   @size() == cells.size and every a in 0..cells.size {

@@ -5,6 +5,7 @@ pub module
 import random
 import ./cell
 import ./checkerboard
+import ./ends
 import ./floor { Floor }
 import ./move { End }
 import ./path
@@ -99,6 +100,7 @@ pub fn grow(region: [Cell], edit rng: random.Rng, options: Options = Options {})
 
   (start, end) = apply_options(edit floor, options)
   rooms = room.rooms_in_order(floor, start, end, edit rng)
+  ends.check(floor, start, end)
   effort = options.effort else default_effort(floor.size())
   var trail = search.cover(floor, rooms, effort, edit rng).trail
   if trail.size() < floor.size() { return :incomplete(trail.path()) }

@@ -14,10 +14,10 @@ fn run(name: Str, region: [Cell], options: Options, is_possible: Bool = true) {
   if (outcome is :complete(_)) != is_possible { fail WrongOutcome { name } }
 }
 
-fn run_refused(name: Str, region: [Cell], words: Str) {
+fn run_refused(name: Str, region: [Cell], words: Str, options: Options = Options {}) {
   var rng = random.new(1)
   began = Clock.monotonic()
-  _ = wander.grow(region, edit rng) catch refusal {
+  _ = wander.grow(region, edit rng, options) catch refusal {
     Console.print("{name}: refused {region.size} cells in {(Clock.monotonic() - began).ms()} ms")
     if "{refusal}".starts_with(words) { return }
     fail WrongOutcome { name }
@@ -61,4 +61,11 @@ fn main() {
   half = wander.rectangle(size / 2, 1)
   bend = half + half.map(cell => Cell(cell.x + size / 2 - 2, 1))
   run_refused("corridor with a bend", bend, "no path from")
+
+  across = Options { start: Cell(size / 4, 0), end: Cell(size / 4, 1) }
+  run_refused("ends across a ladder", wander.rectangle(size / 2, 2), "the given ends cut", across)
+
+  // Each end is between two corners.
+  beside = Options { start: Cell(1, 0), end: Cell(1, size / 4 - 1) }
+  run_refused("ends beside corners", wander.rectangle(3, size / 4), "the given ends leave", beside)
 }
