@@ -171,15 +171,24 @@ fn split_at_doors(floor: Floor, root: Int, taken_out: [Int]) -> List<List<Int>> 
   // A cell that's deeper than any other is neither entered nor a way back.
   for cell in taken_out { depths[cell] = floor.size() }
 
-  while stack.pop() is some(visit) {
-    if floor.neighbors(visit.cell).get(visit.tried) is some(next) {
-      lowest = min(visit.lowest, depths[next] else visit.lowest)
-      stack.push(Visit { ..visit, tried: visit.tried + 1, lowest })
-      if depths[next] is none {
-        depths[next] = stack.size
-        stack.push(Visit { cell: next, lowest: stack.size, pending_at: pending.size })
-        pending.push(next)
+  while stack.pop() is some(popped) {
+    // It goes through the neighbors that have been found already, and stops at the first new one.
+    var visit = popped, found: Int? = none
+    for neighbor in floor.neighbors(visit.cell)[visit.tried..] {
+      visit.tried += 1
+      depth = depths[neighbor] else {
+        found = neighbor
+        break
       }
+
+      visit.lowest = min(visit.lowest, depth)
+    }
+
+    if found is some(next) {
+      stack.push(visit)
+      depths[next] = stack.size
+      stack.push(Visit { cell: next, lowest: stack.size, pending_at: pending.size })
+      pending.push(next)
     } else if not stack.is_empty() {
       parent_depth = stack.size - 1
       edit parent = stack[parent_depth]
