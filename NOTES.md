@@ -20,6 +20,7 @@
 4. The count of turns is the number of times that the path really changes direction.
 5. Cutting gives me paths of exactly the lengths that I chose, and no cell is lost or shared.
 6. The search stops when its effort is spent, and the same random numbers give me the same route.
+7. The effort that I give is really used before the search gives up, so that more can find a route.
 
 ## Other rules
 - Neither the order of a region's cells nor any repeats change the route. A link may be repeated too.

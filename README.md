@@ -93,8 +93,11 @@ These hold for every call that doesn't panic. That `grow` never panics is only t
 - The search runs once, with the effort that you gave it, and gives up only when that's spent. It
   ends, and the cells that it places, moves or floods come to at most 40 for each unit of effort, plus
   about 500 for each cell of the region. That's a count kept beside those operations, and not a time.
-  It leaves out the checks before the search, and reshaping after it. "Spent" is by the search's own
-  account: nothing proves that it charges only for work that it did.
+  It leaves out the checks before the search, and reshaping after it.
+- No effort is thrown away. Before an answer is incomplete, the search has done work that's worth all
+  of your effort, at one unit for each step, reversal or flood, and one more for each 32 cells that it
+  moves or copies and each 2 that it floods. That count is kept beside the operations too, and not by
+  the search. That the work is of any use is only tested.
 - `turns` is the number of times that the path changes direction.
 - Each complete route goes to reshaping, with your number of rounds, and with the number of turns
   that's nearest to your twistiness, a half being rounded up. What reshaping does with those is only
@@ -125,7 +128,9 @@ rather than give an answer that fails one.
   random ones with rooms, doorways and mistakes, and on all the ends of 40 drawn floors with links.
   The model knows only the package's own grounds for refusing, and some ends or links leave no route
   without meeting any of those.
-- What each move costs in effort, and that a partial path is the longest that was found.
+- That more effort finds routes that less doesn't, on one long passage with ten seeds
+  (test/effort.stet).
+- Exactly what each move costs in effort, and that a partial path is the longest that was found.
 - That reshaping stirs a route, reaches or approaches its twistiness, and never ends further from it.
 - That the order of the cells doesn't matter, and that large regions are solved or refused without a
   panic (test/large.stet).

@@ -23,19 +23,21 @@ pub fn Flood.spread(
   source: Int,
   is_goal: fn(Int, Int) -> Bool,
 ) -> Int? {
+  spec before = old @work
+
   claim @reached.size <= @size() and @size() == (old self).size()
-  claim @work.cells == old @work.cells + @reached.size
+  claim @work == before.with_flood(@reached.size)
 
   for cell in @reached { @distances[cell] = none }
   @reached.clear()
   @reached.push(source)
   @distances[source] = 0
-  @work = proof_only(@work.plus(1))
+  @work = proof_only(before.with_flood(@reached.size))
 
   var next = 0
   while next < @reached.size {
     invariant @reached.size + @distances.count(distance => distance is none) <= @distances.size
-    invariant @work.cells == old @work.cells + @reached.size
+    invariant @work == before.with_flood(@reached.size)
     decreases @distances.size - next
 
     cell = @reached[next]
@@ -43,12 +45,12 @@ pub fn Flood.spread(
     if is_goal(cell, distance) { return cell }
     for neighbor in floor.neighbors(cell) {
       invariant @reached.size + @distances.count(each => each is none) <= @distances.size
-      invariant @work.cells == old @work.cells + @reached.size
+      invariant @work == before.with_flood(@reached.size)
 
       if is_inside[neighbor] and @distances[neighbor] is none {
         @distances[neighbor] = distance + 1
         @reached.push(neighbor)
-        @work = proof_only(@work.plus(1))
+        @work = proof_only(before.with_flood(@reached.size))
       }
     }
 

@@ -49,6 +49,9 @@ pub fn cover(floor: Floor, rooms: [Room], effort: Size, edit rng: Rng) -> Attemp
   claim if rooms[0].entry is some(start) { result.trail.order.first() == start }
   claim result.trail.order.size == floor.cells.size or result.effort_left <= 0
 
+  // No effort is thrown away: all that's gone has paid for work.
+  claim effort - result.effort_left <= result.work.worth
+
   // Effort limits the work, apart from setting up and from finishing the last move.
   claim terminates
   claim result.work.cells <= work_per_unit * effort + 500 * (floor.cells.size + 1)
@@ -71,11 +74,13 @@ pub fn cover(floor: Floor, rooms: [Room], effort: Size, edit rng: Rng) -> Attemp
     invariant search.budget_with(flood)
       <= work_per_unit * effort + if at == 0 { 0 } else { floor.cells.size + 1 }
 
+    invariant search.accounted_for_with(flood) >= effort
+
     search.cover_room(room, edit flood, edit rng)
     if search.trail.size() < search.full_size { break }
   }
 
-  spec work = search.trail.work.plus(flood.work.cells)
+  spec work = search.trail.work.plus(flood.work)
   Attempt { trail: search.trail, effort_left: search.effort_left, work: proof_only(work) }
 }
 
@@ -86,6 +91,12 @@ const work_per_unit = 40
 spec fn Search.budget(self) -> Int { @trail.work.cells + work_per_unit * @effort_left }
 
 spec fn Search.budget_with(self, flood: Flood) -> Int { @budget() + flood.work.cells }
+
+// The effort that's left, and what the work that's been done on the trail is worth. It falls only
+// if effort is thrown away.
+spec fn Search.accounted_for(self) -> Int { @effort_left + @trail.work.worth }
+
+spec fn Search.accounted_for_with(self, flood: Flood) -> Int { @accounted_for() + flood.work.worth }
 
 // No bite or flood costs more effort than this.
 spec fn Search.dearest_move(self) -> Int { @trail.floor.cells.size + 1 }
@@ -104,6 +115,7 @@ fn Search.cover_room(edit self, room: Room, edit flood: Flood, edit rng: Rng) {
   claim @trail.order.size >= @full_size or @effort_left <= 0
   claim flood.size() == (old flood).size()
   claim @effort_left >= min(old @effort_left, -12 * @dearest_move())
+  claim @accounted_for_with(flood) >= (old self).accounted_for_with(old flood)
 
   // The first cell is free of charge, and so is turning the trail round.
   claim @budget_with(flood)
@@ -140,12 +152,14 @@ fn Search.fill(edit self, room: Room, edit flood: Flood, edit rng: Rng) {
 
   claim @keeps_head_of(old self)
   claim @budget_with(flood) <= (old self).budget_with(old flood)
+  claim @accounted_for_with(flood) >= (old self).accounted_for_with(old flood)
 
   allowance = @effort_left
   var longest = List<Int>(), progress = Progress(0)
   while @trail.size() < @full_size and @effort_left > 0 {
     decreases @effort_left
     invariant @budget_with(flood) <= (old self).budget_with(old flood) - longest.size
+    invariant @accounted_for_with(flood) >= (old self).accounted_for_with(old flood)
     invariant @keeps_head_of(old self)
     invariant if not @is_head_free
         and (old self).head() is some(head)
@@ -159,7 +173,7 @@ fn Search.fill(edit self, room: Room, edit flood: Flood, edit rng: Rng) {
       @trail.step_to(cell)
     } else if not @bite_toward_free_cell(edit flood, edit rng) {
       if @trail.size() - @first_place > longest.size {
-        longest = copy @trail.order[@first_place..]
+        longest = @trail.copy_from(@first_place)
         @effort_left -= longest.size / moved_cells_per_unit
       }
 
@@ -219,10 +233,13 @@ fn Search.bite_toward_free_cell(edit self, edit flood: Flood, edit rng: Rng) -> 
 
   claim @keeps_head_of(old self)
   claim @budget_with(flood) <= (old self).budget_with(old flood) + 2
+  claim @accounted_for_with(flood) > (old self).accounted_for_with(old flood)
 
   distance = @aim_at_free_cell(edit flood) else return false
   var came_from: Int? = none
   for _ in 0..8 * distance + 16 {
+    invariant @accounted_for_with(flood) > (old self).accounted_for_with(old flood)
+
     if @effort_left <= 0 { break }
     tip = @trail.tip()
     @bite(@best_bite(flood, came_from, edit rng) else return false)
@@ -238,6 +255,7 @@ fn Search.bite_toward_free_cell(edit self, edit flood: Flood, edit rng: Rng) -> 
 fn Search.aim_at_free_cell(edit self, edit flood: Flood) -> Int? {
   claim flood.size() == (old flood).size() and @effort_left >= old @effort_left - flood.size()
   claim @budget_with(flood) <= (old self).budget_with(old flood) + 2
+  claim @accounted_for_with(flood) > (old self).accounted_for_with(old flood)
 
   floor = @trail.floor
   found = flood.spread(floor, @is_in_room, @trail.tip(), (cell, distance) => {
@@ -283,6 +301,7 @@ fn Search.place_after_bite(self, neighbor: Int) -> Int? {
 
 fn Search.bite(edit self, place: Int) {
   claim @budget() <= (old self).budget()
+  claim @accounted_for() >= (old self).accounted_for()
 
   @effort_left -= 1 + (@trail.size() - place) / moved_cells_per_unit
   @trail.reverse(place, @trail.size())
@@ -293,6 +312,7 @@ fn Search.back_up(edit self, setbacks: Int, edit rng: Rng) {
   claim @effort_left >= old @effort_left - 8 * @dearest_move()
   claim @keeps_head_of(old self)
   claim @budget() <= (old self).budget() + 7
+  claim @accounted_for() >= (old self).accounted_for()
 
   // The chance of giving up k cells or more is about 1/k, so small and large tries cost alike.
   count = min(4 * setbacks / rng.between(1, 4 * setbacks), @trail.size() - 1 - @first_place)
@@ -324,6 +344,7 @@ fn Search.back_up(edit self, setbacks: Int, edit rng: Rng) {
 fn Search.start_over(edit self, room: Room, edit rng: Rng) {
   claim @keeps_head_of(old self)
   claim @budget() <= (old self).budget() + 1
+  claim @accounted_for() >= (old self).accounted_for()
 
   while @trail.size() > @first_place + 1 { @trail.step_back() }
 
@@ -338,6 +359,7 @@ fn Search.move_at_random(edit self, edit rng: Rng) {
   claim @effort_left >= old @effort_left - @dearest_move()
   claim @keeps_head_of(old self)
   claim @budget() <= (old self).budget() + 1
+  claim @accounted_for() >= (old self).accounted_for()
 
   neighbors = @trail.floor.neighbors(@trail.tip())
   cell = @required_step() else Int(neighbors[rng.below(neighbors.size)])

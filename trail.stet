@@ -51,13 +51,20 @@ pub fn Trail.step_to(edit self, cell: Int) {
 
   @places[cell] = @order.size
   @order.push(cell)
-  @work = proof_only(@work.plus(1))
+  @work = proof_only(@work.with_step())
   proof pigeonhole_in_range(@order, each => each, 0, @places.size)
 }
 
 pub fn Trail.step_back(edit self) {
   cell = @order.pop() else panic("the trail is empty")
   @places[cell] = unvisited
+}
+
+// Returns the cells from this place to the tip. All that it changes is the record of work.
+pub fn Trail.copy_from(edit self, place: Size) -> List<Int> {
+  cells = copy @order[place..]
+  @work = proof_only(@work.with_copy(cells.size))
+  cells
 }
 
 // Reverses the stretch `from..to`. If that runs to the tip, this joins the tip to the cell before
@@ -68,7 +75,7 @@ pub fn Trail.reverse(edit self, from: Int, to: Int) {
 
   @order[from..to].reverse()
   renumber(@order, edit @places, from, to)
-  @work = proof_only(@work.plus(to - from))
+  @work = proof_only(@work.with_move(to - from))
 }
 
 // Swaps the stretches `a..b` and `c..d`. In the grid, this closes `a..c` into a loop and splices it
@@ -79,7 +86,7 @@ pub fn Trail.exchange(edit self, a: Int, b: Int, c: Int, d: Int) {
 
   swap_stretches(edit @order, a, b, c, d)
   renumber(@order, edit @places, a, d)
-  @work = proof_only(@work.plus(d - a))
+  @work = proof_only(@work.with_move(d - a))
 }
 
 // The place that the cell now at `at` had before an exchange.

@@ -83,6 +83,12 @@ pub fn grow(region: [Cell], edit rng: random.Rng, options: Options = Options {})
     last search.cover returned attempt and attempt.effort_left <= 0
   }
 
+  // It has really done that much work by then, whatever the search says that it has left.
+  claim if succeeds and result is :incomplete(_) {
+    last search.cover returned attempt
+      and attempt.work.worth >= (options.effort else default_effort(attempt.trail.floor.size()))
+  }
+
   // A complete route has been reshaped for the rounds, and toward the twistiness, that were given.
   claim if succeeds and result is :complete(_) { reshape.reshape returned _ }
   claim before reshape.reshape(grown, goal, rounds, _) {
