@@ -1,13 +1,7 @@
 # Notes
 
 ## Open questions
-- **What shape is a cell?** SPEC.md speaks of checkerboards and turns, so cells are squares, and two
-  cells are neighbors when they share a side. There are no hexagons, and no walls between neighbors.
-- **May a cut fall on a required link?** SPEC.md doesn't say. It may: links bind the route, and the
-  caller's lengths alone say where it's cut.
-- **Do floors with many scattered links have to be solved?** Large ones often end as incomplete, which
-  SPEC.md allows (README.md has the sizes). The alternative is a search that works out which steps
-  the links force.
+None.
 
 ## Rules that must always hold
 1. A path never repeats a cell, never leaves my region and steps only between neighbors, whether or
@@ -23,6 +17,7 @@
 7. The effort that I give is really used before the search gives up, so that more can find a route.
 
 ## Other rules
+- Cells are squares, and two are neighbors when they share a side. There are no walls between them.
 - Neither the order of a region's cells nor any repeats change the route. A link may be repeated too.
 - A region that's empty or in several pieces is refused. The start may equal the end only in a region
   of one cell.
@@ -40,10 +35,12 @@
   ends' being outside it or the same, the links, the whole region's colors, dead ends, each part's
   colors and links, and then the pieces and the dead ends that the given ends leave.
 - A request with no route that none of those reasons catches uses up its effort, and is incomplete.
+- A large floor with many scattered links may end as incomplete, though it has a route. README.md
+  gives the limit.
 - A partial path begins at the start, if one was given. It needn't have the end or the links, and it
   isn't reshaped.
 - A complete route is stirred even if no twistiness is given, unless `reshaping_rounds` is 0.
 - Reshaping doesn't use up effort, and never leaves a route further from its twistiness than it began.
 - A twistiness is rounded to the nearest whole number of turns, with a half rounded up.
 - Routes are varied, but they aren't all equally likely.
-- A piece that's cut from a path may be a single cell.
+- A piece that's cut from a path may be a single cell, and a cut may fall on a required link.
