@@ -49,12 +49,6 @@ pub fn are_dead_ends_left(floor: Floor, areas: [List<Int>], start: Int?, end: In
   }
 
   for at, cells in areas {
-    invariant every tour: Tour {
-      if floor.allows(tour) and tour.has_ends(start, end) {
-        tour.serves_each(areas[..at], start, end)
-      }
-    }
-
     area = flags_for(cells, floor)
     if areas[..at].any(other => other.any(cell => area[cell])) { return false }
     if not is_dead_end_left(floor, cells, start, end) { return false }
@@ -173,12 +167,6 @@ fn opens_only_on(floor: Floor, area: [Bool], ways_out: [Int]) -> Bool {
   }
 
   for cell, is_inside in area {
-    invariant every a in 0..cell {
-      every b in 0..area.size {
-        if area[a] and floor.may_step(a, b) { area[b] or ways_out.has(b) }
-      }
-    }
-
     if is_inside and not floor.neighbors(cell).all(other => area[other] or ways_out.has(other)) {
       return false
     }

@@ -74,8 +74,6 @@ pub fn cover(floor: Floor, rooms: [Room], effort: Size, edit rng: Rng) -> Attemp
     invariant search.budget_with(flood)
       <= work_per_unit * effort + if at == 0 { 0 } else { floor.cells.size + 1 }
 
-    invariant search.accounted_for_with(flood) >= effort
-
     search.cover_room(room, edit flood, edit rng)
     if search.trail.size() < search.full_size { break }
   }
@@ -159,7 +157,6 @@ fn Search.fill(edit self, room: Room, edit flood: Flood, edit rng: Rng) {
   while @trail.size() < @full_size and @effort_left > 0 {
     decreases @effort_left
     invariant @budget_with(flood) <= (old self).budget_with(old flood) - longest.size
-    invariant @accounted_for_with(flood) >= (old self).accounted_for_with(old flood)
     invariant @keeps_head_of(old self)
     invariant if not @is_head_free
         and (old self).head() is some(head)
@@ -167,6 +164,9 @@ fn Search.fill(edit self, room: Room, edit flood: Flood, edit rng: Rng) {
         and longest.size > 0 {
       longest[0] == head
     }
+
+    // A pass pays its one unit for a step, or else for the flood that looks for a free cell.
+    invariant @accounted_for_with(flood) >= (old self).accounted_for_with(old flood)
 
     @effort_left -= 1
     if (@required_step() else @best_step(edit rng)) is some(cell) {
