@@ -15,6 +15,10 @@ None.
 5. Cutting gives me paths of exactly the lengths that I chose, and no cell is lost or shared.
 6. The search stops when its effort is spent, and the same random numbers give me the same route.
 7. The effort that I give is really used before the search gives up, so that more can find a route.
+8. A puzzle that's set has exactly one answer, which is my path, whatever the effort.
+9. Whatever a check says about a puzzle's answers is true. If it doesn't know, it says undecided.
+10. A finished puzzle has just the count of clues that I asked for, or no clue to spare.
+11. Checking and setting stop when their effort is spent, and are undecided or unfinished only then.
 
 ## Other rules
 - Cells are squares, and two are neighbors when they share a side. There are no walls between them.
@@ -44,3 +48,17 @@ None.
 - A twistiness is rounded to the nearest whole number of turns, with a half rounded up.
 - Routes are varied, but they aren't all equally likely.
 - A piece that's cut from a path may be a single cell, and a cut may fall on a required link.
+- A check is the same whatever the order of the cells, clues and links, any repeats, and the way
+  round that a link is given. That goes for its refusal and its two answers too.
+- A check refuses a bad clue first, and needs no effort to. Of several, it names the one with the
+  lowest number, and then the first in reading order. If that clashes with an earlier one, it names
+  both.
+- It then refuses what growing would, with the first and last numbers as the ends, and with the links
+  and each link's two cells in reading order. So where links are at fault, it may name other ones
+  than growing does for the order that I gave. A puzzle with no answer needn't be refused.
+- Setting refuses the first cell to show that's off the path, and then the first link that isn't one
+  of its steps. Neither needs any effort.
+- A puzzle that's set has its region in reading order, which doesn't give the answer away, and its
+  links as I gave them.
+- It has more clues than my count if I insist on more, or if each of the others is needed, though
+  another choice of clues might have met the count. With no effort it shows every number.
