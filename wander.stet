@@ -1,25 +1,34 @@
-// Grows random paths that visit each cell of a region once.
+// Grows random paths that visit each cell of a region once, and sets and checks puzzles on them.
 
 pub module
 
+part checking
+
 import random
+import ./board { Board }
 import ./cell
 import ./checkerboard
 import ./ends
 import ./floor { Floor }
 import ./move { End }
 import ./path
+import ./puzzle as puzzles { given_cells, in_reading_order }
 import ./refusal
 import ./reshape
 import ./room
 import ./search
+import ./solver { Solver }
 import ./tour { Tour, lists_each_once, path_is_tour }
+import ./trail { Trail }
 
 pub type Cell = cell.Cell
 pub type Path = path.Path
 pub type BadLengths = path.BadLengths
 pub type Refusal = refusal.Refusal
 pub type ColorCounts = refusal.ColorCounts
+pub type Clue = puzzles.Clue
+pub type Puzzle = puzzles.Puzzle
+pub type BadClue = puzzles.BadClue
 
 pub type Percent = Int where 0 <= it <= 100
 
