@@ -1,5 +1,6 @@
-// What SPEC.md asks for, written slowly and plainly. It calls none of the package's functions.
-import ./wander { Cell, Options }
+// What SPEC.md and NOTES.md ask for, written slowly and plainly. It calls none of the package's
+// functions.
+import ./wander { Cell, Clue, Options, Puzzle }
 
 pub fn touch(a: Cell, b: Cell) -> Bool {
   (i128(a.x) - i128(b.x)).abs() + (i128(a.y) - i128(b.y)).abs() == 1
@@ -56,4 +57,31 @@ fn can_finish(path: [Cell], region: [Cell], options: Options) -> Bool {
       and not path.has(next)
       and can_finish(path + [next], region, options)
   })
+}
+
+pub fn is_answer(path: [Cell], puzzle: Puzzle) -> Bool {
+  is_route(path, puzzle.region, Options { links: puzzle.links })
+    and puzzle.clues.all(clue => path.find(clue.cell).map(at => at + 1) == clue.number)
+}
+
+// All of a puzzle's answers, by trying every path.
+pub fn answers(puzzle: Puzzle) -> List<List<Cell>> {
+  answers_from([], Set.of(puzzle.region).keys(), puzzle)
+}
+
+fn answers_from(path: [Cell], unvisited: [Cell], puzzle: Puzzle) -> List<List<Cell>> {
+  if unvisited.is_empty() {
+    return if is_answer(path, puzzle) { [copy path] } else { [] }
+  }
+
+  unvisited
+    .filter(next => path.is_empty() or touch(path[path.size - 1], next))
+    .filter(next => puzzle.clues.all(clue => (clue.cell == next) == (clue.number == path.size + 1)))
+    .flat_map(next => answers_from(path + [next], unvisited.filter(cell => cell != next), puzzle))
+}
+
+pub fn is_at_fault(clue: Clue, puzzle: Puzzle) -> Bool {
+  not puzzle.region.has(clue.cell)
+    or not (1 <= clue.number <= Set.of(puzzle.region).size)
+    or puzzle.clues.any(other => (other.cell == clue.cell) != (other.number == clue.number))
 }
