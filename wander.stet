@@ -2,7 +2,7 @@
 
 pub module
 
-part checking
+part checking, setting
 
 import random
 import ./board { Board }

@@ -1,0 +1,129 @@
+import random
+import wander { Cell, Clue, OffPath, Options, Path, Puzzle, PuzzleOptions, Setting }
+import wander { check_puzzle, rectangle, set_puzzle }
+import ../model
+import ./samples { clue, snake_cells }
+
+fn set(path: Path, options: PuzzleOptions = PuzzleOptions {}, seed: Int = 0) -> Setting {
+  var rng = random.new(seed)
+  set_puzzle(path, edit rng, options)
+}
+
+fn puzzle_of(setting: Setting) -> Puzzle {
+  match setting {
+    :finished(puzzle) | :unfinished(puzzle) => puzzle
+  }
+}
+
+fn snake() -> Path {
+  var rng = random.new(0)
+  options = Options { start: Cell(0, 0), links: samples.steps(snake_cells) }
+  samples.route(rectangle(3, 3), edit rng, options)
+}
+
+fn square_route(side: Size, seed: Int) -> Path {
+  var rng = random.new(seed)
+  samples.route(rectangle(side, side), edit rng)
+}
+
+fn has_only_answer(puzzle: Puzzle, path: Path) -> Bool { check_puzzle(puzzle) == :one_answer(path) }
+
+const both_ends = PuzzleOptions { shown_cells: [Cell(0, 0), Cell(2, 2)] }
+
+test "a count above the path's length shows every number, and needs no effort" {
+  options = PuzzleOptions {
+    ..both_ends,
+    clue_count: each(9, 20),
+    effort: each(none, some(Size(0))),
+  }
+
+  expect set(snake(), options) is :finished(puzzle)
+    and puzzle.clues == List.filled_by(9, at => Clue { cell: snake_cells[at], number: at + 1 })
+}
+
+test "a puzzle's region is in reading order, and its links are as they were given" {
+  links = [(Cell(1, 1), Cell(2, 1)), (Cell(0, 0), Cell(1, 0))]
+  puzzle = puzzle_of(set(snake(), PuzzleOptions { links }))
+  expect puzzle.region == rectangle(3, 3) and puzzle.links == links
+}
+
+test "a cell or a link that's off the path is refused, and cells come first" {
+  piece = snake().cut([4, 5])[1]
+  (cell, a, b) = (Cell(0, 0), Cell(1, 1), Cell(1, 2))
+  shown_cells = [a, cell, Cell(9, 9)]
+  expect set(piece, PuzzleOptions { shown_cells, effort: 0 }) fails OffPath.cell(cell)
+  expect set(piece, PuzzleOptions { shown_cells, links: [(a, b)] }) fails OffPath.cell(cell)
+
+  (from, to) = each((a, b), (b, a), (a, a), (a, Cell(2, 1)), (a, Cell(0, 2)))
+  expect set(piece, PuzzleOptions {
+    links: [(a, Cell(0, 1)), (from, to), (b, b)],
+    effort: 0,
+  }) fails OffPath.link(from, to)
+}
+
+test "what's off the path is put into words" {
+  expect "{OffPath.cell(Cell(1, 2))}" == "(1, 2) can't be shown, since it isn't on the path"
+  expect "{OffPath.link(Cell(1, 2), Cell(3, 4))}"
+    == "the link from (1, 2) to (3, 4) can't be shown, since it isn't a step of the path"
+}
+
+test "whatever the effort, the route is the only answer" {
+  route = square_route(9, each(0..5))
+  effort = each(0, 1000, 2000, 3000, 100_000)
+  setting = set(route, PuzzleOptions { effort })
+  expect has_only_answer(puzzle_of(setting), route)
+  if effort == 0 {
+    expect setting is :unfinished(puzzle) and puzzle.clues.size == 81
+  }
+}
+
+test "the same seed gives the same puzzle, and others give different ones" {
+  route = square_route(9, 0)
+  expect set(route, seed: 3) == set(route, seed: 3)
+  expect Set.of(List.filled_by(10, seed => copy puzzle_of(set(route, seed: seed)).clues)).size >= 5
+}
+
+fn random_options(path: Path, edit rng: random.Rng) -> PuzzleOptions {
+  (cell_share, link_share) = (rng.float() * 0.4 - 0.2, rng.float() * 0.6 - 0.3)
+  PuzzleOptions {
+    shown_cells: (path.cells + path.cells).filter(_ => rng.float() < cell_share),
+    links: (samples.steps(path.cells) + samples.steps(path.cells.reversed())).filter(
+      _ => rng.float() < link_share
+    ),
+    clue_count: if rng.chance(0.5) { 0 } else { rng.below(rng.between(1, 25)) },
+    effort: if rng.chance(0.5) { none } else { rng.below(rng.between(1, 3000)) },
+  }
+}
+
+test "by a search of every path, a small puzzle has one answer, and if finished no clue to spare" {
+  var rng = random.new(each(0..4))
+  for seed in 0..500 {
+    path = samples.small_path(edit rng)
+    options = random_options(path, edit rng)
+    setting = set(path, options, seed)
+    puzzle = puzzle_of(setting)
+    count = min(options.clue_count, path.cells.size)
+
+    expect model.answers(puzzle) == [path.cells]
+    expect every at in 1..puzzle.clues.size {
+      puzzle.clues[at - 1].number < puzzle.clues[at].number
+    }
+
+    expect options.shown_cells.all(cell => puzzle.clues.any(each => each.cell == cell))
+    expect puzzle.clues.size >= count
+    if setting is :finished(_) and puzzle.clues.size > count {
+      for spare in puzzle.clues.filter(each => not options.shown_cells.has(each.cell)) {
+        expect model.answers(without(spare, puzzle)).size > 1
+      }
+    }
+  }
+}
+
+fn without(spare: Clue, puzzle: Puzzle) -> Puzzle {
+  Puzzle { ..puzzle, clues: puzzle.clues.filter(each => each != spare) }
+}
+
+test "the default effort for setting is 20 million, and 100 for each cell" {
+  expect wander.default_setting_effort(1000) == 20_100_000
+  expect wander.default_setting_effort(Size.largest()) == Size.largest()
+}
