@@ -41,7 +41,9 @@ pub fn set_puzzle(
   var setter = Setter(floor, path, is_insisted_on, options)
   setter.show_enough(edit rng)
   setter.make_up_count(edit rng)
-  if setter.is_finished() { :finished(setter.puzzle()) } else { :unfinished(setter.puzzle()) }
+  setter.drop_spare_clues(edit rng)
+  puzzle = setter.puzzle_with(setter.given())
+  if setter.is_finished() { :finished(puzzle) } else { :unfinished(puzzle) }
 }
 
 // Flags the places of the cells that have to be shown, and refuses whatever is off the path.
@@ -70,6 +72,9 @@ pub fn default_setting_effort(cell_count: Size) -> Size {
 // candidates. Much nearer, and one that's too large to finish is left with too many clues.
 const shortest_gap = 4
 const longest_gap = 8
+
+// The effort that a clue is first tried with, for each cell. It's about twice what a board takes.
+const first_allowance_per_cell = 32
 
 // A puzzle that's being set. Its lists have an item for each place in the path.
 type Setter {
@@ -138,6 +143,46 @@ fn Setter.make_up_count(edit self, edit rng: random.Rng) {
   }
 }
 
+// Tries the clues in rounds, with twice the effort for each in every round. That way a few hard
+// ones can't take it all, and a puzzle that's left unfinished isn't too hard to check.
+fn Setter.drop_spare_clues(edit self, edit rng: random.Rng) {
+  var allowance = first_allowance_per_cell * @answer.size
+  while not @is_finished() and @effort_left > 0 {
+    for place in @shuffled_places(edit rng) {
+      if not @is_shown[place] or @is_kept[place] { continue }
+      @try_without(place, min(allowance, @effort_left))
+      if @is_finished() or @effort_left <= 0 { return }
+    }
+
+    allowance = min(2 * allowance, @effort_left)
+  }
+}
+
+// Drops a clue if it's spare, and keeps it for good if it's needed: a second answer is still one
+// when other clues have gone. If the allowance runs out first, it stays as it was.
+fn Setter.try_without(edit self, place: Int, allowance: Int) {
+  var given = @given()
+  given[place] = none
+  var board = Board.new(@floor, given, allowance) else {
+    @effort_left -= allowance
+    return
+  }
+
+  // The path is the only answer with this clue, so any other has a different cell there.
+  board.rule_out(@answer[place], place)
+  var solver = Solver(board)
+  match solver.find_other(@answer) {
+    :answer(other) => {
+      _ = confirmed(other, @floor, @puzzle_with(given))
+      @is_kept[place] = true
+    }
+    :no_other => @is_shown[place] = false
+    :out_of_effort => {}
+  }
+
+  @effort_left -= allowance - solver.board.effort_left
+}
+
 fn Setter.shuffled_places(self, edit rng: random.Rng) -> List<Int> {
   var places = List.filled_by(@answer.size, place => place)
   rng.shuffle(edit places)
@@ -156,10 +201,10 @@ fn Setter.given(self) -> List<Int?> {
 }
 
 // The region is in the floor's order, since the path's would give the answer away.
-fn Setter.puzzle(self) -> Puzzle {
+fn Setter.puzzle_with(self, given: [Int?]) -> Puzzle {
   var clues = List<Clue>()
-  for place, cell in @answer {
-    if @is_shown[place] {
+  for place, shown in given {
+    if shown is some(cell) {
       clues.push(Clue { cell: @floor.cells[cell], number: place + 1 })
     }
   }

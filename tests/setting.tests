@@ -30,6 +30,75 @@ fn has_only_answer(puzzle: Puzzle, path: Path) -> Bool { check_puzzle(puzzle) ==
 
 const both_ends = PuzzleOptions { shown_cells: [Cell(0, 0), Cell(2, 2)] }
 
+// The numbers that a puzzle shows, if it's finished.
+fn finished_numbers(setting: Setting) -> List<Int>? {
+  :finished(puzzle) = setting else return none
+  puzzle.clues.map(each => each.number)
+}
+
+test "the snake with both ends shown needs one more clue, which may be any but the middle" {
+  var seen = Set<Int>()
+  for seed in 0..100 {
+    some([1, number, 9]) = finished_numbers(set(snake(), both_ends, seed)) else panic("not three")
+    seen.add(number)
+  }
+
+  expect seen == Set.of([2, 3, 4, 6, 7, 8])
+}
+
+test "a link can take the place of a clue" {
+  options = PuzzleOptions { ..both_ends, links: [(Cell(0, 0), Cell(1, 0))] }
+  expect finished_numbers(set(snake(), options, each(0..10))) is some([1, 9])
+}
+
+test "a count makes an easier puzzle, and the cells that have to be shown count toward it" {
+  options = PuzzleOptions { ..both_ends, clue_count: 5 }
+  expect finished_numbers(set(snake(), options, each(0..10))) is some([1, _, _, _, 9])
+}
+
+test "clues are dropped only down to the count" {
+  clue_count = each(14, 16, 20, 40, 80)
+  setting = set(square_route(9, each(0..3)), PuzzleOptions { clue_count })
+  expect setting is :finished(puzzle) and puzzle.clues.size == clue_count
+}
+
+test "a piece that's cut from a path is a region of its own" {
+  piece = snake().cut([4, 5])[1]
+  expect set(piece, PuzzleOptions { shown_cells: [Cell(1, 1)] }, each(0..10)) is :finished(puzzle)
+    and puzzle.clues == [clue(1, 1, 1)]
+}
+
+test "a path of one cell needs no clue" {
+  expect finished_numbers(set(snake().cut([1, 8])[0], seed: each(0..20))) is some([])
+}
+
+test "a partial path can be set" {
+  var rng = random.new(each(0..5))
+  expect wander.grow(rectangle(9, 9), edit rng, Options { effort: 40 }) is :incomplete(path)
+    and set(path) is :finished(puzzle)
+    and has_only_answer(puzzle, path)
+}
+
+test "nearly every 9 by 9 puzzle is finished, with one answer and no clue to spare" {
+  set_time_limit(120s)
+  var finished = 0
+  for seed in 0..100 {
+    route = square_route(9, seed)
+    :finished(puzzle) = set(route, seed: seed) else continue
+    finished += 1
+    expect has_only_answer(puzzle, route)
+    for spare in puzzle.clues {
+      fewer = without(spare, puzzle)
+      expect check_puzzle(fewer) is :several_answers(a, b)
+        and a != b
+        and model.is_answer(a.cells, fewer)
+        and model.is_answer(b.cells, fewer)
+    }
+  }
+
+  expect finished >= 95
+}
+
 test "a count above the path's length shows every number, and needs no effort" {
   options = PuzzleOptions {
     ..both_ends,
@@ -111,6 +180,7 @@ test "by a search of every path, a small puzzle has one answer, and if finished 
 
     expect options.shown_cells.all(cell => puzzle.clues.any(each => each.cell == cell))
     expect puzzle.clues.size >= count
+    expect setting is :finished(_) or options.effort is not none
     if setting is :finished(_) and puzzle.clues.size > count {
       for spare in puzzle.clues.filter(each => not options.shown_cells.has(each.cell)) {
         expect model.answers(without(spare, puzzle)).size > 1
