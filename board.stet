@@ -9,7 +9,7 @@ import ./marks { Marks }
 import ./reach
 
 // These take about as long as a step does in growing a route, which is one unit of effort.
-const scanned_items_per_unit = 32
+const scanned_items_per_unit = 128
 const marked_cells_per_unit = 8
 const tested_cells_per_unit = 2
 

@@ -57,9 +57,10 @@ fn confirmed(order: [Int], floor: Floor, puzzle: Puzzle) -> Path {
   route
 }
 
-// 80 million, and 400 for each cell, up to the most that a Size can hold.
+// 40 million, and 200 for each cell, up to the most that a Size can hold. That's twice the default
+// for setting, since a check has to work out again what setting found a clue at a time.
 pub fn default_checking_effort(cell_count: Size) -> Size {
   claim never panics
 
-  Size(min(80_000_000 + 400 * i128(cell_count), Size.largest()))
+  Size(min(40_000_000 + 200 * i128(cell_count), Size.largest()))
 }

@@ -3,11 +3,9 @@
 import ./floor { Floor }
 import ./marks { Marks }
 
-// Listing a cell, and later making a candidate of it, takes about as long as this many steps.
-const effort_per_cell = 2
-
 // For each place, returns the cells that a walk could be at, if it may repeat cells but has to be
-// at each cell of `given` at that one's place. Returns none if effort runs out.
+// at each cell of `given` at that one's place. Each cell that it lists takes one unit of effort,
+// and it returns none if that runs out.
 pub fn cells_in_reach(floor: Floor, given: [Int?], edit effort_left: Int) -> List<List<Int>>? {
   var cells_at = List.filled(floor.size(), List<Int>()), marks = Marks(floor.size())
   first = given.find_where(cell => cell is not none) else 0
@@ -21,14 +19,14 @@ pub fn cells_in_reach(floor: Floor, given: [Int?], edit effort_left: Int) -> Lis
       cells_beside(cells_at[place - 1], floor, edit marks)
     }
 
-    effort_left -= effort_per_cell * cells_at[place].size
+    effort_left -= cells_at[place].size
   }
 
   for place in reverse 0..floor.size() - 1 {
     if effort_left <= 0 { return none }
     if place < first {
       cells_at[place] = cells_beside(cells_at[place + 1], floor, edit marks)
-      effort_left -= effort_per_cell * cells_at[place].size
+      effort_left -= cells_at[place].size
     } else {
       marks.set_to(cells_at[place + 1])
       cells_at[place].retain(cell => floor.neighbors(cell).any(next => marks.has(next)))
