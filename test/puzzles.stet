@@ -1,0 +1,46 @@
+// Sets and checks puzzles on floors that are too large to finish, with the default effort.
+import random
+import wander { Cell, Options, Path, Puzzle }
+
+data Wrong { name: Text, why: Text }
+
+fn route_over(region: [Cell], seed: Int, reshaping_rounds: Size = 400) -> Path {
+  var rng = random.new(seed)
+  :complete(route) =
+    wander.grow(region, edit rng, Options { reshaping_rounds }) else panic("the floor has a route")
+
+  route
+}
+
+// Expects a puzzle in time, with at most a quarter of the numbers, and a check to confirm it.
+fn run(name: Str, route: Path, time_limit: Duration = 60s) {
+  var rng = random.new(1)
+  began = Clock.monotonic()
+  puzzle = match wander.set_puzzle(route, edit rng) {
+    :finished(puzzle) | :unfinished(puzzle) => puzzle
+  }
+
+  took = Clock.monotonic() - began
+  Console.print("{name}: {puzzle.clues.size} of {route.cells.size} numbers in {took.ms()} ms")
+  if took > time_limit { fail Wrong { name, why: "too slow" } }
+  if 4 * puzzle.clues.size > route.cells.size { fail Wrong { name, why: "too many clues" } }
+  if wander.check_puzzle(puzzle) != :one_answer(route) { fail Wrong { name, why: "not confirmed" } }
+}
+
+fn main() {
+  for seed in 0..5 {
+    run("30 by 30", route_over(wander.rectangle(30, 30), seed), 5s)
+  }
+
+  square = wander.rectangle(200, 200)
+  run("square", route_over(square, 0))
+  run("square with long straights", route_over(square, 0, reshaping_rounds: 0))
+  run("pillars", route_over(square.filter(cell => cell.x % 4 < 2 or cell.y % 4 < 2), 0))
+  run("corridor", route_over(wander.rectangle(40_000, 1), 0, reshaping_rounds: 0))
+  run("ladder", route_over(wander.rectangle(20_000, 2), 0))
+
+  // With no clues there are 1.6 billion candidates, so it has to stop while it's listing them.
+  if wander.check_puzzle(Puzzle { region: square }) != :undecided {
+    fail Wrong { name: "no clues", why: "decided" }
+  }
+}
