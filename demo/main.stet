@@ -1,7 +1,7 @@
-// Uses the package to draw two labyrinths and a pair-joining puzzle, and shows both ways in which a
-// request can come to nothing.
+// Uses the package to draw two labyrinths, a pair-joining puzzle and a number trail, and shows both
+// ways in which a request can come to nothing.
 import random { Rng }
-import wander { Cell, Options, Path }
+import wander { Cell, Options, Path, Puzzle, PuzzleOptions }
 
 const courtyard = """
   ....##########....
@@ -30,6 +30,13 @@ fn main() {
     Console.print("One answer:\n{draw(pieces)}\n")
   }
 
+  if wander.grow(wander.rectangle(7, 7), edit rng) is :complete(route) {
+    options = PuzzleOptions { shown_cells: [route.start(), route.end()] }
+    if wander.set_puzzle(route, edit rng, options) is :finished(puzzle) {
+      Console.print("Fill in a trail from 1 to 49:\n{grid(puzzle, 7)}\n")
+    }
+  }
+
   show(
     "Corner to corner",
     wander.rectangle(4, 4),
@@ -51,6 +58,16 @@ fn show(title: Str, region: [Cell], options: Options, edit rng: Rng) {
       Console.print("{title} covers only {path.cells.size} of {region.size} cells:\n{draw([path])}")
     }
   }
+}
+
+// Draws the clues of a square puzzle, with a dot for each other cell.
+fn grid(puzzle: Puzzle, side: Size) -> Text {
+  var rows = List.filled(side, List.filled(side, Text("  ·")))
+  for clue in puzzle.clues {
+    rows[clue.cell.y][clue.cell.x] = "{clue.number}".pad_start(3)
+  }
+
+  rows.map(row => row.join("")).join("\n")
 }
 
 // Draws each path as a line with a letter at both ends. A cell is two characters wide.
