@@ -76,6 +76,15 @@ fn list_neighbors(cell: Cell, numbers: Map<Cell, Int>, edit found: List<Int>) {
 
 pub fn Floor.size(self) -> Size { @cells.size }
 
+pub fn Floor.all_numbers(self) -> List<Int> {
+  claim result.size == @cells.size
+  claim every number in 0..@cells.size { result.has(number) }
+
+  numbers = List.filled_by(@size(), number => number)
+  prove every number in 0..@cells.size { numbers[number] == number }
+  numbers
+}
+
 pub fn Floor.number_of(self, cell: Cell) -> Int fails Refusal {
   claim succeeds == @cells.has(cell)
   claim if succeeds { @cells.get(result) == cell }

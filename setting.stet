@@ -184,7 +184,7 @@ fn Setter.try_without(edit self, place: Int, allowance: Int) {
 }
 
 fn Setter.shuffled_places(self, edit rng: random.Rng) -> List<Int> {
-  var places = List.filled_by(@answer.size, place => place)
+  var places = @floor.all_numbers()
   rng.shuffle(edit places)
   places
 }

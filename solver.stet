@@ -6,6 +6,7 @@
 // so enough effort always decides a puzzle.
 import ./board { Board }
 import ./candidates { Candidate }
+import ./tour { Tour }
 
 const first_patience = 30
 
@@ -21,6 +22,7 @@ pub type Solver {
   setbacks: Int = 0,               // How many guesses have failed since it last started over.
   patience: Int = first_patience,  // How many may.
 }
+  claim every method { @board.effort_left <= old @board.effort_left }
 
 data Guess { cell: Int, place: Int, struck_before: Size }
 
@@ -30,6 +32,10 @@ pub type Finding =
   | out_of_effort
 
 pub fn Solver.new(take board: Board) -> Solver {
+  claim every tour: Tour {
+    if (old board).fits(tour) { result.will_reach(tour) }
+  }
+
   weights = List.filled(board.floor.size(), 1)
   Solver { board, cell_weights: weights, place_weights: weights }
 }
@@ -37,9 +43,25 @@ pub fn Solver.new(take board: Board) -> Solver {
 // Finds an answer other than `known`, which is empty if no answer is. To go on from an answer, call
 // it again with that one.
 pub fn Solver.find_other(edit self, known: [Int]) -> Finding {
+  // It never passes over an answer that isn't known.
+  claim every tour: Tour {
+    if (old self).will_reach(tour) and tour.order != known {
+      @will_reach(tour) and result is not :no_other
+    }
+  }
+
+  claim if result is :answer(order) { order != known }
+  claim if result is :out_of_effort { @board.effort_left <= 0 }
+  claim terminates
+
   loop {
-    @board.spend(1)
-    @board.deduce()
+    invariant every tour: Tour {
+      if (old self).will_reach(tour) and tour.order != known { @will_reach(tour) }
+    }
+
+    decreases max(@board.effort_left, 0)
+
+    @deduce()
     if @board.effort_left <= 0 { return :out_of_effort }
 
     if @board.clash is some(clash) {
@@ -51,6 +73,17 @@ pub fn Solver.find_other(edit self, known: [Int]) -> Finding {
     } else {
       order = @board.candidates.cells_at.map(cells => cells[0])
       if order != known { return :answer(order) }
+      prove every tour: Tour {
+        if @board.fits(tour) { tour.order == order }
+      } by {
+        prove every place in 0..tour.size() {
+          @board.candidates.cells_at[place].has(tour.order[place])
+        }
+      }
+    }
+
+    prove every tour: Tour {
+      if tour.order != known { not @board.fits(tour) }
     }
 
     if @guesses.is_empty() { return :no_other }
@@ -59,7 +92,16 @@ pub fn Solver.find_other(edit self, known: [Int]) -> Finding {
   }
 }
 
+fn Solver.deduce(edit self) {
+  claim @loses_nothing_of(old self) and @board.effort_left < old @board.effort_left
+
+  @board.spend(1)
+  @board.deduce()
+}
+
 fn Solver.make_guess(edit self, guess: Candidate) {
+  claim @loses_nothing_of(old self)
+
   Candidate { cell, place } = guess
   @guesses.push(Guess { cell, place, struck_before: @board.candidates.struck.size })
   @board.spend(@board.floor.size() / compared_per_unit)
@@ -67,12 +109,18 @@ fn Solver.make_guess(edit self, guess: Candidate) {
 }
 
 fn Solver.strike_last_guess(edit self) {
+  claim every tour: Tour {
+    if (old self).will_reach(tour) and not (old @board).fits(tour) { @will_reach(tour) }
+  }
+
   guess = @guesses.pop() else panic("a guess has been made")
   @board.restore(guess.struck_before)
   @board.rule_out(guess.cell, guess.place)
 }
 
 fn Solver.start_over(edit self) {
+  claim @loses_nothing_of(old self)
+
   @board.restore(@guesses[0].struck_before)
   @guesses.clear()
   @setbacks = 0
@@ -82,6 +130,8 @@ fn Solver.start_over(edit self) {
 // Returns none if each place has one cell left. Another answer is likely to be much like the known
 // one, so it follows that where it can. Otherwise it takes the cell with the fewest places.
 fn Solver.best_guess(self, known: [Int]) -> Candidate? {
+  claim if result is none { @board.candidates.cells_at.all(cells => cells.size <= 1) }
+
   (cells_at, places_of) = (@board.candidates.cells_at, @board.candidates.places_of)
   place = try tightest(cells_at, @place_weights)
   if tightest(places_of, @cell_weights) is some(cell)
@@ -99,12 +149,38 @@ fn Solver.best_guess(self, known: [Int]) -> Candidate? {
 
 // Of the lists that have more than one item, the index of the one that's shortest for its weight.
 fn tightest(lists: [List<Int>], weights: [Int]) -> Int? {
-  var best: Int? = none, best_size = 1, best_weight = 0
+  claim if result is none { lists.all(items => items.size <= 1) }
+
+  var best: Int? = none, best_size = 0, best_weight = 0
   for at, items in lists {
-    if items.size > 1 and items.size * best_weight < best_size * weights[at] {
+    if items.size > 1 and (best is none or items.size * best_weight < best_size * weights[at]) {
       (best, best_size, best_weight) = (at, items.size, weights[at])
     }
   }
 
   best
+}
+
+// Whether a tour is still ahead of the search. The board fits it now, or else it will once the
+// first guess that the tour doesn't follow is taken back.
+pub spec fn Solver.will_reach(self, tour: Tour) -> Bool {
+  @board.floor.allows(tour)
+    and (not follows(tour, @guesses, @guesses.size) or @board.fits(tour))
+    and every depth, guess in @guesses {
+      guess.struck_before <= @board.candidates.struck.size
+        and (every earlier in 0..depth { @guesses[earlier].struck_before <= guess.struck_before })
+        and (not follows(tour, @guesses, depth)
+          or @board.candidates.fitted(tour, guess.struck_before))
+    }
+}
+
+spec fn Solver.loses_nothing_of(self, before: Solver) -> Bool {
+  every tour: Tour {
+    if before.will_reach(tour) { @will_reach(tour) }
+  }
+}
+
+// Whether the first `count` guesses are true of a tour.
+spec fn follows(tour: Tour, guesses: [Guess], count: Int) -> Bool {
+  every at in 0..min(count, guesses.size) { tour.puts(guesses[at].cell, guesses[at].place) }
 }

@@ -16,6 +16,20 @@ pub spec fn Tour.leads(self, a: Int, b: Int) -> Bool {
   0 <= a < @size() and 0 <= b < @size() and @places[a] + 1 == @places[b]
 }
 
+pub spec fn Tour.puts(self, cell: Int, place: Int) -> Bool {
+  0 <= place < @size() and @order[place] == cell
+}
+
+// Whether it has each cell of `given` at that one's place.
+pub spec fn Tour.meets(self, given: [Int?]) -> Bool {
+  given.size == @size() and every place, cell in given { cell is none or cell == @order[place] }
+}
+
+// Whether its cell at each place is in the list for that place.
+pub spec fn Tour.picks_from(self, cells_at: [List<Int>]) -> Bool {
+  cells_at.size == @size() and every place, cell in @order { cells_at[place].has(cell) }
+}
+
 pub spec fn Tour.joins(self, a: Int, b: Int) -> Bool { @leads(a, b) or @leads(b, a) }
 
 pub spec fn Tour.has_ends(self, start: Int?, end: Int?) -> Bool {
