@@ -11,20 +11,33 @@ pub type Verdict =
 // With none, it's `default_checking_effort` for the region's size.
 pub fn check_puzzle(puzzle: Puzzle, effort: Size? = none) -> Verdict fails BadClue | Refusal
     uses nothing {
-  var floor = Floor(puzzle.region)
-  given = given_cells(puzzle.clues, floor)
-  options = Options {
-    start: given.first()?.map(cell => floor.cells[cell]),
-    end: given.last()?.map(cell => floor.cells[cell]),
-    links: in_reading_order(puzzle.links),
+  // Whatever it says of the answers is true.
+  claim if fails or result is :no_answer {
+    every route: List<Cell> { not is_answer(route, puzzle) }
   }
 
-  // These are the refusals that `grow` makes. The seed only picks which way round a room is named.
-  var rng = random.new(0)
-  (start, end) = apply_options(edit floor, options)
-  _ = room.rooms_in_order(floor, start, end, edit rng)
-  ends.check(floor, start, end)
+  claim if succeeds and result is :one_answer(only) {
+    is_answer(only.cells, puzzle) and every route: List<Cell> {
+      if is_answer(route, puzzle) { route == only.cells }
+    }
+  }
 
+  claim if succeeds and result is :several_answers(a, b) {
+    is_answer(a.cells, puzzle) and is_answer(b.cells, puzzle) and a.cells != b.cells
+  }
+
+  // It makes one board, with the effort that it was given, and is undecided only if that's spent.
+  claim Board.new.calls.size <= 1
+  claim before Board.new(searched, _, allowed) {
+    allowed == (effort else default_checking_effort(searched.size()))
+  }
+
+  claim if succeeds and result is :undecided {
+    last Board.new returned none or last Solver.find_other returned :out_of_effort
+  }
+
+  var floor = Floor(puzzle.region)
+  given = apply_puzzle(edit floor, puzzle)
   board = Board.new(floor, given, effort else default_checking_effort(floor.size()))
     else return :undecided
 
@@ -43,17 +56,72 @@ pub fn check_puzzle(puzzle: Puzzle, effort: Size? = none) -> Verdict fails BadCl
   }
 }
 
+// Records a puzzle's links on a new floor, and returns the cell that a clue puts at each place. It
+// makes all of the refusals.
+fn apply_puzzle(edit floor: Floor, puzzle: Puzzle) -> List<Int?> fails BadClue | Refusal {
+  proved require is_floor_of(floor, puzzle)
+  proved require every tour: Tour {
+    if tour.walks(floor.cells) { floor.allows(tour) }
+  }
+
+  claim floor.cells == old floor.cells
+  claim every route: List<Cell> {
+    if is_answer(route, puzzle) {
+      succeeds and any tour: Tour {
+        floor.allows(tour) and tour.meets(result) and tour.cells_of(floor.cells) == route
+      }
+    }
+  }
+
+  prove every route: List<Cell> {
+    if is_answer(route, puzzle) {
+      any tour: Tour {
+        solves(tour, floor, puzzle) and tour.cells_of(floor.cells) == route
+      }
+    }
+  } by {
+    tour_of_answer(route, floor, puzzle)
+  }
+
+  given = given_cells(puzzle.clues, floor)
+  options = Options {
+    start: given.first()?.map(cell => floor.cells[cell]),
+    end: given.last()?.map(cell => floor.cells[cell]),
+    links: in_reading_order(puzzle.links),
+  }
+
+  prove every tour: Tour {
+    if solves(tour, floor, puzzle) { tour.meets(given) and follows(tour, floor, options) }
+  }
+
+  // These are the refusals that `grow` makes. The seed only picks which way round a room is named.
+  var rng = random.new(0)
+  (start, end) = apply_options(edit floor, options)
+  _ = room.rooms_in_order(floor, start, end, edit rng)
+  ends.check(floor, start, end)
+  given
+}
+
 // Makes a path of an answer that the solver has found, and makes sure that it is one.
 fn confirmed(order: [Int], floor: Floor, puzzle: Puzzle) -> Path {
+  proved require is_floor_of(floor, puzzle)
+  claim is_answer(result.cells, puzzle)
+  claim result.cells.size == order.size
+    and every place, cell in order { floor.cells.get(cell) == result.cells[place] }
+
   var trail = Trail(floor)
-  for cell in order { trail.step_to(cell) }
+  for place, cell in order {
+    invariant trail.order == order[..place]
+
+    trail.step_to(cell)
+  }
 
   route = trail.path()
-  is_answer = trail.size() == floor.size()
+  is_right = trail.size() == floor.size()
     and meets_options(route, Options { links: puzzle.links })
     and puzzle.clues.all(clue => route.cells.get(clue.number - 1) == clue.cell)
 
-  if not is_answer { panic("the solver ignored a part of the puzzle") }
+  if not is_right { panic("the solver ignored a part of the puzzle") }
   route
 }
 
@@ -63,4 +131,34 @@ pub fn default_checking_effort(cell_count: Size) -> Size {
   claim never panics
 
   Size(min(40_000_000 + 200 * i128(cell_count), Size.largest()))
+}
+
+// An answer is a path over just the cells of the region that uses every link and has every clue.
+spec fn is_answer(route: [Cell], puzzle: Puzzle) -> Bool {
+  path.is_path(route)
+    and (every cell: Cell { route.has(cell) == puzzle.region.has(cell) })
+    and (every link in puzzle.links { steps_between(route, link.0, link.1) })
+    and every clue in puzzle.clues { clue.is_on(route) }
+}
+
+spec fn is_floor_of(floor: Floor, puzzle: Puzzle) -> Bool {
+  every cell: Cell { floor.cells.has(cell) == puzzle.region.has(cell) }
+}
+
+// The same as `is_answer`, of a tour.
+spec fn solves(tour: Tour, floor: Floor, puzzle: Puzzle) -> Bool {
+  tour.walks(floor.cells)
+    and puzzle.links.all(link => floor.is_used(link, tour))
+    and every clue in puzzle.clues {
+      1 <= clue.number <= tour.size() and floor.cells[tour.order[clue.number - 1]] == clue.cell
+    }
+}
+
+proof fn tour_of_answer(route: [Cell], floor: Floor, puzzle: Puzzle) {
+  require is_answer(route, puzzle), is_floor_of(floor, puzzle)
+  claim any tour: Tour {
+    solves(tour, floor, puzzle) and tour.cells_of(floor.cells) == route
+  }
+
+  path_is_tour(route, floor.cells)
 }

@@ -202,6 +202,8 @@ fn Setter.given(self) -> List<Int?> {
 
 // The region is in the floor's order, since the path's would give the answer away.
 fn Setter.puzzle_with(self, given: [Int?]) -> Puzzle {
+  claim result.region == @floor.cells
+
   var clues = List<Clue>()
   for place, shown in given {
     if shown is some(cell) {

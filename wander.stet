@@ -12,7 +12,7 @@ import ./ends
 import ./floor { Floor }
 import ./move { End }
 import ./path
-import ./puzzle as puzzles { given_cells, in_reading_order }
+import ./puzzle as puzzles { given_cells, gives_only, in_reading_order }
 import ./refusal
 import ./reshape
 import ./room
