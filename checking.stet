@@ -135,10 +135,13 @@ pub fn default_checking_effort(cell_count: Size) -> Size {
 
 // An answer is a path over just the cells of the region that uses every link and has every clue.
 spec fn is_answer(route: [Cell], puzzle: Puzzle) -> Bool {
+  covers(route, puzzle.region, puzzle.links) and every clue in puzzle.clues { clue.is_on(route) }
+}
+
+spec fn covers(route: [Cell], region: [Cell], links: [(Cell, Cell)]) -> Bool {
   path.is_path(route)
-    and (every cell: Cell { route.has(cell) == puzzle.region.has(cell) })
-    and (every link in puzzle.links { steps_between(route, link.0, link.1) })
-    and every clue in puzzle.clues { clue.is_on(route) }
+    and (every cell: Cell { route.has(cell) == region.has(cell) })
+    and every link in links { steps_between(route, link.0, link.1) }
 }
 
 spec fn is_floor_of(floor: Floor, puzzle: Puzzle) -> Bool {

@@ -78,7 +78,7 @@ pub fn Floor.size(self) -> Size { @cells.size }
 
 pub fn Floor.all_numbers(self) -> List<Int> {
   claim result.size == @cells.size
-  claim every number in 0..@cells.size { result.has(number) }
+  claim every number: Int { result.has(number) == (0 <= number < @cells.size) }
 
   numbers = List.filled_by(@size(), number => number)
   prove every number in 0..@cells.size { numbers[number] == number }

@@ -2,7 +2,7 @@
 
 pub module
 
-part checking, setting
+part checking, setter, setting
 
 import random
 import ./board { Board }

@@ -1,0 +1,338 @@
+// Chooses a puzzle's clues. It shows enough of them to leave one answer, and then drops those that
+// it can do without.
+part of wander
+
+// The first clues are this many steps apart. Much further, and a large floor has too many
+// candidates. Much nearer, and one that's too large to finish is left with too many clues.
+const shortest_gap = 4
+const longest_gap = 8
+
+// The effort that a clue is first tried with, for each cell. It's about twice what a board takes.
+const first_allowance_per_cell = 32
+
+// A puzzle that's being set. Its lists have an item for each place in the path.
+type Setter {
+  floor: read Floor,
+  path: read Path,
+  options: read PuzzleOptions,
+  answer: List<Int>,  // The path's cells, by their numbers on the floor.
+  is_shown: List<Bool>,
+  is_kept: List<Bool>,  // Whether a clue is insisted on, or known to be needed.
+  effort_left: Int,
+}
+  claim is_floor_for(@floor, @path, @options)
+  claim @answer.size == @path.cells.size and @answer.size == @floor.cells.size
+  claim @is_shown.size == @answer.size and @is_kept.size == @answer.size
+  claim every place, cell in @answer { @floor.cells.get(cell) == @path.cells[place] }
+  claim every place, cell in @path.cells {
+    if @options.shown_cells.has(cell) { @is_shown[place] and @is_kept[place] }
+  }
+
+fn Setter.new(floor: Floor, path: Path, options: PuzzleOptions, is_insisted_on: [Bool]) -> Setter {
+  proved require is_floor_for(floor, path, options)
+  proved require is_insisted_on == path.cells.map(cell => options.shown_cells.has(cell))
+  claim result.keeps_only_insisted()
+  claim result.effort_left == (options.effort else default_setting_effort(path.cells.size))
+
+  proof pigeonhole(path.cells, cell => cell, floor.cells)
+  proof pigeonhole(floor.cells, cell => cell, path.cells)
+  var answer = List<Int>()
+  for place, cell in path.cells {
+    invariant answer.size == place
+    invariant every at, number in answer { floor.cells.get(number) == path.cells[at] }
+
+    answer.push(floor.number_of(cell) catch _ { panic("the floor is the path") })
+  }
+
+  Setter {
+    floor,
+    path,
+    options,
+    answer,
+    is_shown: copy is_insisted_on,
+    is_kept: copy is_insisted_on,
+    effort_left: options.effort else default_setting_effort(path.cells.size),
+  }
+}
+
+fn Setter.set(edit self, edit rng: random.Rng) -> Setting {
+  proved require @keeps_only_insisted() and @allows_every_route()
+  claim has_only_answer(result.puzzle(), @path.cells)
+    and shows_all(result.puzzle(), @path, @options)
+  claim if result is :finished(puzzle) { has_none_to_spare(puzzle, @path, @options) }
+  claim if result is :unfinished(_) { @effort_left <= 0 }
+  claim terminates
+
+  @show_enough(edit rng)
+  @make_up_count(edit rng)
+  @drop_spare_clues(edit rng)
+  puzzle = @puzzle_with(@is_shown)
+  proof answer_is_only(self, puzzle)
+  if not @is_finished() { return :unfinished(puzzle) }
+  proof none_is_spare(self, puzzle)
+  :finished(puzzle)
+}
+
+// Shows a number every few steps, and then others until the board's rules alone solve the puzzle.
+// That takes one board, so it's quick on any floor. Once effort is spent, it shows every number
+// that's still in doubt.
+fn Setter.show_enough(edit self, edit rng: random.Rng) {
+  claim @has_one_answer()
+
+  @leave_no_long_gap(edit rng)
+  var board = Board.new(@floor, @given_by(@is_shown), @effort_left) else {
+    @is_shown.fill(true)
+    @effort_left = 0
+    return
+  }
+
+  places = @shuffled_places(edit rng)
+  for done, place in places {
+    invariant @is_shown.size == @answer.size
+    invariant every at, cell in @path.cells {
+      if @options.shown_cells.has(cell) { @is_shown[at] }
+    }
+
+    invariant every tour: Tour {
+      if @fits(tour, @is_shown) {
+        board.fits(tour) and every at in places[..done] { tour.puts(@answer[at], at) }
+      }
+    }
+
+    board.deduce()
+    if not @is_shown[place] and board.candidates.cells_at[place] != [@answer[place]] {
+      @is_shown[place] = true
+      board.put(@answer[place], place)
+    }
+  }
+
+  @effort_left = board.effort_left
+}
+
+fn Setter.leave_no_long_gap(edit self, edit rng: random.Rng) {
+  var steps_left = rng.below(longest_gap)
+  for place in 0..@answer.size {
+    if steps_left == 0 { @is_shown[place] = true }
+    if @is_shown[place] { steps_left = rng.between(shortest_gap, longest_gap) }
+    steps_left -= 1
+  }
+}
+
+// Shows more numbers if there are fewer than were asked for.
+fn Setter.make_up_count(edit self, edit rng: random.Rng) {
+  claim @clue_count() >= @wanted_count()
+  claim every place, was_shown in old @is_shown { @is_shown[place] or not was_shown }
+
+  var count = @clue_count()
+  places = @shuffled_places(edit rng)
+  for done, place in places {
+    invariant @is_shown.size == @answer.size and count == @is_shown.count(is_shown => is_shown)
+    invariant every at, was_shown in old @is_shown { @is_shown[at] or not was_shown }
+    invariant count >= @wanted_count() or every at in places[..done] { @is_shown[at] }
+
+    if count < @wanted_count() and not @is_shown[place] {
+      @is_shown[place] = true
+      count += 1
+    }
+  }
+}
+
+// Tries the clues in rounds, with twice the effort for each in every round. That way a few hard
+// ones can't take it all, and a puzzle that's left unfinished isn't too hard to check.
+fn Setter.drop_spare_clues(edit self, edit rng: random.Rng) {
+  proved require @is_sound()
+  claim @is_sound() and (@is_finished() or @effort_left <= 0)
+  claim terminates
+
+  var allowance = first_allowance_per_cell * @answer.size
+  while not @is_finished() and @effort_left > 0 {
+    invariant @is_sound() and allowance > 0
+    decreases @effort_left
+
+    spec before = self
+    places = @shuffled_places(edit rng)
+    for done, place in places {
+      invariant @is_sound() and not @is_finished() and 0 < @effort_left <= before.effort_left
+      invariant @effort_left < before.effort_left
+        or every at in places[..done] { @is_kept[at] or not @is_shown[at] }
+
+      if not @is_shown[place] or @is_kept[place] { continue }
+      @try_without(place, min(allowance, @effort_left))
+      if @is_finished() or @effort_left <= 0 { return }
+    }
+
+    allowance = min(2 * allowance, @effort_left)
+  }
+}
+
+// Drops a clue if it's spare, and keeps it for good if it's needed: a second answer is still one
+// when other clues have gone. If the allowance runs out first, it stays as it was.
+fn Setter.try_without(edit self, place: Int, allowance: Int) {
+  proved require 0 <= place < @answer.size and not @is_kept[place] and allowance > 0
+  proved require @is_sound() and @clue_count() > @wanted_count()
+  claim @is_sound() and @effort_left < old @effort_left
+
+  var fewer = copy @is_shown
+  fewer[place] = false
+  var board = Board.new(@floor, @given_by(fewer), allowance) else {
+    @effort_left -= allowance
+    return
+  }
+
+  // The path is the only answer with this clue, so any other has a different cell there.
+  prove every tour: Tour {
+    if @fits(tour, fewer) and tour.order != @answer { not tour.puts(@answer[place], place) }
+  } by {
+    prove not @fits(tour, @is_shown)
+  }
+
+  board.rule_out(@answer[place], place)
+  var solver = Solver(board)
+  match solver.find_other(@answer) {
+    :answer(order) => {
+      other = confirmed(order, @floor, @puzzle_with(fewer))
+      prove other.cells != @path.cells
+      prove @is_other_answer(other.cells, place)
+      @is_kept[place] = true
+    }
+    :no_other => @is_shown = fewer
+    :out_of_effort => {}
+  }
+
+  @effort_left -= allowance - solver.board.effort_left
+}
+
+fn Setter.shuffled_places(self, edit rng: random.Rng) -> List<Int> {
+  claim every place: Int { result.has(place) == (0 <= place < @answer.size) }
+
+  var places = @floor.all_numbers()
+  rng.shuffle(edit places)
+  places
+}
+
+fn Setter.clue_count(self) -> Size { @is_shown.count(is_shown => is_shown) }
+
+fn Setter.wanted_count(self) -> Size { min(@options.clue_count, @answer.size) }
+
+fn Setter.is_finished(self) -> Bool {
+  @clue_count() == @wanted_count()
+    or every place, is_shown in @is_shown { @is_kept[place] or not is_shown }
+}
+
+fn Setter.given_by(self, is_shown: [Bool]) -> List<Int?> {
+  proved require is_shown.size == @answer.size
+  claim every tour: Tour {
+    if @fits(tour, is_shown) { tour.meets(result) }
+  }
+
+  List.filled_by(@answer.size, place => if is_shown[place] { some(@answer[place]) } else { none })
+}
+
+// The region is in the floor's order, since the path's would give the answer away.
+fn Setter.puzzle_with(self, is_shown: [Bool]) -> Puzzle {
+  proved require is_shown.size == @answer.size
+  claim @is_puzzle_with(result, is_shown)
+
+  var clues = List<Clue>()
+  for place, cell in @path.cells {
+    invariant are_clues_for(clues, @path.cells, is_shown[..place])
+
+    if is_shown[place] { clues.push(Clue { cell, number: place + 1 }) }
+  }
+
+  Puzzle { region: @floor.cells, clues, links: @options.links }
+}
+
+spec fn is_floor_for(floor: Floor, path: Path, options: PuzzleOptions) -> Bool {
+  is_on_path(options, path) and every cell: Cell { floor.cells.has(cell) == path.cells.has(cell) }
+}
+
+// Whether the floor rules out no tour that uses the links.
+spec fn Setter.allows_every_route(self) -> Bool {
+  every tour: Tour {
+    if tour.walks(@floor.cells) and @options.links.all(link => @floor.is_used(link, tour)) {
+      @floor.allows(tour)
+    }
+  }
+}
+
+// What holds from when there are enough clues.
+spec fn Setter.is_sound(self) -> Bool {
+  @has_one_answer() and @keeps_only_needed() and @clue_count() >= @wanted_count()
+}
+
+// Whether a tour is an answer when the numbers at these places are shown.
+spec fn Setter.fits(self, tour: Tour, is_shown: [Bool]) -> Bool {
+  @floor.allows(tour) and every place in 0..min(is_shown.size, @answer.size) {
+    not is_shown[place] or tour.puts(@answer[place], place)
+  }
+}
+
+spec fn Setter.has_one_answer(self) -> Bool {
+  every tour: Tour {
+    if @fits(tour, @is_shown) { tour.order == @answer }
+  }
+}
+
+spec fn Setter.keeps_only_insisted(self) -> Bool {
+  every place, cell in @path.cells { @is_kept[place] == @options.shown_cells.has(cell) }
+}
+
+spec fn Setter.keeps_only_needed(self) -> Bool {
+  every place, cell in @path.cells {
+    not @is_kept[place]
+      or @options.shown_cells.has(cell)
+      or any route: List<Cell> { @is_other_answer(route, place) }
+  }
+}
+
+// Whether a route other than the path would be an answer without the clue at this place.
+spec fn Setter.is_other_answer(self, route: [Cell], spare: Int) -> Bool {
+  route != @path.cells
+    and covers(route, @floor.cells, @options.links)
+    and every place, cell in @path.cells {
+      place == spare or not @is_shown[place] or route.get(place) == cell
+    }
+}
+
+spec fn Setter.is_puzzle_with(self, puzzle: Puzzle, is_shown: [Bool]) -> Bool {
+  puzzle.region == @floor.cells
+    and puzzle.links == @options.links
+    and are_clues_for(puzzle.clues, @path.cells, is_shown)
+}
+
+// Whether these are the numbers of a path at just the flagged places, in order.
+spec fn are_clues_for(clues: [Clue], cells: [Cell], is_shown: [Bool]) -> Bool {
+  clues.size == is_shown.count(flag => flag)
+    and (every at in 1..clues.size { clues[at - 1].number < clues[at].number })
+    and (every clue in clues {
+      clue.is_on(cells) and clue.number <= is_shown.size and is_shown[clue.number - 1]
+    })
+    and every place, flag in is_shown {
+      not flag or any clue in clues { clue.number == place + 1 }
+    }
+}
+
+proof fn answer_is_only(setter: Setter, puzzle: Puzzle) {
+  require setter.allows_every_route()
+  require setter.has_one_answer() and setter.is_puzzle_with(puzzle, setter.is_shown)
+  claim has_only_answer(puzzle, setter.path.cells)
+
+  prove every tour: Tour {
+    if solves(tour, setter.floor, puzzle) { tour.cells_of(setter.floor.cells) == setter.path.cells }
+  } by {
+    prove setter.fits(tour, setter.is_shown)
+  }
+
+  prove every route: List<Cell> {
+    if is_answer(route, puzzle) { route == setter.path.cells }
+  } by {
+    tour_of_answer(route, setter.floor, puzzle)
+  }
+}
+
+proof fn none_is_spare(setter: Setter, puzzle: Puzzle) {
+  require setter.keeps_only_needed() and setter.is_finished()
+  require setter.is_puzzle_with(puzzle, setter.is_shown)
+  claim has_none_to_spare(puzzle, setter.path, setter.options)
+}
