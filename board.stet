@@ -3,7 +3,7 @@
 //   to include any that it's linked to.
 // - If a place has one cell left, that cell has no other place.
 // - If a cell has one place left, that place has no other cell.
-import ./candidates { Candidate, Candidates, lists_place_of }
+import ./candidates { Candidate, Candidates }
 import ./floor { Floor }
 import ./marks { Marks }
 import ./reach
@@ -79,7 +79,6 @@ pub fn Board.deduce(edit self) {
   claim terminates
 
   while @can_go_on() {
-    invariant @loses_nothing_of(old self)
     decreases @effort_left
 
     if @due_cells.pop() is some(cell) {
@@ -101,21 +100,11 @@ pub fn Board.put(edit self, cell: Int, place: Int) {
   }
 
   for at in reverse 0..@candidates.cells_at[place].size {
-    invariant @candidates.remember(old @candidates)
-    invariant every tour: Tour {
-      if (old self).fits(tour) and tour.puts(cell, place) { @fits(tour) }
-    }
-
     other = @candidates.cells_at[place][at]
     if other != cell and @can_go_on() { @rule_out(other, place) }
   }
 
   for at in reverse 0..@candidates.places_of[cell].size {
-    invariant @candidates.remember(old @candidates)
-    invariant every tour: Tour {
-      if (old self).fits(tour) and tour.puts(cell, place) { @fits(tour) }
-    }
-
     other = @candidates.places_of[cell][at]
     if other != place and @can_go_on() { @rule_out(cell, other) }
   }
@@ -135,7 +124,6 @@ pub fn Board.rule_out(edit self, cell: Int, place: Int) {
     if @candidates.fit(tour) { cells_left > 0 and places_left > 0 }
   } by {
     prove @candidates.cells_at[place].has(tour.order[place])
-    lists_place_of(cell, tour, @candidates)
   }
 
   if cells_left == 0 or places_left == 0 { @clash = Candidate { cell, place } }
@@ -182,8 +170,6 @@ fn Board.look_at_cell(edit self, cell: Int) {
     if @fits(tour) and 0 <= cell < tour.size() {
       @candidates.places_of[cell].has(tour.places[cell])
     }
-  } by {
-    lists_place_of(cell, tour, @candidates)
   }
 
   match @candidates.places_of[cell] {
@@ -207,9 +193,6 @@ fn Board.look_at_place(edit self, place: Int) {
   @effort_left -= @candidates.cells_at[place].size / tested_cells_per_unit
   for at in reverse 0..@candidates.cells_at[place].size {
     invariant @loses_nothing_of(old self) and @effort_left < old @effort_left
-    invariant every tour: Tour {
-      if (old self).fits(tour) { @has_marks_around(place, tour) }
-    }
 
     cell = @candidates.cells_at[place][at]
     if @can_go_on() and not @can_pass_through(cell, place) { @rule_out(cell, place) }

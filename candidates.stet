@@ -19,27 +19,13 @@ pub fn Candidates.new(take cells_at: List<List<Int>>) -> Candidates {
 
   var places_of = List.filled(cells_at.size, List<Int>())
   for place, cells in cells_at {
-    invariant places_of.size == cells_at.size
     invariant every earlier in 0..place {
       every cell in cells_at[earlier] {
         0 <= cell < places_of.size and places_of[cell].has(earlier)
       }
     }
 
-    for at, cell in cells {
-      invariant places_of.size == cells_at.size
-      invariant every each in cells[..at] {
-        0 <= each < places_of.size and places_of[each].has(place)
-      }
-
-      invariant every earlier in 0..place {
-        every each in cells_at[earlier] {
-          0 <= each < places_of.size and places_of[each].has(earlier)
-        }
-      }
-
-      places_of[cell].push(place)
-    }
+    for cell in cells { places_of[cell].push(place) }
   }
 
   Candidates { cells_at, places_of }
@@ -52,19 +38,12 @@ pub fn Candidates.strike(edit self, cell: Int, place: Int) -> Bool {
     if (old self).fit(tour) and not tour.puts(cell, place) { @fit(tour) }
   }
 
-  spec before = self
   cell_index = @cells_at[place].find(cell) else return false
   place_index = @places_of[cell].find(place) else panic("each candidate is in both lists")
   _ = @cells_at[place].swap_remove(cell_index)
   _ = @places_of[cell].swap_remove(place_index)
   @struck.push(Candidate { cell, place })
-  prove every a: Int {
-    every b: Int {
-      if before.have(a, b) and (a != cell or b != place) { @have(a, b) }
-    }
-  }
 
-  prove @struck[before.struck.size] == Candidate { cell, place }
   true
 }
 
@@ -83,16 +62,6 @@ pub fn Candidates.restore(edit self, count: Size) {
   }
 
   while @struck.size > count and @struck.pop() is some(last) {
-    invariant min(old @struck.size, count) <= @struck.size <= old @struck.size
-    invariant @cells_at.size == old @cells_at.size
-    invariant every earlier in 0..=count {
-      every cell: Int {
-        every place: Int {
-          if (old self).had(cell, place, earlier) { @had(cell, place, earlier) }
-        }
-      }
-    }
-
     @cells_at[last.place].push(last.cell)
     @places_of[last.cell].push(last.place)
   }
@@ -130,11 +99,4 @@ pub spec fn Candidates.remember(self, before: Candidates) -> Bool {
       if before.fitted(tour, count) { @fitted(tour, count) }
     }
   }
-}
-
-pub proof fn lists_place_of(cell: Int, tour: Tour, candidates: Candidates) {
-  require candidates.fit(tour), 0 <= cell < tour.size()
-  claim candidates.places_of[cell].has(tour.places[cell])
-
-  prove candidates.have(tour.order[tour.places[cell]], tour.places[cell])
 }

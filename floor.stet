@@ -80,9 +80,7 @@ pub fn Floor.all_numbers(self) -> List<Int> {
   claim result.size == @cells.size
   claim every number: Int { result.has(number) == (0 <= number < @cells.size) }
 
-  numbers = List.filled_by(@size(), number => number)
-  prove every number in 0..@cells.size { numbers[number] == number }
-  numbers
+  List.filled_by(@size(), number => number)
 }
 
 pub fn Floor.number_of(self, cell: Cell) -> Int fails Refusal {

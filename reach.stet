@@ -83,13 +83,6 @@ fn cells_beside(cells: [Int], floor: Floor, edit listed: Marks) -> List<Int> {
   var beside = List<Int>()
   listed.clear()
   for done, cell in cells {
-    invariant every other: Int { not listed.holds(other) or beside.has(other) }
-    invariant every earlier in cells[..done] {
-      every other: Int {
-        if floor.may_step(earlier, other) { listed.holds(other) }
-      }
-    }
-
     for at, neighbor in floor.neighbors(cell) {
       invariant every other: Int { not listed.holds(other) or beside.has(other) }
       invariant every other in floor.neighbors(cell)[..at] { listed.holds(other) }

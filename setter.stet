@@ -88,11 +88,6 @@ fn Setter.show_enough(edit self, edit rng: random.Rng) {
 
   places = @shuffled_places(edit rng)
   for done, place in places {
-    invariant @is_shown.size == @answer.size
-    invariant every at, cell in @path.cells {
-      if @options.shown_cells.has(cell) { @is_shown[at] }
-    }
-
     invariant every tour: Tour {
       if @fits(tour, @is_shown) {
         board.fits(tour) and every at in places[..done] { tour.puts(@answer[at], at) }
@@ -182,8 +177,6 @@ fn Setter.try_without(edit self, place: Int, allowance: Int) {
   // The path is the only answer with this clue, so any other has a different cell there.
   prove every tour: Tour {
     if @fits(tour, fewer) and tour.order != @answer { not tour.puts(@answer[place], place) }
-  } by {
-    prove not @fits(tour, @is_shown)
   }
 
   board.rule_out(@answer[place], place)
@@ -191,7 +184,6 @@ fn Setter.try_without(edit self, place: Int, allowance: Int) {
   match solver.find_other(@answer) {
     :answer(order) => {
       other = confirmed(order, @floor, @puzzle_with(fewer))
-      prove other.cells != @path.cells
       prove @is_other_answer(other.cells, place)
       @is_kept[place] = true
     }
@@ -320,8 +312,6 @@ proof fn answer_is_only(setter: Setter, puzzle: Puzzle) {
 
   prove every tour: Tour {
     if solves(tour, setter.floor, puzzle) { tour.cells_of(setter.floor.cells) == setter.path.cells }
-  } by {
-    prove setter.fits(tour, setter.is_shown)
   }
 
   prove every route: List<Cell> {

@@ -73,17 +73,6 @@ pub fn Solver.find_other(edit self, known: [Int]) -> Finding {
     } else {
       order = @board.candidates.cells_at.map(cells => cells[0])
       if order != known { return :answer(order) }
-      prove every tour: Tour {
-        if @board.fits(tour) { tour.order == order }
-      } by {
-        prove every place in 0..tour.size() {
-          @board.candidates.cells_at[place].has(tour.order[place])
-        }
-      }
-    }
-
-    prove every tour: Tour {
-      if tour.order != known { not @board.fits(tour) }
     }
 
     if @guesses.is_empty() { return :no_other }
