@@ -163,7 +163,8 @@ fn Setter.drop_spare_clues(edit self, edit rng: random.Rng) {
 // Drops a clue if it's spare, and keeps it for good if it's needed: a second answer is still one
 // when other clues have gone. If the allowance runs out first, it stays as it was.
 fn Setter.try_without(edit self, place: Int, allowance: Int) {
-  proved require 0 <= place < @answer.size and not @is_kept[place] and allowance > 0
+  proved require 0 <= place < @answer.size and not @is_kept[place]
+  proved require 0 < allowance <= @effort_left
   proved require @is_sound() and @clue_count() > @wanted_count()
   claim @is_sound() and @effort_left < old @effort_left
 

@@ -46,6 +46,14 @@ pub fn set_puzzle(
   claim if succeeds { shows_all(result.puzzle(), path, options) }
   claim if succeeds and result is :finished(puzzle) { has_none_to_spare(puzzle, path, options) }
 
+  // It sets once, with the effort that it was given, and is unfinished only if that's spent.
+  claim Setter.set.calls.size <= 1
+  claim before Setter.set(started, _) {
+    started.effort_left == (options.effort else default_setting_effort(path.cells.size))
+  }
+
+  claim if succeeds and result is :unfinished(_) { last Setter.set returned :unfinished(_) }
+
   is_insisted_on = places_to_show(path, options)
   var floor = Floor(path.cells)
   floor.require_links(options.links, none, none) catch _ { panic("the path uses these links") }

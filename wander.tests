@@ -557,3 +557,30 @@ test "a rectangle with no width is made at once, however tall it is" {
 test "a rectangle with a side of 0 is empty, whatever its other side is" (side: Size) {
   expect rectangle(0, side).is_empty() and rectangle(side, 0).is_empty()
 }
+
+fn setter_for(floor: Floor, path: Path, options: PuzzleOptions) -> Setter {
+  Setter(floor, path, options, List.filled(floor.size(), false))
+}
+
+test "setting overruns its effort by little, and stops short of it only when it's finished" {
+  path = route(rectangle(9, 9), seed: each(0..4))
+  (floor, options) = (Floor(path.cells), PuzzleOptions { effort: 2500 * each(0..24) })
+  var setter = setter_for(floor, path, options), rng = random.new(0)
+  expect (setter.set(edit rng) is :finished(_)) or setter.effort_left <= 0
+  expect setter.effort_left > -200
+}
+
+test "trying a clue costs what it takes, or else about its allowance" {
+  path = route(rectangle(9, 9))
+  (floor, options) = (Floor(path.cells), PuzzleOptions {})
+  var setter = setter_for(floor, path, options), rng = random.new(0)
+  setter.show_enough(edit rng)
+  place = setter.is_shown.find(true) else panic("a number is shown")
+  costs = [100, 1000, 1_000_000, 2_000_000].map(allowance => {
+    var tried = copy setter
+    tried.try_without(place, allowance)
+    setter.effort_left - tried.effort_left
+  })
+
+  expect costs[0] == 100 and 1000 <= costs[1] < 1200 and 1000 < costs[2] == costs[3]
+}
