@@ -125,12 +125,12 @@ fn confirmed(order: [Int], floor: Floor, puzzle: Puzzle) -> Path {
   route
 }
 
-// 40 million, and 200 for each cell, up to the most that a Size can hold. That's twice the default
-// for setting, since a check has to work out again what setting found a clue at a time.
+// 80 million, and 200 for each cell, up to the most that a Size can hold. That's more than the
+// default for setting, since a check has to work out at once what setting found a clue at a time.
 pub fn default_checking_effort(cell_count: Size) -> Size {
   claim never panics
 
-  Size(min(40_000_000 + 200 * i128(cell_count), Size.largest()))
+  Size(min(80_000_000 + 200 * i128(cell_count), Size.largest()))
 }
 
 // An answer is a path over just the cells of the region that uses every link and has every clue.

@@ -89,8 +89,8 @@ test "what growing would refuse is refused too, but after a bad clue" {
   expect check_puzzle(Puzzle { region: [], clues: corners }, 0) fails BadClue.outside_region(_)
 }
 
-test "the default effort for checking is 40 million, and 200 for each cell" {
-  expect wander.default_checking_effort(1000) == 40_200_000
+test "the default effort for checking is 80 million, and 200 for each cell" {
+  expect wander.default_checking_effort(1000) == 80_200_000
   expect wander.default_checking_effort(Size.largest()) == Size.largest()
 }
 
