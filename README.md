@@ -1,6 +1,6 @@
 # wander
 Grows random paths that visit each cell of a region once, for number-trail puzzles, pair-joining
-puzzles and walking labyrinths.
+puzzles and walking labyrinths. It also sets and checks number-trail puzzles that have one answer.
 
 ```
         ╭─────╮ ╭─────╮ ╭─╮
@@ -44,7 +44,7 @@ fn main() {
 ```
 
 A region is any list of `Cell(x, y)`. `rectangle(width, height)` makes one, and so does
-`cells_in("##.\n###")`. demo/main.stet draws labyrinths and a puzzle.
+`cells_in("##.\n###")`. demo/main.stet draws labyrinths and puzzles.
 
 | Option | What it does | Default |
 |-|-|-|
@@ -67,6 +67,70 @@ A region is any list of `Cell(x, y)`. `rectangle(width, height)` makes one, and 
 `path.cut(lengths)` returns paths with those numbers of cells. It fails with `BadLengths` unless each
 is at least 1 and they add up to the whole.
 
+## Number-trail puzzles
+A `Puzzle` is a `region`, its `clues` and any `links` that the player is shown. A `Clue` is a `cell`
+with a `number`. An answer is a route over the region that uses every link, and reaches each clue's
+cell at that number, counting from 1. A route and its reverse are different answers.
+
+```stet
+import random
+import local/wander { PuzzleOptions }
+
+fn main() {
+  var rng = random.new(7)
+  :complete(route) = wander.grow(wander.rectangle(6, 6), edit rng) else return
+  options = PuzzleOptions { shown_cells: [route.start(), route.end()] }
+  puzzle = match wander.set_puzzle(route, edit rng, options) {
+    :finished(puzzle) => puzzle
+    :unfinished(puzzle) => {
+      Console.print("It may have clues to spare.")
+      puzzle
+    }
+  }
+
+  var rows = List.filled(6, List.filled(6, Text(".")))
+  for clue in puzzle.clues { rows[clue.cell.y][clue.cell.x] = "{clue.number}" }
+  for row in rows { Console.print(row.map(mark => mark.pad_start(3)).join("")) }
+
+  match wander.check_puzzle(puzzle) {
+    :one_answer(answer) => Console.print("One answer, with {answer.turns} turns")
+    :several_answers(a, b) => Console.print("Both {a.cells} and {b.cells}")
+    :no_answer => Console.print("No answer")
+    :undecided => Console.print("Effort ran out")
+  }
+}
+```
+
+```
+  .  .  .  .  .  .
+  .  . 19  .  .  .
+  .  .  .  .  .  .
+  .  .  .  .  . 24
+  .  .  .  .  .  .
+  1  .  .  .  . 36
+One answer, with 19 turns
+```
+
+`set_puzzle` takes any path, be it complete, partial or cut, and its own cells are the region.
+
+| Option | What it does | Default |
+|-|-|-|
+| `shown_cells` | Cells whose numbers have to be shown | None |
+| `links` | Steps of the path to show, in either direction, so that fewer clues may do | None |
+| `clue_count` | The fewest clues to show, counting `shown_cells`, for an easier puzzle | 0 |
+| `effort` | How long to work, in units about as long as `grow`'s | 20 million, and 100 for each cell |
+
+The path is always the puzzle's only answer, and the clues are in order of number.
+- `:finished(puzzle)` has just `clue_count` clues, or needs each one that you didn't insist on.
+  Another seed may do with fewer.
+- `:unfinished(puzzle)` may have clues to spare, since effort ran out.
+- It fails with `OffPath`, which names a `:cell` that's off the path, or a `:link` that isn't a step.
+
+`check_puzzle(puzzle)` returns `:no_answer`, `:one_answer(route)`, `:several_answers(a, b)` or
+`:undecided`. Its `effort` is 80 million by default, and 200 for each cell. It fails with a `BadClue`,
+which is `:outside_region`, `:out_of_range`, `:two_numbers` or `:two_cells`. Otherwise it fails with
+any `Refusal` that `grow` would, with the first and last numbers as the ends. Each prints as a sentence.
+
 ## How far it goes
 An open square takes under 1 ms at 10 by 10, about 60 ms at 100 by 100, and about 12 s at 1,000 by
 1,000, or a minute if its twistiness is out of reach. At 100 by 100, any twistiness from about 5
@@ -79,8 +143,28 @@ The default effort often isn't enough for these. bench/main.stet measures the fi
 - A two-wide passage that's hundreds of thousands long, or just a few thousand if both ends are given
   partway along it.
 
+These are puzzles on open squares, set by default. bench/puzzles.stet measures all but the last.
+
+| Size | Finished | Clues | Time to set |
+|-|-|-|-|
+| 9 by 9 | 499 of 500 | About 9 | 10 ms on average, and half a second if it's unfinished |
+| 12 by 12 | 38 of 40 | About 16 | 0.1 s |
+| 14 by 14 | 14 of 20 | About 21 | 0.3 s |
+| 16 by 16 | 8 of 20 | About 28 | 0.4 s |
+| 20 by 20 | None | About 46 | 0.5 s |
+| 30 by 30 | None | About 125 | 0.5 s |
+| 100 by 100 | None | A fifth of the cells | 0.5 s |
+| 1,000 by 1,000 | None | A fifth of the cells | 7 s |
+
+A default check confirmed each of those, though a rare one may need more effort. Checking clues of
+your own depends on how far apart they are. It decided every 9 by 9 puzzle that was tried, and every
+eighth number on 20 by 20, but only 8 of 10 like that on 30 by 30. A large floor with few clues is
+undecided, and takes up to about 20 bytes of memory for each unit of effort on the way, so 1 or 2 GB
+by default. Neither job counts the time to read the request and look for refusals as effort.
+
 ## What's proved
-These hold for every call that doesn't panic. That `grow` never panics is only tested.
+These hold for every call that doesn't panic. That `grow`, `check_puzzle` and `set_puzzle` never
+panic is only tested.
 - Every path, whether it's complete, partial or cut from another, repeats no cell and steps only
   between neighbors. What `grow` returns stays inside the region.
 - A complete route visits every cell of the region. An incomplete path misses at least one, and
@@ -104,9 +188,21 @@ These hold for every call that doesn't panic. That `grow` never panics is only t
   tested.
 - `cut` accepts exactly the lengths described above, and its pieces have those lengths and make up
   the whole path in order.
+- A puzzle that's set has your path as its answer and has no other, whatever the effort. Its clues
+  are in order of number, and it has your cells, your links and at least your count of clues.
+- A finished puzzle has just your count of clues, or would have a second answer without any one that
+  you didn't insist on. That rests on a check of each second answer, which is described below.
+- Setting is refused exactly if a cell or a link is off the path. It names one that is, and a link
+  only if no cell is.
+- If a check says that a puzzle has no answer, or refuses it, it has none. If it says that there's one
+  answer, there's no other. Its two answers are different. A `BadClue` names clues of yours that have
+  that fault.
+- Checking and setting each start once, with the effort that you gave, and are undecided or unfinished
+  only when their own count of it is down to nothing. Their searches end. That the count is a fair
+  one is only tested.
 
-The compiler also checks that `grow` reads no clock and no random numbers but yours, so the same
-numbers give the same answer.
+The compiler also checks that `grow` and `set_puzzle` read no clock and no random numbers but yours,
+so the same numbers give the same answer, and that `check_puzzle` reads none at all.
 
 ## What's checked on every call
 The code that plans and finds a route isn't proved right, so `grow` tests these, and would panic
@@ -117,6 +213,11 @@ rather than give an answer that fails one.
   (doors.stet) are proved never to let a request that has a route be refused.
 - Each move joins neighbors, and the sizes of the parts add up to the region's. The proofs above rely
   on both.
+
+`check_puzzle` and `set_puzzle` do the same.
+- Each answer that a check returns, and each second answer that shows a clue to be needed, is a route
+  with all of the links and clues. The check is proved right.
+- A check's refusals are confirmed just as `grow`'s are.
 
 ## What's only tested
 - That a route is found when there is one. This is compared with a search of every path, on all shapes
@@ -134,3 +235,10 @@ rather than give an answer that fails one.
 - That reshaping stirs a route, reaches or approaches its twistiness, and never ends further from it.
 - That the order of the cells doesn't matter, and that large regions are solved or refused without a
   panic (test/large.stet).
+- That a check refuses every bad clue, and then just what `grow` would, and that the order of cells,
+  clues and links doesn't matter. Thousands of small puzzles are tried, and their verdicts, and small
+  puzzles that are set, are also compared with a search of every path.
+- That at least 95 of 100 puzzles of 9 by 9 are finished, that other seeds give other puzzles, and
+  that large floors show at most a quarter of their numbers, in time (test/puzzles.stet).
+- That checking and setting overrun their effort by little, and that more effort decides and finishes
+  puzzles that the default doesn't (test/puzzle_effort.stet).

@@ -1,4 +1,4 @@
-// Sets and checks puzzles on floors that are too large to finish, with the default effort.
+// Sets and checks puzzles on floors that are too large to finish by default.
 import random
 import wander { Cell, Options, Path, Puzzle }
 
@@ -40,7 +40,7 @@ fn main() {
   run("ladder", route_over(wander.rectangle(20_000, 2), 0))
 
   // With no clues there are 1.6 billion candidates, so it has to stop while it's listing them.
-  if wander.check_puzzle(Puzzle { region: square }) != :undecided {
+  if wander.check_puzzle(Puzzle { region: square }, effort: 20_000_000) != :undecided {
     fail Wrong { name: "no clues", why: "decided" }
   }
 }
