@@ -50,9 +50,9 @@ None.
 - A piece that's cut from a path may be a single cell, and a cut may fall on a required link.
 - A check is the same whatever the order of the cells, clues and links, any repeats, and the way
   round that a link is given. That goes for its refusal and its two answers too.
-- A check refuses a bad clue first, and needs no effort to. Of several, it names the one with the
-  lowest number, and then the first in reading order. If that clashes with an earlier one, it names
-  both.
+- A check refuses a bad clue first, and needs no effort to. It goes through the clues by number, and
+  then in reading order, and names the first that's bad. If that clashes with an earlier one, it
+  names both.
 - It then refuses what growing would, with the first and last numbers as the ends, and with the links
   and each link's two cells in reading order. So where links are at fault, it may name other ones
   than growing does for the order that I gave. A puzzle with no answer needn't be refused.
@@ -60,5 +60,6 @@ None.
   of its steps. Neither needs any effort.
 - A puzzle that's set has its region in reading order, which doesn't give the answer away, and its
   links as I gave them.
-- It has more clues than my count if I insist on more, or if each of the others is needed, though
-  another choice of clues might have met the count. With no effort it shows every number.
+- A finished puzzle has more clues than my count if each that I didn't insist on is needed, though
+  another choice of clues might have met the count.
+- A puzzle that's set with no effort shows every number.
