@@ -54,6 +54,10 @@ pub fn Board.new(floor: Floor, given: [Int?], effort: Int) -> Board? {
     if result is some(board) and floor.allows(tour) and tour.meets(given) { board.fits(tour) }
   }
 
+  // It gives up only when listing the cells has taken all of this effort.
+  claim before reach.cells_in_reach(_, _, allowed) { allowed == effort }
+  claim if result is none { last reach.cells_in_reach returned none }
+
   var effort_left = effort
   cells_at = try reach.cells_in_reach(floor, given, edit effort_left)
   var board = Board {
