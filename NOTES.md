@@ -1,7 +1,9 @@
 # Notes
 
 ## Open questions
-None.
+- What should setting do when the blank cells leave a second answer, whatever else is shown? The
+  ticket doesn't say, and its own rule (12) clashes there with rule 8. Both are kept, so no puzzle is
+  set: it fails, with the second answer. It also fails if effort runs out before it can tell.
 
 ## Rules that must always hold
 1. A path never repeats a cell, never leaves my region and steps only between neighbors, whether or
@@ -19,6 +21,8 @@ None.
 9. Whatever a check says about a puzzle's answers is true. If it doesn't know, it says undecided.
 10. A finished puzzle has just the count of clues that I asked for, or no clue to spare.
 11. Checking and setting stop when their effort is spent, and are undecided or unfinished only then.
+12. A cell that I ask to keep blank never gets a clue.
+13. With no blank cells, the same random numbers give me the same puzzle as before there were any.
 
 ## Other rules
 - Cells are squares, and two are neighbors when they share a side. There are no walls between them.
@@ -57,9 +61,16 @@ None.
   and each link's two cells in reading order. So where links are at fault, it may name other ones
   than growing does for the order that I gave. A puzzle with no answer needn't be refused.
 - Setting refuses the first cell to show that's off the path, and then the first link that isn't one
-  of its steps. Neither needs any effort.
+  of its steps, and then the first blank cell that's off the path or is also to be shown. None of
+  those needs any effort.
+- A blank cell stays in the region, and a link that's shown may touch it. Neither the order of the
+  blank cells nor any repeats change the puzzle.
+- A count of clues is made up from the cells that aren't blank, and is at most the number of those.
+- Before it chooses clues, setting makes sure that all of the numbers that aren't blank, with my
+  links, leave one answer. It never adds a link of its own. The first 32 units for each cell of the
+  path count as looking for a refusal, and aren't effort, so a few blank cells need none.
 - A puzzle that's set has its region in reading order, which doesn't give the answer away, and its
   links as I gave them.
 - A finished puzzle has more clues than my count if each that I didn't insist on is needed, though
   another choice of clues might have met the count.
-- A puzzle that's set with no effort shows every number.
+- A puzzle that's set with no effort shows every number that isn't blank.
