@@ -197,3 +197,41 @@ test "the default effort for setting is 20 million, and 100 for each cell" {
   expect wander.default_setting_effort(1000) == 20_100_000
   expect wander.default_setting_effort(Size.largest()) == Size.largest()
 }
+
+test "the README's example is the puzzle that it shows" {
+  var rng = random.new(7)
+  route = samples.route(rectangle(6, 6), edit rng)
+  options = PuzzleOptions { shown_cells: [route.start(), route.end()] }
+  expect set_puzzle(route, edit rng, options) is :finished(puzzle)
+    and puzzle.clues == [clue(1, 0, 5), clue(19, 2, 1), clue(24, 5, 3), clue(36, 5, 5)]
+}
+
+// Sums up the puzzles that ten seeds give, and the random number that comes after each.
+fn fingerprint(side: Size, clue_count: Size, effort: Size?) -> Int {
+  var numbers = List<Int>()
+  for seed in 0..10 {
+    var rng = random.new(seed)
+    route = samples.route(rectangle(side, side), edit rng)
+    options = PuzzleOptions { ..random_options(route, edit rng), clue_count, effort }
+    setting = set_puzzle(route, edit rng, options)
+    numbers += puzzle_of(setting).clues.map(each => each.number)
+    numbers += [Int(setting is :finished(_)), rng.below(1000)]
+  }
+
+  var sum = 0
+  for number in numbers { sum = (sum * 1009 + number) % 1_000_000_007 }
+  sum
+}
+
+// These were recorded before any cell could be kept blank, and mustn't change.
+test fingerprint {
+  3, 0, none     => 56_846_080
+  9, 0, none     => 959_838_972
+  9, 30, none    => 419_249_403
+  9, 100, none   => 279_274_432
+  9, 0, 0        => 944_787_101
+  9, 0, 1000     => 972_991_284
+  9, 20, 3000    => 431_201_607
+  9, 0, 50_000   => 231_697_443
+  30, 0, 500_000 => 119_528_223
+}
