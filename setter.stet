@@ -10,12 +10,17 @@ const longest_gap = 8
 // The effort that a clue is first tried with, for each cell. It's about twice what a board takes.
 const first_allowance_per_cell = 32
 
+// This much of checking the blank cells, for each cell, is a part of looking for refusals, which
+// isn't counted as effort. So a few blank cells can be set with none.
+const uncounted_per_cell = 32
+
 // A puzzle that's being set. Its lists have an item for each place in the path.
 type Setter {
   floor: read Floor,
   path: read Path,
   options: read PuzzleOptions,
-  answer: List<Int>,  // The path's cells, by their numbers on the floor.
+  answer: List<Int>,        // The path's cells, by their numbers on the floor.
+  is_showable: List<Bool>,  // False where the cell has to be kept blank.
   is_shown: List<Bool>,
   is_kept: List<Bool>,  // Whether a clue is insisted on, or known to be needed.
   effort_left: Int,
@@ -28,7 +33,13 @@ type Setter {
     if @options.shown_cells.has(cell) { @is_shown[place] and @is_kept[place] }
   }
 
-fn Setter.new(floor: Floor, path: Path, options: PuzzleOptions, is_insisted_on: [Bool]) -> Setter {
+fn Setter.new(
+  floor: Floor,
+  path: Path,
+  options: PuzzleOptions,
+  is_insisted_on: [Bool],
+  is_showable: [Bool],
+) -> Setter {
   proved require is_floor_for(floor, path, options)
   proved require is_insisted_on == path.cells.map(cell => options.shown_cells.has(cell))
   claim result.keeps_only_insisted()
@@ -49,20 +60,22 @@ fn Setter.new(floor: Floor, path: Path, options: PuzzleOptions, is_insisted_on: 
     path,
     options,
     answer,
+    is_showable: copy is_showable,
     is_shown: copy is_insisted_on,
     is_kept: copy is_insisted_on,
     effort_left: options.effort else default_setting_effort(path.cells.size),
   }
 }
 
-fn Setter.set(edit self, edit rng: random.Rng) -> Setting {
+fn Setter.set(edit self, edit rng: random.Rng) -> Setting fails TooBlank {
   proved require @keeps_only_insisted() and @allows_every_route()
-  claim has_only_answer(result.puzzle(), @path.cells)
-    and shows_all(result.puzzle(), @path, @options)
-  claim if result is :finished(puzzle) { has_none_to_spare(puzzle, @path, @options) }
-  claim if result is :unfinished(_) { @effort_left <= 0 }
+  claim if succeeds { has_only_answer(result.puzzle(), @path.cells) }
+  claim if succeeds { shows_all(result.puzzle(), @path, @options) }
+  claim if succeeds and result is :finished(puzzle) { has_none_to_spare(puzzle, @path, @options) }
+  claim if succeeds and result is :unfinished(_) { @effort_left <= 0 }
   claim terminates
 
+  @check_blanks()
   @show_enough(edit rng)
   @make_up_count(edit rng)
   @drop_spare_clues(edit rng)
@@ -73,15 +86,43 @@ fn Setter.set(edit self, edit rng: random.Rng) -> Setting {
   :finished(puzzle)
 }
 
-// Shows a number every few steps, and then others until the board's rules alone solve the puzzle.
-// That takes one board, so it's quick on any floor. Once effort is spent, it shows every number
-// that's still in doubt.
+// Makes sure that the path is the only answer when every number that isn't blank is shown. Clues
+// that settle those numbers then settle the blank ones too.
+fn Setter.check_blanks(edit self) fails TooBlank {
+  if not @is_showable.has(false) { return }
+
+  allowance = @effort_left + uncounted_per_cell * @answer.size
+  board = Board.new(@floor, @given_by(@is_showable), allowance) else {
+    @effort_left = 0
+    fail :undecided
+  }
+
+  var solver = Solver(board)
+  finding = solver.find_other(@answer)
+  @effort_left = min(@effort_left, solver.board.effort_left)
+  match finding {
+    :answer(order) => {
+      other = confirmed(order, @floor, @puzzle_with(@is_showable))
+      for place, cell in @path.cells {
+        if other.cells[place] != cell { fail :second_answer(cell, other) }
+      }
+
+      panic("the second answer differs from the path")
+    }
+    :no_other => {}
+    :out_of_effort => fail :undecided
+  }
+}
+
+// Shows a number every few steps, and then others until the board's rules alone find all that
+// aren't blank. That takes one board, so it's quick on any floor. Once effort is spent, it shows
+// every one of those that's still in doubt.
 fn Setter.show_enough(edit self, edit rng: random.Rng) {
   claim @has_one_answer()
 
   @leave_no_long_gap(edit rng)
   var board = Board.new(@floor, @given_by(@is_shown), @effort_left) else {
-    @is_shown.fill(true)
+    @is_shown = @is_showable
     @effort_left = 0
     return
   }
@@ -95,7 +136,7 @@ fn Setter.show_enough(edit self, edit rng: random.Rng) {
     }
 
     board.deduce()
-    if not @is_shown[place] and board.candidates.cells_at[place] != [@answer[place]] {
+    if @can_add(place) and board.candidates.cells_at[place] != [@answer[place]] {
       @is_shown[place] = true
       board.put(@answer[place], place)
     }
@@ -107,7 +148,7 @@ fn Setter.show_enough(edit self, edit rng: random.Rng) {
 fn Setter.leave_no_long_gap(edit self, edit rng: random.Rng) {
   var steps_left = rng.below(longest_gap)
   for place in 0..@answer.size {
-    if steps_left == 0 { @is_shown[place] = true }
+    if steps_left <= 0 and @is_showable[place] { @is_shown[place] = true }
     if @is_shown[place] { steps_left = rng.between(shortest_gap, longest_gap) }
     steps_left -= 1
   }
@@ -119,13 +160,14 @@ fn Setter.make_up_count(edit self, edit rng: random.Rng) {
   claim every place, was_shown in old @is_shown { @is_shown[place] or not was_shown }
 
   var count = @clue_count()
+  wanted = @wanted_count()
   places = @shuffled_places(edit rng)
   for done, place in places {
     invariant @is_shown.size == @answer.size and count == @is_shown.count(is_shown => is_shown)
     invariant every at, was_shown in old @is_shown { @is_shown[at] or not was_shown }
     invariant count >= @wanted_count() or every at in places[..done] { @is_shown[at] }
 
-    if count < @wanted_count() and not @is_shown[place] {
+    if count < wanted and @can_add(place) {
       @is_shown[place] = true
       count += 1
     }
@@ -203,9 +245,11 @@ fn Setter.shuffled_places(self, edit rng: random.Rng) -> List<Int> {
   places
 }
 
+fn Setter.can_add(self, place: Int) -> Bool { @is_showable[place] and not @is_shown[place] }
+
 fn Setter.clue_count(self) -> Size { @is_shown.count(is_shown => is_shown) }
 
-fn Setter.wanted_count(self) -> Size { min(@options.clue_count, @answer.size) }
+fn Setter.wanted_count(self) -> Size { min(@options.clue_count, @is_showable.count(flag => flag)) }
 
 fn Setter.is_finished(self) -> Bool {
   @clue_count() == @wanted_count()

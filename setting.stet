@@ -5,10 +5,11 @@ pub data PuzzleOptions {
   shown_cells: List<Cell> = [],  // These cells' numbers are always among the clues.
   // Steps of the path to show, in either direction. With them, fewer clues may do.
   links: List<(Cell, Cell)> = [],
-  // The fewest clues to show, counting `shown_cells`, or all of them if the path is shorter.
+  // The fewest clues to show, counting `shown_cells`, or all that aren't blank if that's fewer.
   clue_count: Size = 0,
   // In the same units as for `grow`. With none, it's `default_setting_effort` for the path's size.
   effort: Size? = none,
+  blank_cells: List<Cell> = [],  // These cells stay in the region, and never get a clue.
 }
 
 // Either way, the path is the puzzle's only answer.
@@ -34,12 +35,38 @@ OffPath is Shown {
   }
 }
 
+pub type BadBlank = off_path(Cell) | also_shown(Cell)
+
+BadBlank is Shown {
+  fn text(self) -> Text {
+    match self {
+      :off_path(cell) => "{cell} can't be kept blank, since it isn't on the path"
+      :also_shown(cell) => "{cell} can't be both shown and kept blank"
+    }
+  }
+}
+
+// Even with every other number shown, the blank cells may not leave the path as the only answer.
+pub type TooBlank =
+  | second_answer(Cell, Path)  // This is an answer too, and has another number at this blank cell.
+  | undecided                  // Effort ran out before it could tell.
+
+TooBlank is Shown {
+  fn text(self) -> Text {
+    match self {
+      :second_answer(cell, _) =>
+        "the blank cells leave a second answer, with another number at {cell}, whatever is shown"
+      :undecided => "effort ran out before it was known whether the blank cells leave one answer"
+    }
+  }
+}
+
 // Chooses clues at random, over the path's own cells, that leave the path as the only answer.
 pub fn set_puzzle(
   path: Path,
   edit rng: random.Rng,
   options: PuzzleOptions = PuzzleOptions {},
-) -> Setting fails OffPath uses nothing {
+) -> Setting fails OffPath | BadBlank | TooBlank uses nothing {
   claim succeeds == is_on_path(options, path)
   claim if fails OffPath(refused) { refused.is_true_of(options, path) }
   claim if succeeds { has_only_answer(result.puzzle(), path.cells) }
@@ -56,9 +83,10 @@ pub fn set_puzzle(
 
   is_insisted_on = places_to_show(path, options)
   var floor = Floor(path.cells)
+  is_showable = showable_places(floor, path, options)
   floor.require_links(options.links, none, none) catch _ { panic("the path uses these links") }
 
-  var setter = Setter(floor, path, options, is_insisted_on)
+  var setter = Setter(floor, path, options, is_insisted_on, is_showable)
   setter.set(edit rng)
 }
 
@@ -88,6 +116,17 @@ fn places_to_show(path: Path, options: PuzzleOptions) -> List<Bool> fails OffPat
   }
 
   flags
+}
+
+// Flags the places that aren't blank, and refuses the first blank cell that can't be.
+fn showable_places(floor: Floor, path: Path, options: PuzzleOptions) -> List<Bool> fails BadBlank {
+  (shown, blank) = (Set.of(options.shown_cells), Set.of(options.blank_cells))
+  for cell in options.blank_cells {
+    _ = floor.number_of(cell) catch _ { fail :off_path(cell) }
+    if shown.has(cell) { fail :also_shown(cell) }
+  }
+
+  path.cells.map(cell => not blank.has(cell))
 }
 
 // 20 million, and 100 for each cell, up to the most that a Size can hold.

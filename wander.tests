@@ -559,7 +559,8 @@ test "a rectangle with a side of 0 is empty, whatever its other side is" (side: 
 }
 
 fn setter_for(floor: Floor, path: Path, options: PuzzleOptions) -> Setter {
-  Setter(floor, path, options, List.filled(floor.size(), false))
+  is_showable = showable_places(floor, path, options)
+  Setter(floor, path, options, List.filled(floor.size(), false), is_showable)
 }
 
 test "setting overruns its effort by little, and stops short of it only when it's finished" {

@@ -1,6 +1,6 @@
 import random
 import wander { Cell, Clue, OffPath, Options, Path, Puzzle, PuzzleOptions, Setting }
-import wander { check_puzzle, rectangle, set_puzzle }
+import wander { BadBlank, TooBlank, check_puzzle, rectangle, set_puzzle }
 import ../model
 import ./samples { clue, snake_cells }
 
@@ -201,7 +201,8 @@ test "the default effort for setting is 20 million, and 100 for each cell" {
 test "the README's example is the puzzle that it shows" {
   var rng = random.new(7)
   route = samples.route(rectangle(6, 6), edit rng)
-  options = PuzzleOptions { shown_cells: [route.start(), route.end()] }
+  ends = PuzzleOptions { shown_cells: [route.start(), route.end()] }
+  options = each(ends, PuzzleOptions { ..ends, blank_cells: [] })
   expect set_puzzle(route, edit rng, options) is :finished(puzzle)
     and puzzle.clues == [clue(1, 0, 5), clue(19, 2, 1), clue(24, 5, 3), clue(36, 5, 5)]
 }
@@ -234,4 +235,106 @@ test fingerprint {
   9, 20, 3000    => 431_201_607
   9, 0, 50_000   => 231_697_443
   30, 0, 500_000 => 119_528_223
+}
+
+test "blank cells stay in the region, and the clues go elsewhere" {
+  blank_cells = [Cell(1, 0), Cell(2, 0), Cell(2, 1), Cell(0, 1), Cell(0, 2)]
+  setting = set(snake(), PuzzleOptions { ..both_ends, blank_cells }, each(0..20))
+  expect finished_numbers(setting) is some([1, 8, 9])
+  expect puzzle_of(setting).region == rectangle(3, 3)
+}
+
+test "a count above the cells that aren't blank shows all of those, and needs no effort" {
+  options = PuzzleOptions {
+    blank_cells: List.filled(each(1, 2), Cell(1, 1)),
+    clue_count: each(8, 9, 20),
+    effort: each(none, some(Size(0))),
+  }
+
+  expect finished_numbers(set(snake(), options)) is some([1, 2, 3, 4, 6, 7, 8, 9])
+}
+
+test "a count is made up from the cells that aren't blank" {
+  options = PuzzleOptions { ..both_ends, blank_cells: [Cell(1, 1)], clue_count: 5 }
+  expect finished_numbers(set(snake(), options, each(0..20))) is some([1, a, b, c, 9])
+    and not [a, b, c].has(5)
+}
+
+test "a link that's shown may touch a blank cell" {
+  links = [(Cell(0, 0), Cell(1, 0))]
+  options = PuzzleOptions { ..both_ends, links, blank_cells: [Cell(1, 0), Cell(1, 1)] }
+  setting = set(snake(), options, each(0..20))
+  expect finished_numbers(setting) is some([1, 9]) and puzzle_of(setting).links == links
+}
+
+test "a piece can be set with every cell blank but one" {
+  piece = snake().cut([4, 5])[1]
+  expect set(piece, PuzzleOptions { blank_cells: copy piece.cells[1..] }, each(0..20))
+      is :finished(puzzle)
+    and puzzle.clues == [clue(1, 1, 1)]
+
+  expect set(piece, PuzzleOptions { blank_cells: [Cell(0, 0)] }) fails BadBlank.off_path(Cell(0, 0))
+}
+
+test "the first blank cell that's off the path or also shown is refused, with no effort" {
+  (shown, off) = (Cell(0, 0), Cell(3, 0))
+  plain = PuzzleOptions { effort: each(none, some(Size(0))) }
+  expect set(snake(), PuzzleOptions { ..plain, blank_cells: [off] }) fails BadBlank.off_path(off)
+
+  options = PuzzleOptions { ..plain, shown_cells: [shown] }
+  expect set(snake(), PuzzleOptions {
+    ..options,
+    blank_cells: [shown, off],
+  }) fails BadBlank.also_shown(shown)
+
+  expect set(snake(), PuzzleOptions {
+    ..options,
+    blank_cells: [off, shown],
+  }) fails BadBlank.off_path(off)
+}
+
+test "cells and links to show are refused before blank cells" {
+  options = PuzzleOptions { blank_cells: [Cell(3, 0)] }
+  (cell, a, b) = (Cell(5, 5), Cell(0, 0), Cell(0, 1))
+  expect set(snake(), PuzzleOptions { ..options, shown_cells: [cell] }) fails OffPath.cell(cell)
+  expect set(snake(), PuzzleOptions { ..options, links: [(a, b)] }) fails OffPath.link(a, b)
+}
+
+test "blank cells that leave a second answer are refused with it, unless a link rules it out" {
+  blank_cells = snake_cells.filter(cell => cell.x != cell.y)
+  options = PuzzleOptions {
+    blank_cells,
+    clue_count: each(0, 20),
+    effort: each(none, some(Size(0))),
+  }
+
+  expect set(snake(), options) fails TooBlank.second_answer(cell, other)
+    and cell == Cell(1, 0)
+    and other.cells == snake_cells.map(each => Cell(each.y, each.x))
+
+  linked = PuzzleOptions { ..options, links: [(Cell(0, 0), Cell(1, 0))] }
+  expect has_only_answer(puzzle_of(set(snake(), linked)), snake())
+}
+
+test "only a path of one cell can be all blank" {
+  [one, rest] = snake().cut([1, 8]) else panic("there are two pieces")
+  options = PuzzleOptions { blank_cells: one.cells, clue_count: 1 }
+  expect finished_numbers(set(one, options)) is some([])
+  expect set(rest, PuzzleOptions { blank_cells: rest.cells }) fails TooBlank.second_answer(_, _)
+}
+
+test "no puzzle is set if effort runs out before the blank cells are known to leave one answer" {
+  route = square_route(9, 0)
+  options = PuzzleOptions { blank_cells: copy route.cells[1..], effort: each(0, 1000) }
+  expect set(route, options) fails TooBlank.undecided
+}
+
+test "what's wrong with blank cells is put into words" {
+  cell = Cell(1, 2)
+  expect "{BadBlank.off_path(cell)}" == "(1, 2) can't be kept blank, since it isn't on the path"
+  expect "{BadBlank.also_shown(cell)}" == "(1, 2) can't be both shown and kept blank"
+  expect "{TooBlank.second_answer(cell, snake())}"
+    == "the blank cells leave a second answer, with another number at (1, 2), whatever is shown"
+  expect "{TooBlank.undecided}"
+    == "effort ran out before it was known whether the blank cells leave one answer"
 }
