@@ -571,6 +571,20 @@ test "setting overruns its effort by little, and stops short of it only when it'
   expect setter.effort_left > -200
 }
 
+test "checking blank cells costs what it takes beyond 32 for each cell, and stops with the effort" {
+  path = route(rectangle(9, 9))
+  floor = Floor(path.cells)
+  left = [0, 1000, 1_000_000, 2_000_000].map(effort => {
+    options = PuzzleOptions { blank_cells: copy path.cells[1..], effort: Size(effort) }
+    var setter = setter_for(floor, path, options)
+    expect setter.check_blanks() fails TooBlank(why) and (why is :undecided) == (effort <= 1000)
+    setter.effort_left
+  })
+
+  expect -200 < left[0] <= 0 and -200 < left[1] <= 0
+  expect left[2] < 999_000 and left[3] == left[2] + 1_000_000
+}
+
 test "trying a clue costs what it takes, or else about its allowance" {
   path = route(rectangle(9, 9))
   (floor, options) = (Floor(path.cells), PuzzleOptions {})

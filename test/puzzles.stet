@@ -1,6 +1,6 @@
 // Sets and checks puzzles on floors that are too large to finish by default.
 import random
-import wander { Cell, Options, Path, Puzzle }
+import wander { Cell, Options, Path, Puzzle, PuzzleOptions }
 
 data Wrong { name: Text, why: Text }
 
@@ -12,11 +12,13 @@ fn route_over(region: [Cell], seed: Int, reshaping_rounds: Size = 400) -> Path {
   route
 }
 
-// Expects a puzzle in time, with at most a quarter of the numbers, and a check to confirm it.
-fn run(name: Str, route: Path, time_limit: Duration = 60s) {
+// Expects a puzzle in time, with at most a quarter of the numbers and none in the blank row, and a
+// check to confirm it.
+fn run(name: Str, route: Path, time_limit: Duration = 60s, blank_row: Int? = none) {
+  options = PuzzleOptions { blank_cells: route.cells.filter(cell => cell.y == blank_row) }
   var rng = random.new(1)
   began = Clock.monotonic()
-  puzzle = match wander.set_puzzle(route, edit rng) {
+  puzzle = match wander.set_puzzle(route, edit rng, options) {
     :finished(puzzle) | :unfinished(puzzle) => puzzle
   }
 
@@ -24,16 +26,20 @@ fn run(name: Str, route: Path, time_limit: Duration = 60s) {
   Console.print("{name}: {puzzle.clues.size} of {route.cells.size} numbers in {took.ms()} ms")
   if took > time_limit { fail Wrong { name, why: "too slow" } }
   if 4 * puzzle.clues.size > route.cells.size { fail Wrong { name, why: "too many clues" } }
+  if puzzle.clues.any(clue => clue.cell.y == blank_row) { fail Wrong { name, why: "not blank" } }
   if wander.check_puzzle(puzzle) != :one_answer(route) { fail Wrong { name, why: "not confirmed" } }
 }
 
 fn main() {
   for seed in 0..5 {
-    run("30 by 30", route_over(wander.rectangle(30, 30), seed), 5s)
+    route = route_over(wander.rectangle(30, 30), seed)
+    run("30 by 30", route, 5s)
+    run("30 by 30 with a blank row", route, 5s, blank_row: 15)
   }
 
   square = wander.rectangle(200, 200)
   run("square", route_over(square, 0))
+  run("square with a blank row", route_over(square, 0), blank_row: 100)
   run("square with long straights", route_over(square, 0, reshaping_rounds: 0))
   run("pillars", route_over(square.filter(cell => cell.x % 4 < 2 or cell.y % 4 < 2), 0))
   run("corridor", route_over(wander.rectangle(40_000, 1), 0, reshaping_rounds: 0))

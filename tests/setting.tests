@@ -164,28 +164,40 @@ fn random_options(path: Path, edit rng: random.Rng) -> PuzzleOptions {
   }
 }
 
+// Compares a setting with a search of every path.
+fn expect_right(setting: Setting, path: Path, options: PuzzleOptions) {
+  puzzle = puzzle_of(setting)
+  count = min(options.clue_count, fullest_puzzle(path, options).clues.size)
+
+  expect model.answers(puzzle) == [path.cells]
+  expect every at in 1..puzzle.clues.size { puzzle.clues[at - 1].number < puzzle.clues[at].number }
+
+  expect options.shown_cells.all(cell => puzzle.clues.any(each => each.cell == cell))
+  expect not puzzle.clues.any(each => options.blank_cells.has(each.cell))
+  expect puzzle.clues.size >= count
+  expect setting is :finished(_) or options.effort is not none
+  if setting is :finished(_) and puzzle.clues.size > count {
+    for spare in puzzle.clues.filter(each => not options.shown_cells.has(each.cell)) {
+      expect model.answers(without(spare, puzzle)).size > 1
+    }
+  }
+}
+
+// The puzzle that shows every number that isn't blank.
+fn fullest_puzzle(path: Path, options: PuzzleOptions) -> Puzzle {
+  clues = List
+    .filled_by(path.cells.size, at => Clue { cell: path.cells[at], number: at + 1 })
+    .filter(each => not options.blank_cells.has(each.cell))
+
+  Puzzle { region: path.cells, clues, links: options.links }
+}
+
 test "by a search of every path, a small puzzle has one answer, and if finished no clue to spare" {
   var rng = random.new(each(0..4))
   for seed in 0..500 {
     path = samples.small_path(edit rng)
     options = random_options(path, edit rng)
-    setting = set(path, options, seed)
-    puzzle = puzzle_of(setting)
-    count = min(options.clue_count, path.cells.size)
-
-    expect model.answers(puzzle) == [path.cells]
-    expect every at in 1..puzzle.clues.size {
-      puzzle.clues[at - 1].number < puzzle.clues[at].number
-    }
-
-    expect options.shown_cells.all(cell => puzzle.clues.any(each => each.cell == cell))
-    expect puzzle.clues.size >= count
-    expect setting is :finished(_) or options.effort is not none
-    if setting is :finished(_) and puzzle.clues.size > count {
-      for spare in puzzle.clues.filter(each => not options.shown_cells.has(each.cell)) {
-        expect model.answers(without(spare, puzzle)).size > 1
-      }
-    }
+    expect_right(set(path, options, seed), path, options)
   }
 }
 
@@ -337,4 +349,64 @@ test "what's wrong with blank cells is put into words" {
     == "the blank cells leave a second answer, with another number at (1, 2), whatever is shown"
   expect "{TooBlank.undecided}"
     == "effort ran out before it was known whether the blank cells leave one answer"
+}
+
+test "by a search of every path, blank cells are refused only if no clues could leave one answer" {
+  var rng = random.new(each(0..4)), set_count = 0, refused_count = 0
+  for seed in 0..500 {
+    path = samples.small_path(edit rng)
+    (plain, share) = (random_options(path, edit rng), rng.float())
+    blank_cells = path.cells.filter(cell => rng.float() < share and not plain.shown_cells.has(cell))
+    options = PuzzleOptions { ..plain, blank_cells }
+    setting = set(path, options, seed) catch TooBlank(why) {
+      if why is :second_answer(cell, other) {
+        expect model.is_answer(other.cells, fullest_puzzle(path, options))
+        expect blank_cells.has(cell) and other.cells.find(cell) != path.cells.find(cell)
+        refused_count += 1
+      } else {
+        expect options.effort is not none
+      }
+
+      continue
+    }
+
+    expect_right(setting, path, options)
+    set_count += 1
+  }
+
+  expect set_count >= 300 and refused_count >= 30
+}
+
+fn row(y: Int, width: Size) -> List<Cell> { List.filled_by(width, x => Cell(x, y)) }
+
+test "nearly every 9 by 9 puzzle with a blank middle row is finished, and none has a clue there" {
+  set_time_limit(120s)
+  var finished = 0
+  for seed in 0..100 {
+    var rng = random.new(seed)
+    route = samples.route(rectangle(9, 9), edit rng)
+    setting = set_puzzle(route, edit rng, PuzzleOptions { blank_cells: row(4, 9) })
+    finished += Int(setting is :finished(_))
+    expect puzzle_of(setting).clues.all(each => each.cell.y != 4)
+    expect has_only_answer(puzzle_of(setting), route)
+  }
+
+  expect finished >= 90
+}
+
+test "whatever the effort, a blank row gets no clue, and the route is the only answer" {
+  route = square_route(9, each(0..5))
+  effort = each(0, 100, 1000, 2000, 3000, 100_000)
+  puzzle = puzzle_of(set(route, PuzzleOptions { blank_cells: row(4, 9), effort }))
+  expect puzzle.clues.all(each => each.cell.y != 4) and has_only_answer(puzzle, route)
+  if effort == 0 { expect puzzle.clues.size == 72 }
+}
+
+test "neither the order of the blank cells nor any repeats change the puzzle" {
+  seed = each(0..5)
+  (route, blank_cells) = (square_route(7, seed), row(3, 7))
+  var jumbled = blank_cells + blank_cells[2..], rng = random.new(seed)
+  rng.shuffle(edit jumbled)
+  options = PuzzleOptions { blank_cells, clue_count: each(0, 20, 45) }
+  expect set(route, options) == set(route, PuzzleOptions { ..options, blank_cells: jumbled })
 }
