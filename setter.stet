@@ -32,6 +32,8 @@ type Setter {
   claim every place, cell in @path.cells {
     if @options.shown_cells.has(cell) { @is_shown[place] and @is_kept[place] }
   }
+  claim @is_showable == @path.cells.map(cell => not @options.blank_cells.has(cell))
+  claim every place, is_shown in @is_shown { @is_showable[place] or not is_shown }
 
 fn Setter.new(
   floor: Floor,
@@ -42,6 +44,8 @@ fn Setter.new(
 ) -> Setter {
   proved require is_floor_for(floor, path, options)
   proved require is_insisted_on == path.cells.map(cell => options.shown_cells.has(cell))
+  proved require is_showable == path.cells.map(cell => not options.blank_cells.has(cell))
+  proved require are_good_blanks(options, path)
   claim result.keeps_only_insisted()
   claim result.effort_left == (options.effort else default_setting_effort(path.cells.size))
 
@@ -71,8 +75,11 @@ fn Setter.set(edit self, edit rng: random.Rng) -> Setting fails TooBlank {
   proved require @keeps_only_insisted() and @allows_every_route()
   claim if succeeds { has_only_answer(result.puzzle(), @path.cells) }
   claim if succeeds { shows_all(result.puzzle(), @path, @options) }
+  claim if succeeds { keeps_blank(result.puzzle(), @options) }
   claim if succeeds and result is :finished(puzzle) { has_none_to_spare(puzzle, @path, @options) }
   claim if succeeds and result is :unfinished(_) { @effort_left <= 0 }
+  claim if fails TooBlank(why) { why.is_true_of(@options, @path) }
+  claim if fails TooBlank(:undecided) { @effort_left <= 0 }
   claim terminates
 
   @check_blanks()
@@ -89,6 +96,11 @@ fn Setter.set(edit self, edit rng: random.Rng) -> Setting fails TooBlank {
 // Makes sure that the path is the only answer when every number that isn't blank is shown. Clues
 // that settle those numbers then settle the blank ones too.
 fn Setter.check_blanks(edit self) fails TooBlank {
+  claim if succeeds { @has_one_answer_with(@is_showable) }
+  claim if fails TooBlank(why) { why.is_true_of(@options, @path) }
+  claim if fails TooBlank(:undecided) { @effort_left <= 0 }
+  claim terminates
+
   if not @is_showable.has(false) { return }
 
   allowance = @effort_left + uncounted_per_cell * @answer.size
@@ -118,6 +130,7 @@ fn Setter.check_blanks(edit self) fails TooBlank {
 // aren't blank. That takes one board, so it's quick on any floor. Once effort is spent, it shows
 // every one of those that's still in doubt.
 fn Setter.show_enough(edit self, edit rng: random.Rng) {
+  proved require @has_one_answer_with(@is_showable)
   claim @has_one_answer()
 
   @leave_no_long_gap(edit rng)
@@ -131,7 +144,8 @@ fn Setter.show_enough(edit self, edit rng: random.Rng) {
   for done, place in places {
     invariant every tour: Tour {
       if @fits(tour, @is_shown) {
-        board.fits(tour) and every at in places[..done] { tour.puts(@answer[at], at) }
+        board.fits(tour)
+          and every at in places[..done] { tour.puts(@answer[at], at) or not @is_showable[at] }
       }
     }
 
@@ -165,7 +179,8 @@ fn Setter.make_up_count(edit self, edit rng: random.Rng) {
   for done, place in places {
     invariant @is_shown.size == @answer.size and count == @is_shown.count(is_shown => is_shown)
     invariant every at, was_shown in old @is_shown { @is_shown[at] or not was_shown }
-    invariant count >= @wanted_count() or every at in places[..done] { @is_shown[at] }
+    invariant every at, is_shown in @is_shown { @is_showable[at] or not is_shown }
+    invariant count >= wanted or every at in places[..done] { @is_shown[at] == @is_showable[at] }
 
     if count < wanted and @can_add(place) {
       @is_shown[place] = true
@@ -249,7 +264,12 @@ fn Setter.can_add(self, place: Int) -> Bool { @is_showable[place] and not @is_sh
 
 fn Setter.clue_count(self) -> Size { @is_shown.count(is_shown => is_shown) }
 
-fn Setter.wanted_count(self) -> Size { min(@options.clue_count, @is_showable.count(flag => flag)) }
+fn Setter.wanted_count(self) -> Size {
+  claim result == count_to_show(@options, @path)
+
+  proof counts_agree(@is_showable, @path.cells, @options.blank_cells)
+  min(@options.clue_count, @is_showable.count(flag => flag))
+}
 
 fn Setter.is_finished(self) -> Bool {
   @clue_count() == @wanted_count()
@@ -305,9 +325,11 @@ spec fn Setter.fits(self, tour: Tour, is_shown: [Bool]) -> Bool {
   }
 }
 
-spec fn Setter.has_one_answer(self) -> Bool {
+spec fn Setter.has_one_answer(self) -> Bool { @has_one_answer_with(@is_shown) }
+
+spec fn Setter.has_one_answer_with(self, is_shown: [Bool]) -> Bool {
   every tour: Tour {
-    if @fits(tour, @is_shown) { tour.order == @answer }
+    if @fits(tour, is_shown) { tour.order == @answer }
   }
 }
 
@@ -370,4 +392,13 @@ proof fn none_is_spare(setter: Setter, puzzle: Puzzle) {
   require setter.keeps_only_needed() and setter.is_finished()
   require setter.is_puzzle_with(puzzle, setter.is_shown)
   claim has_none_to_spare(puzzle, setter.path, setter.options)
+}
+
+proof fn counts_agree(is_showable: [Bool], cells: [Cell], blank_cells: [Cell]) {
+  require is_showable == cells.map(cell => not blank_cells.has(cell))
+  claim is_showable.count(flag => flag) == cells.count(cell => not blank_cells.has(cell))
+
+  if cells.size > 0 {
+    counts_agree(is_showable[..cells.size - 1], cells[..cells.size - 1], blank_cells)
+  }
 }

@@ -67,19 +67,25 @@ pub fn set_puzzle(
   edit rng: random.Rng,
   options: PuzzleOptions = PuzzleOptions {},
 ) -> Setting fails OffPath | BadBlank | TooBlank uses nothing {
-  claim succeeds == is_on_path(options, path)
+  claim (fails OffPath) == not is_on_path(options, path)
+  claim (fails BadBlank) == (is_on_path(options, path) and not are_good_blanks(options, path))
   claim if fails OffPath(refused) { refused.is_true_of(options, path) }
+  claim if fails BadBlank(refused) { refused.is_first_of(options, path) }
+  claim if fails TooBlank(why) { why.is_true_of(options, path) }
   claim if succeeds { has_only_answer(result.puzzle(), path.cells) }
   claim if succeeds { shows_all(result.puzzle(), path, options) }
+  claim if succeeds { keeps_blank(result.puzzle(), options) }
   claim if succeeds and result is :finished(puzzle) { has_none_to_spare(puzzle, path, options) }
 
-  // It sets once, with the effort that it was given, and is unfinished only if that's spent.
+  // It sets once, with the effort that it was given, and is unfinished or undecided only if that's
+  // spent.
   claim Setter.set.calls.size <= 1
   claim before Setter.set(started, _) {
     started.effort_left == (options.effort else default_setting_effort(path.cells.size))
   }
 
   claim if succeeds and result is :unfinished(_) { last Setter.set returned :unfinished(_) }
+  claim if fails TooBlank(:undecided) { Setter.set failed :undecided }
 
   is_insisted_on = places_to_show(path, options)
   var floor = Floor(path.cells)
@@ -120,6 +126,13 @@ fn places_to_show(path: Path, options: PuzzleOptions) -> List<Bool> fails OffPat
 
 // Flags the places that aren't blank, and refuses the first blank cell that can't be.
 fn showable_places(floor: Floor, path: Path, options: PuzzleOptions) -> List<Bool> fails BadBlank {
+  proved require every cell: Cell { floor.cells.has(cell) == path.cells.has(cell) }
+  claim succeeds == are_good_blanks(options, path)
+  claim if fails BadBlank(refused) { refused.is_first_of(options, path) }
+  claim if succeeds {
+    result == path.cells.map(cell => not options.blank_cells.has(cell))
+  }
+
   (shown, blank) = (Set.of(options.shown_cells), Set.of(options.blank_cells))
   for cell in options.blank_cells {
     _ = floor.number_of(cell) catch _ { fail :off_path(cell) }
@@ -155,15 +168,23 @@ spec fn has_only_answer(puzzle: Puzzle, answer: [Cell]) -> Bool {
 // for.
 spec fn shows_all(puzzle: Puzzle, path: Path, options: PuzzleOptions) -> Bool {
   puzzle.links == options.links
-    and puzzle.clues.size >= min(options.clue_count, path.cells.size)
+    and puzzle.clues.size >= count_to_show(options, path)
     and (every at in 1..puzzle.clues.size { puzzle.clues[at - 1].number < puzzle.clues[at].number })
     and every cell in options.shown_cells {
       any clue in puzzle.clues { clue.cell == cell }
     }
 }
 
+spec fn count_to_show(options: PuzzleOptions, path: Path) -> Int {
+  min(options.clue_count, path.cells.count(cell => not options.blank_cells.has(cell)))
+}
+
+spec fn keeps_blank(puzzle: Puzzle, options: PuzzleOptions) -> Bool {
+  every clue in puzzle.clues { not options.blank_cells.has(clue.cell) }
+}
+
 spec fn has_none_to_spare(puzzle: Puzzle, path: Path, options: PuzzleOptions) -> Bool {
-  puzzle.clues.size == min(options.clue_count, path.cells.size) or every clue in puzzle.clues {
+  puzzle.clues.size == count_to_show(options, path) or every clue in puzzle.clues {
     options.shown_cells.has(clue.cell) or is_needed(clue, puzzle, path.cells)
   }
 }
@@ -179,5 +200,38 @@ spec fn OffPath.is_true_of(self, options: PuzzleOptions, path: Path) -> Bool {
     :link(a, b) => options.links.has((a, b))
       and not steps_between(path.cells, a, b)
       and every cell in options.shown_cells { path.cells.has(cell) }
+  }
+}
+
+spec fn is_good_blank(cell: Cell, options: PuzzleOptions, path: Path) -> Bool {
+  path.cells.has(cell) and not options.shown_cells.has(cell)
+}
+
+spec fn are_good_blanks(options: PuzzleOptions, path: Path) -> Bool {
+  every cell in options.blank_cells { is_good_blank(cell, options, path) }
+}
+
+// Whether it names the first blank cell that has a fault, and that cell has the fault that it says.
+spec fn BadBlank.is_first_of(self, options: PuzzleOptions, path: Path) -> Bool {
+  any at, blank in options.blank_cells {
+    (every earlier in 0..at { is_good_blank(options.blank_cells[earlier], options, path) })
+      and match self {
+        :off_path(cell) => cell == blank and not path.cells.has(cell)
+        :also_shown(cell) => cell == blank and options.shown_cells.has(cell)
+      }
+  }
+}
+
+// A second answer has the path's numbers in all of the cells that aren't blank, so no clue that may
+// be shown could rule it out.
+spec fn TooBlank.is_true_of(self, options: PuzzleOptions, path: Path) -> Bool {
+  match self {
+    :second_answer(named, other) => options.blank_cells.has(named)
+      and covers(other.cells, path.cells, options.links)
+      and (any place, cell in path.cells { cell == named and other.cells.get(place) != cell })
+      and every place, cell in path.cells {
+        options.blank_cells.has(cell) or other.cells.get(place) == cell
+      }
+    :undecided => not options.blank_cells.is_empty()
   }
 }
