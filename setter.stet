@@ -267,7 +267,6 @@ fn Setter.clue_count(self) -> Size { @is_shown.count(is_shown => is_shown) }
 fn Setter.wanted_count(self) -> Size {
   claim result == count_to_show(@options, @path)
 
-  proof counts_agree(@is_showable, @path.cells, @options.blank_cells)
   min(@options.clue_count, @is_showable.count(flag => flag))
 }
 
@@ -392,13 +391,4 @@ proof fn none_is_spare(setter: Setter, puzzle: Puzzle) {
   require setter.keeps_only_needed() and setter.is_finished()
   require setter.is_puzzle_with(puzzle, setter.is_shown)
   claim has_none_to_spare(puzzle, setter.path, setter.options)
-}
-
-proof fn counts_agree(is_showable: [Bool], cells: [Cell], blank_cells: [Cell]) {
-  require is_showable == cells.map(cell => not blank_cells.has(cell))
-  claim is_showable.count(flag => flag) == cells.count(cell => not blank_cells.has(cell))
-
-  if cells.size > 0 {
-    counts_agree(is_showable[..cells.size - 1], cells[..cells.size - 1], blank_cells)
-  }
 }
