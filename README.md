@@ -117,7 +117,8 @@ One answer, with 19 turns
 |-|-|-|
 | `shown_cells` | Cells whose numbers have to be shown | None |
 | `links` | Steps of the path to show, in either direction, so that fewer clues may do | None |
-| `clue_count` | The fewest clues to show, counting `shown_cells`, for an easier puzzle | 0 |
+| `blank_cells` | Cells that stay in the region but never get a clue, in any order. A link may touch one | None |
+| `clue_count` | The fewest clues to show, counting `shown_cells`, for an easier puzzle. It's taken as at most the number of cells that aren't blank | 0 |
 | `effort` | How long to work, in units about as long as `grow`'s | 20 million, and 100 for each cell |
 
 The path is always the puzzle's only answer, and the clues are in order of number.
@@ -125,6 +126,14 @@ The path is always the puzzle's only answer, and the clues are in order of numbe
   Another seed may do with fewer.
 - `:unfinished(puzzle)` may have clues to spare, since effort ran out.
 - It fails with `OffPath`, which names a `:cell` that's off the path, or a `:link` that isn't a step.
+- Otherwise it fails with `BadBlank` for the first blank cell that's `:off_path` or `:also_shown`.
+- Otherwise it fails with `TooBlank` if the blank cells may leave more than one answer.
+  `:second_answer(cell, route)` has a route that fits your links and every number that isn't blank,
+  and a blank cell where it differs. No seed for setting will help, so keep fewer cells blank, show a
+  link or grow another route. `:undecided` means that effort ran out before it could tell.
+
+Each failure prints as a sentence. On 9 by 9, a blank middle row left a second answer for none of 500
+routes, a blank block of 3 by 3 for 17 of 200, and one of 5 by 5 for about half.
 
 `check_puzzle(puzzle)` returns `:no_answer`, `:one_answer(route)`, `:several_answers(a, b)` or
 `:undecided`. Its `effort` is 80 million by default, and 200 for each cell. It fails with a `BadClue`,
@@ -160,7 +169,9 @@ A default check confirmed each of those, though a rare one may need more effort.
 your own depends on how far apart they are. It decided every 9 by 9 puzzle that was tried, and every
 eighth number on 20 by 20, but only 8 of 10 like that on 30 by 30. A large floor with few clues is
 undecided, and takes up to about 20 bytes of memory for each unit of effort on the way, so 1 or 2 GB
-by default. Neither job counts the time to read the request and look for refusals as effort.
+by default. The same goes for setting a large floor that's nearly all blank. Neither job counts the
+time to read the request and look for refusals as effort. That takes in up to 32 units for each cell
+to see whether blank cells leave one answer, so a few of them can be set with no effort.
 
 ## What's proved
 These hold for every call that doesn't panic. That `grow`, `check_puzzle` and `set_puzzle` never
@@ -190,10 +201,15 @@ panic is only tested.
   the whole path in order.
 - A puzzle that's set has your path as its answer and has no other, whatever the effort. Its clues
   are in order of number, and it has your cells, your links and at least your count of clues.
+  None of its clues is in a blank cell.
 - A finished puzzle has just your count of clues, or would have a second answer without any one that
   you didn't insist on. That rests on a check of each second answer, which is described below.
-- Setting is refused exactly if a cell or a link is off the path. It names one that is, and a link
-  only if no cell is.
+- Setting fails with `OffPath` exactly if a cell or a link to show is off the path. It names one that
+  is, and a link only if no cell is. Otherwise it fails with `BadBlank` exactly if a blank cell is off
+  the path or also shown, and names the first, with its fault.
+- It fails with `TooBlank` only if a cell is blank. A `:second_answer` uses your links, has the path's
+  number in every cell that isn't blank, and has another in the cell that's named. That rests on the
+  same check of each second answer.
 - If a check says that a puzzle has no answer, or refuses it, it has none. If it says that there's one
   answer, there's no other. Its two answers are different. A `BadClue` names clues of yours that have
   that fault.
@@ -215,8 +231,8 @@ rather than give an answer that fails one.
   on both.
 
 `check_puzzle` and `set_puzzle` do the same.
-- Each answer that a check returns, and each second answer that shows a clue to be needed, is a route
-  with all of the links and clues. The check is proved right.
+- Each answer that a check returns, and each second answer that shows a clue to be needed or comes
+  with `TooBlank`, is a route with all of the links and clues. The check is proved right.
 - A check's refusals are confirmed just as `grow`'s are.
 
 ## What's only tested
@@ -240,5 +256,8 @@ rather than give an answer that fails one.
   puzzles that are set, are also compared with a search of every path.
 - That at least 95 of 100 puzzles of 9 by 9 are finished, that other seeds give other puzzles, and
   that large floors show at most a quarter of their numbers, in time (test/puzzles.stet).
+- That the order of blank cells and any repeats don't matter, that at least 90 of 100 puzzles of 9 by 9
+  are finished with a blank middle row, and that with no blank cells, seeds give the puzzles that they
+  gave before there was that option. Ninety of those are recorded.
 - That checking and setting overrun their effort by little, and that more effort decides and finishes
   puzzles that the default doesn't (test/puzzle_effort.stet).
