@@ -175,47 +175,53 @@ to see whether blank cells leave one answer, so a few of them can be set with no
 
 ## What's proved
 These hold for every call that doesn't panic. That `grow`, `check_puzzle` and `set_puzzle` never
-panic is only tested.
+panic is only tested. So is getting a result at all: nothing here proves that a route is found, a
+check is decided, a puzzle is finished, or one with blank cells is set. A rule marked † holds because
+the code tests its own answer on every call, as the next section describes.
+
+**Growing and cutting**
 - Every path, whether it's complete, partial or cut from another, repeats no cell and steps only
   between neighbors. What `grow` returns stays inside the region.
 - A complete route visits every cell of the region. An incomplete path misses at least one, and
   begins at the start if you gave one.
-- A request that has a route is never refused. For dead ends and for the parts between doorways, this
-  rests on checks that are described below. Which reason is given is only tested.
+- A request that has a route is never refused († for dead ends and for the parts between doorways).
+  Which reason is given is only tested.
 - When the ends are said to cut two cells off from each other, every way between those goes through a
-  given end. That's by the package's own list of the steps that walls and links leave open, which is
-  proved to hold every step of every route, and otherwise only tested.
-- The search runs once, with the effort that you gave it, and gives up only when that's spent. It
-  ends, and the cells that it places, moves or floods come to at most 40 for each unit of effort, plus
-  about 500 for each cell of the region. That's a count kept beside those operations, and not a time.
-  It leaves out the checks before the search, and reshaping after it.
-- No effort is thrown away. Before an answer is incomplete, the search has done work that's worth all
-  of your effort, at one unit for each step, reversal or flood, and one more for each 32 cells that it
-  moves or copies and each 2 that it floods. That count is kept beside the operations too, and not by
-  the search. That the work is of any use is only tested.
+  given end. That's proved of the steps that the package lists as open. That it lists all of those is
+  only tested.
 - `turns` is the number of times that the path changes direction.
 - Each complete route goes to reshaping, with your number of rounds, and with the number of turns
   that's nearest to your twistiness, a half being rounded up. What reshaping does with those is only
   tested.
 - `cut` accepts exactly the lengths described above, and its pieces have those lengths and make up
   the whole path in order.
-- A puzzle that's set has your path as its answer and has no other, whatever the effort. Its clues
-  are in order of number, and it has your cells, your links and at least your count of clues.
-  None of its clues is in a blank cell.
-- A finished puzzle has just your count of clues, or would have a second answer without any one that
-  you didn't insist on. That rests on a check of each second answer, which is described below.
+
+**Setting**
+- A puzzle that's set has your path as its answer and has no other, whatever the effort.
+- It shows the cells and links that you asked for, and has no clue in a blank cell. Its clues are in
+  order of number. There are at least `clue_count` of them, or else one in each cell that isn't blank.
+- If a finished puzzle has more than `clue_count` clues, each one that you didn't insist on is needed:
+  without it there would be a second answer. †
 - Setting fails with `OffPath` exactly if a cell or a link to show is off the path. It names one that
   is, and a link only if no cell is. Otherwise it fails with `BadBlank` exactly if a blank cell is off
   the path or also shown, and names the first, with its fault.
-- It fails with `TooBlank` only if a cell is blank. A `:second_answer` uses your links, has the path's
-  number in every cell that isn't blank, and has another in the cell that's named. That rests on the
-  same check of each second answer.
-- If a check says that a puzzle has no answer, or refuses it, it has none. If it says that there's one
-  answer, there's no other. Its two answers are different. A `BadClue` names clues of yours that have
-  that fault.
-- Checking and setting each start once, with the effort that you gave, and are undecided or unfinished
-  only when their own count of it is down to nothing. Their searches end. That the count is a fair
-  one is only tested.
+- It fails with `TooBlank` only if a cell is blank. A `:second_answer` is a route that uses your
+  links, and has the path's number in every cell that isn't blank, but not in the one that's named. †
+
+**Checking**
+- If a check says that a puzzle has no answer, or refuses it, it has none († as for `grow`).
+- If it says that there's one answer, there's no other. If it returns two, they're different.
+- A `BadClue` names clues of yours that have that fault.
+
+**Effort**
+- Each call searches once, starting with the effort that you gave, and its search ends.
+- Effort limits `grow`'s search. It places, moves or floods at most 40 cells for each unit, plus about
+  500 for each cell of the region. That's a count and not a time, and it leaves out looking for
+  refusals and reshaping.
+- `grow` gives up only when it has done work that's worth all of your effort. A step, a reversal or a
+  flood is worth one unit, and one more for each 32 cells moved or copied and each 2 flooded.
+- Checking and setting are undecided or unfinished only when their own count of effort is down to
+  nothing. That they've really done that much work, and little more, is only tested.
 
 The compiler also checks that `grow` and `set_puzzle` read no clock and no random numbers but yours,
 so the same numbers give the same answer, and that `check_puzzle` reads none at all.
