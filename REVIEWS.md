@@ -90,3 +90,103 @@ All of it went through a caller in another project.
 - 4,000 routes with and without reshaping, recounting turns. None ended further from its twistiness.
 - An empty region, both of README.md's examples, and 1,000 by 1,000 grown, set with a blank row and
   checked.
+
+## 2027-01-09, a second look, at everyday shapes of floor
+Two bugs, both in growing. None was found in reshaping, setting or checking. Each `rng` is
+`random.new(seed)`, and no options are given but those that are named.
+
+### Bug 1: `grow` misses the route on an open octagon, even after minutes
+The floor is a square of side `n` with `k` cells cut off each corner, a usual shape for a labyrinth.
+It has no holes or passages, and there are no ends or links.
+
+```stet
+wander.rectangle(n, n).filter(c => min(c.x, n - 1 - c.x) + min(c.y, n - 1 - c.y) >= k)
+```
+
+**The right answer** is a complete route, within seconds. A separate program found one on each floor
+below in 0.05 s or less, and `grow` calls it complete when its steps are given as links. None of the
+limits in README.md covers these floors, and the whole square of 60 by 60 takes 10 ms.
+
+**What it did:**
+
+| `n` | `k` | Cells | Incomplete, of the seeds from 0 to 99 |
+|-|-|-|-|
+| 30 | 10 | 680 | 35 |
+| 40 | 12 | 1,288 | 95 |
+| 50 | 15 | 2,020 | 99, all but seed 92 |
+| 60 | 18 | 2,916 | 100 |
+
+With `effort: 15_000_000_000`, the last was still incomplete after 209 s, two cells short, for both
+seed 0 and seed 1. No octagon that was tried up to 24 across was incomplete.
+
+Large round floors show it too. The disc of `d` across has the cells of `rectangle(d, d)` where
+`(2x + 1 - d)² + (2y + 1 - d)² <= d²`. It's incomplete for 13 of those seeds at 100 across, and for 44
+at 200, though for none at 150.
+
+### Bug 2: `grow` misses the route round a ring of eight rooms
+The floor is `cells_in` of this picture, and has 400 cells. It may be the first review's bug again,
+but here it's on a plain floor plan, and not on a rare floor of passages.
+
+```
+#######################
+#######.#######.#######
+#######.#######.#######
+#######.#######.#######
+#######.#######.#######
+#######.#######.#######
+#######.#######.#######
+#...............#......
+#######.........#######
+#######.........#######
+#######.........#######
+#######.........#######
+#######.........#######
+#######.........#######
+#######.........#######
+#...............#......
+#######################
+#######.#######.#######
+#######.#######.#######
+#######.#######.#######
+#######.#######.#######
+#######.#######.#######
+#######.#######.#######
+```
+
+**The right answer** is a complete route, within seconds. The separate program found one in 0.15 s,
+and README.md's limits don't cover this floor either.
+
+**What it did.** It was incomplete for every seed from 0 to 99. With `effort: 3_000_000_000`, seeds 0,
+1 and 2 were incomplete after about 50 s each, and seed 3 was complete after 44 s. With 10 billion,
+seed 0 was complete after 135 s. A square ring of sixteen rooms of 5 by 5, with a doorway of one cell
+in the middle of each shared wall, was incomplete for 60 of the 100 seeds.
+
+In both bugs the partial paths are marked incomplete, as they should be.
+
+### For the owner to decide
+- **Puzzles on straighter routes are harder than README.md's table suggests.** It doesn't say that
+  twistiness matters. On 12 by 12, 52 of 100 were finished with `twistiness: 30`, and 94 with none.
+- **A default check can't confirm some of those.** On 20 by 20 with that twistiness, it was undecided
+  for 3 of 100 puzzles that had just been set: seeds 3, 10 and 45, with a new `rng` for growing and for
+  setting. More effort confirmed each in 2 to 8 s. README.md says that a rare one may need more.
+- **Links can defeat the default effort even when they fix most of the route.** README.md speaks of
+  half of the steps. With four fifths of a known route's steps, 43 of 60 requests on 30 by 30 were
+  incomplete. With three tenths, 13 of 15 on 100 by 100 were.
+
+### What was tried
+All of it went through a caller in another project.
+- 279 discs, rings, diamonds, octagons and plans of rooms. Where `grow` was incomplete on up to 9,000
+  cells, a program that was written apart from the package looked for a route.
+- 110,778 pairs of ends that have a route, by the known rule for rectangles: all of them up to 12 by
+  12, and samples on strips and squares. None was refused. Three on 1,000 by 4 were incomplete, and
+  the one that was tried again was complete for 97 seeds of 100.
+- 20,000 rounds of growing, setting and checking, against the package as it was before blank cells
+  (b75310c), with counts, links and efforts. Every result was the same.
+- Twistiness from 0 to 100, on squares up to 100 by 100, with and without ends, and 1 to 40,000 rounds.
+  It reaches what README.md says, and more rounds get nearer.
+- 4,000 checks of 9 by 9 with the clues in patterns, such as the border. All were decided, and each
+  answer fitted. Also setting and checking on strips, and with up to every step shown as a link.
+- A million cells as a staircase, as a column at the edge of Int and with every step linked, and a
+  million repeats of one link. Each took under 2 s.
+- `cells_in` with CR LF, a byte-order mark, tabs, emoji and no text. Each was read as meant, or gave a
+  region that's refused.
