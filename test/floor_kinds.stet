@@ -1,0 +1,62 @@
+// Draws floors of several kinds that have a route, and expects the default effort to find one on
+// every floor.
+import random { Rng }
+import wander { Cell, Options, Refusal, rectangle }
+import ./shapes { disc, octagon, ring_of_rooms }
+
+data Request { region: List<Cell>, options: Options = Options {} }
+data Missed { count: Int }
+
+fn any_octagon(edit rng: Rng) -> Request {
+  half = rng.between(5, 50)
+  Request { region: octagon(2 * half, rng.below(half)) }
+}
+
+fn any_disc(edit rng: Rng) -> Request { Request { region: disc(2 * rng.between(5, 70)) } }
+
+// Each doorway opens on two cells with the color of the rooms' corners, and a square room with an
+// odd side has a route between any two of those.
+fn any_ring(edit rng: Rng) -> Request {
+  half = rng.between(2, 6)
+  offsets = List.filled_by(rng.between(1, 4), _ => 2 * rng.below(half))
+  Request { region: ring_of_rooms(rng.between(2, 8), 2 * half + 1, offsets) }
+}
+
+// The cells of a piece of a route make passages and rooms. It may keep either of its ends.
+fn any_passages(edit rng: Rng) -> Request {
+  side = rng.between(15, 40)
+  :complete(route) = wander.grow(rectangle(side, side), edit rng, Options {
+    twistiness: rng.between(0, 40),
+  }) else panic("a square has a route")
+
+  length = rng.between(side * side / 4, side * side * 3 / 4)
+  region = copy route.cells[rng.below(side * side - length)..][..length]
+  options = Options {
+    start: if rng.chance(0.3) { region.first() } else { none },
+    end: if rng.chance(0.3) { region.last() } else { none },
+  }
+
+  Request { region, options }
+}
+
+fn count_missed(name: Str, tries: Size, draw: fn(edit Rng) -> Request fails Refusal) -> Int {
+  var missed = List<Int>()
+  for seed in 0..tries {
+    var rng = random.new(seed)
+    request = draw(edit rng)
+    options = Options { ..request.options, reshaping_rounds: 0 }
+    if wander.grow(request.region, edit rng, options) is :incomplete(_) { missed.push(seed) }
+  }
+
+  Console.print("{name}: missed {missed.size} of {tries}, with the seeds {missed}")
+  missed.size
+}
+
+fn main() {
+  count = count_missed("octagons", 200, any_octagon)
+    + count_missed("discs", 100, any_disc)
+    + count_missed("rings of rooms", 300, any_ring)
+    + count_missed("passages", 1000, any_passages)
+
+  if count > 0 { fail Missed { count } }
+}
