@@ -1,6 +1,6 @@
 // A breadth-first search that can be run again and again, at a cost that depends only on how far
 // it spreads.
-import ./floor { Floor }
+import graph { Graph }
 import ./work { Work }
 
 pub type Flood {
@@ -12,15 +12,16 @@ pub type Flood {
 // The number of cells that it has room for.
 pub spec fn Flood.size(self) -> Int { @distances.size }
 
-pub fn Flood.new(floor: Floor) -> Flood { Flood { distances: List.filled(floor.size(), none) } }
+pub fn Flood.new(size: Size) -> Flood { Flood { distances: List.filled(size, none) } }
 
-// Spreads out from `source` over the cells that are flagged in `is_inside`. Returns the nearest one
-// that passes `is_goal`, which is also given the cell's distance.
+// Spreads out from `source` by the ways that pass `is_open`, which is given a cell, its neighbor
+// and the cell's distance. Returns the nearest cell that passes `is_goal`, which is given its
+// distance.
 pub fn Flood.spread(
   edit self,
-  floor: Floor,
-  is_inside: [Bool],
+  ways: Graph,
   source: Int,
+  is_open: fn(Int, Int, Int) -> Bool,
   is_goal: fn(Int, Int) -> Bool,
 ) -> Int? {
   spec before = old @work
@@ -43,11 +44,11 @@ pub fn Flood.spread(
     cell = @reached[next]
     distance = @distances[cell] else panic("a cell that was reached has a distance")
     if is_goal(cell, distance) { return cell }
-    for neighbor in floor.neighbors(cell) {
+    for neighbor in ways.successors(cell) {
       invariant @reached.size + @distances.count(each => each is none) <= @distances.size
       invariant @work == before.with_flood(@reached.size)
 
-      if is_inside[neighbor] and @distances[neighbor] is none {
+      if @distances[neighbor] is none and is_open(cell, neighbor, distance) {
         @distances[neighbor] = distance + 1
         @reached.push(neighbor)
         @work = proof_only(before.with_flood(@reached.size))

@@ -62,7 +62,7 @@ pub fn cover(floor: Floor, rooms: [Room], effort: Size, edit rng: Rng) -> Attemp
     is_in_room: List.filled(floor.size(), false),
   }
 
-  var flood = Flood(floor)
+  var flood = Flood(floor.size())
   for at, room in rooms {
     invariant (at == 0) == (search.trail.order.size == 0)
     invariant if at > 0 and rooms[0].entry is some(start) { search.head() == start }
@@ -258,16 +258,26 @@ fn Search.aim_at_free_cell(edit self, edit flood: Flood) -> Int? {
   claim @accounted_for_with(flood) > (old self).accounted_for_with(old flood)
 
   floor = @trail.floor
-  found = flood.spread(floor, @is_in_room, @trail.tip(), (cell, distance) => {
-    distance % 2 == 1
-      and @can_enter(cell)
-      and floor.neighbors(cell).any(neighbor => @is_visited(neighbor))
-  })
+  found = flood.spread(
+    floor.ways(),
+    @trail.tip(),
+    (_, to, _) => @is_in_room[to],
+    (cell, distance) => {
+      distance % 2 == 1
+        and @can_enter(cell)
+        and floor.neighbors(cell).any(neighbor => @is_visited(neighbor))
+    },
+  )
 
   @effort_left -= flood.reached.size / flooded_cells_per_unit
   target = try found
   tip_distance = flood.distance_to(target) else panic("the flood reached its goal")
-  _ = flood.spread(floor, @is_in_room, target, (_, distance) => distance > tip_distance + margin)
+  _ = flood.spread(
+    floor.ways(),
+    target,
+    (_, to, _) => @is_in_room[to],
+    (_, distance) => distance > tip_distance + margin,
+  )
   @effort_left -= flood.reached.size / flooded_cells_per_unit
   tip_distance
 }

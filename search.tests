@@ -25,7 +25,7 @@ test "a bite costs more the more cells it moves" {
 
 test "a flood costs a unit for each two cells that it reaches" {
   floor = Floor(rectangle(400, 2))
-  var search = hairpin(floor, 398, 1000), flood = Flood(floor)
+  var search = hairpin(floor, 398, 1000), flood = Flood(floor.size())
 
   // The two cells that are left are put out of the room, so it spreads over the other 798.
   for cell in [400, 401] { search.is_in_room[cell] = false }
