@@ -21,7 +21,7 @@ pub fn check(cells: [Cell], start: Cell?, end: Cell?) fails Refusal {
   if not fits { fail :checkerboard(ColorCounts { dark, light, start, end }) }
 }
 
-fn is_dark(cell: Cell) -> Bool { cell.x.floor_mod(2) == cell.y.floor_mod(2) }
+pub fn is_dark(cell: Cell) -> Bool { cell.x.floor_mod(2) == cell.y.floor_mod(2) }
 
 fn may_be(end: Cell?, dark: Bool) -> Bool {
   if end is some(cell) { is_dark(cell) == dark } else { true }
