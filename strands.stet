@@ -3,7 +3,7 @@
 //
 // The nodes are the room's cells, by their indexes in it, and then two pegs. A peg has one step, to
 // the cell where the route starts or ends, so a free end is moved just as any other step is.
-import graph { Graph }
+import graph { Graph, UnionFind }
 import random { Rng }
 import ./checkerboard { is_dark }
 import ./floor { Floor }
@@ -80,4 +80,16 @@ pub fn Strands.flip(edit self, walk: [Int]) {
       }
     }
   }
+}
+
+// The ways between cells that are in different groups, each in both directions.
+pub fn Strands.gaps(self, edit groups: UnionFind) -> List<(Int, Int)> {
+  var gaps = List<(Int, Int)>()
+  for a in 0..@start_peg() {
+    for b in @ways.successors(a) {
+      if not @is_peg(b) and groups.find(a) != groups.find(b) { gaps.push((a, b)) }
+    }
+  }
+
+  gaps
 }

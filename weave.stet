@@ -1,0 +1,154 @@
+// Looks for a route over a whole room at once. A trail grows only at its tip, so it can't mend a
+// choice that it made far away, such as leaving one part of the room with too many dark cells.
+//
+// Weaving first gives every cell two steps, which settles all such counts, and leaves one strand
+// and some loops. It then joins those by trades. A trade goes round a closed walk, dropping and
+// choosing steps by turns, so that every cell still has two. In graph theory these are a 2-factor
+// and its alternating cycles.
+import graph { UnionFind }
+import random { Rng }
+import ./flood { Flood }
+import ./floor { Floor }
+import ./room { Room }
+import ./strands { Strands }
+import ./work { Work }
+
+// The shortest trade goes round a block of 2 by 2, and always makes one strand of two.
+const block_reach = 3
+
+type Weaver { strands: Strands, flood: Flood, effort_left: Int }
+
+type Change = choose | drop
+
+// The last flood can cost more than was left, so `effort_left` may be below zero.
+pub data Weaving { route: List<Int>?, effort_left: Int, work: ProofOnly<Work> }
+
+// The route has the room's cells from its entry to its exit. There's none if effort ran out, or if
+// the cells can't all have two steps, in which case some effort may be left.
+pub fn weave(floor: Floor, room: Room, effort: Int, edit rng: Rng) -> Weaving {
+  strands = Strands(floor, room, edit rng)
+  var weaver = Weaver { flood: Flood(strands.size()), strands, effort_left: effort }
+  route = weaver.find_route(edit rng).map(nodes => nodes.map(node => room.cells[node]))
+  Weaving { route, effort_left: weaver.effort_left, work: weaver.flood.work }
+}
+
+fn Weaver.find_route(edit self, edit rng: Rng) -> List<Int>? {
+  if not @give_steps_to_all(edit rng) { return none }
+
+  while @trace(@strands.start_peg()) {
+    if @flood.reached.size == @strands.size() {
+      return @flood.reached.filter(node => not @strands.is_peg(node))
+    }
+
+    @join_strands(edit rng)
+  }
+
+  none
+}
+
+// A node gains a step by a walk to another that lacks one. If there's no such walk, no other choice
+// of the earlier steps would have left one.
+fn Weaver.give_steps_to_all(edit self, edit rng: Rng) -> Bool {
+  var nodes = List.filled_by(@strands.size(), node => node)
+  rng.shuffle(edit nodes)
+  for node in nodes {
+    for _ in 0..2 {
+      if not @strands.lacks_step(node) { break }
+      walk = @find_walk(node, :choose, @strands.size(), edit rng, (strands, other) => {
+        strands.lacks_step(other)
+      }) else return false
+
+      @strands.flip(walk)
+    }
+  }
+
+  true
+}
+
+// Tries a trade for each gap between two strands, unless an earlier trade has touched both.
+fn Weaver.join_strands(edit self, edit rng: Rng) {
+  var groups = @group_by_strand() else return
+  var gaps = @strands.gaps(edit groups)
+  rng.shuffle(edit gaps)
+
+  for reach in [block_reach, @random_reach(edit rng)] {
+    for (a, b) in gaps {
+      if groups.find(a) == groups.find(b) { continue }
+      walk = @find_walk(a, :drop, reach, edit rng, (_, node) => node == b) else continue
+      @strands.flip(walk + [b])
+      for node in walk { _ = groups.union(a, node) }
+    }
+  }
+}
+
+// A longer trade may split as many strands as it joins, but it leaves new blocks to try. Some
+// floors need a very long one, and on others those do more harm than good, so they're rare.
+fn Weaver.random_reach(self, edit rng: Rng) -> Int {
+  var reach = 5
+  while reach < @strands.size() and rng.below(3) > 0 { reach *= 2 }
+  reach
+}
+
+// Returns none if effort runs out.
+fn Weaver.group_by_strand(edit self) -> UnionFind? {
+  var groups = UnionFind()
+  for first in 0..@strands.size() {
+    if groups.find(first) != first { continue }
+    if not @trace(first) { return none }
+    for node in @flood.reached { _ = groups.union(first, node) }
+  }
+
+  groups
+}
+
+// Floods the strand that a node is on. Returns false if there's no effort left to.
+fn Weaver.trace(edit self, node: Int) -> Bool {
+  if @effort_left <= 0 { return false }
+  _ = @flood.spread(@strands.ways, node, (a, b, _) => @strands.has_step(a, b), (_, _) => false)
+  @pay_for_flood()
+  true
+}
+
+// Returns a shortest walk from a goal back to `source`, of at most `reach` ways. Its steps can be
+// changed by turns, and those at both of its ends are changed as `first` says.
+fn Weaver.find_walk(
+  edit self,
+  source: Int,
+  first: Change,
+  reach: Int,
+  edit rng: Rng,
+  is_goal: fn(Strands, Int) -> Bool,
+) -> List<Int>? {
+  if @effort_left <= 0 { return none }
+  goal = @flood.spread(
+    @strands.ways,
+    source,
+    (a, b, distance) => distance < reach and can_change(@strands, a, b, first, distance),
+    (node, distance) => distance % 2 == 1 and is_goal(@strands, node),
+  )
+
+  @pay_for_flood()
+  @walk_back_from(try goal, first, edit rng)
+}
+
+fn Weaver.walk_back_from(self, goal: Int, first: Change, edit rng: Rng) -> List<Int> {
+  var walk: List<Int> = [goal]
+  for distance in reverse 0..(@flood.distance_to(goal) else panic("the flood reached its goal")) {
+    node = walk[walk.size - 1]
+    nearer = @strands.ways.successors(node).filter(other => {
+      @flood.distance_to(other) == distance and can_change(@strands, other, node, first, distance)
+    })
+
+    walk.push(rng.choice(nearer) else panic("the flood came from somewhere"))
+  }
+
+  walk
+}
+
+// Whether a walk that began with the change `first` can take this way after `distance` others.
+fn can_change(strands: Strands, a: Int, b: Int, first: Change, distance: Int) -> Bool {
+  is_dropped = (first == :drop) == (distance % 2 == 0)
+  if is_dropped { strands.can_drop(a, b) } else { not strands.has_step(a, b) }
+}
+
+fn Weaver.pay_for_flood(edit self) { @effort_left -= 1 + @flood.reached.size / 2 }
