@@ -2,7 +2,7 @@
 // the claims that proofs about a floor need.
 import graph { Graph }
 
-pub type Adjacency { pub readonly graph: Graph }
+pub type Adjacency { graph: Graph }
   claim @graph.first_edge(@graph.node_count) == @graph.targets.size
   claim every cell in 0..@graph.node_count {
     0 <= @graph.first_edge(cell + 1) - @graph.first_edge(cell) <= 4

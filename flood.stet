@@ -1,10 +1,11 @@
 // A breadth-first search that can be run again and again, at a cost that depends only on how far
 // it spreads.
-import graph { Graph }
 import ./work { Work }
 
 pub type Flood {
   distances: List<Int?>,
+  came_from: List<Int>,
+  beside: List<Int> = [],  // Just room to work in.
   pub readonly reached: List<Int> = [],
   pub readonly work: ProofOnly<Work> = proof_only(Work {}),  // Over all of its floods.
 }
@@ -12,16 +13,16 @@ pub type Flood {
 // The number of cells that it has room for.
 pub spec fn Flood.size(self) -> Int { @distances.size }
 
-pub fn Flood.new(size: Size) -> Flood { Flood { distances: List.filled(size, none) } }
+pub fn Flood.new(size: Size) -> Flood {
+  Flood { distances: List.filled(size, none), came_from: List.filled(size, 0) }
+}
 
-// Spreads out from `source` by the ways that pass `is_open`, which is given a cell, its neighbor
-// and the cell's distance. Returns the nearest cell that passes `is_goal`, which is given its
-// distance.
+// Spreads out from `source` to the cells that `list_beside` adds to its list, and returns the
+// nearest one that passes `is_goal`. Both are given a cell and its distance.
 pub fn Flood.spread(
   edit self,
-  ways: Graph,
   source: Int,
-  is_open: fn(Int, Int, Int) -> Bool,
+  list_beside: fn(Int, Int, edit List<Int>),
   is_goal: fn(Int, Int) -> Bool,
 ) -> Int? {
   spec before = old @work
@@ -44,12 +45,15 @@ pub fn Flood.spread(
     cell = @reached[next]
     distance = @distances[cell] else panic("a cell that was reached has a distance")
     if is_goal(cell, distance) { return cell }
-    for neighbor in ways.successors(cell) {
+    @beside.clear()
+    list_beside(cell, distance, edit @beside)
+    for neighbor in @beside {
       invariant @reached.size + @distances.count(each => each is none) <= @distances.size
       invariant @work == before.with_flood(@reached.size)
 
-      if @distances[neighbor] is none and is_open(cell, neighbor, distance) {
+      if @distances[neighbor] is none {
         @distances[neighbor] = distance + 1
+        @came_from[neighbor] = cell
         @reached.push(neighbor)
         @work = proof_only(before.with_flood(@reached.size))
       }
@@ -63,3 +67,13 @@ pub fn Flood.spread(
 
 // How many steps a cell is from the last source, or none if the flood stopped before it got there.
 pub fn Flood.distance_to(self, cell: Int) -> Int? { @distances[cell] }
+
+// A shortest walk to the last source from a cell that the flood reached.
+pub fn Flood.walk_back_from(self, cell: Int) -> List<Int> {
+  var walk: List<Int> = [cell]
+  for at in 0..(@distances[cell] else panic("the flood reached the cell")) {
+    walk.push(@came_from[walk[at]])
+  }
+
+  walk
+}

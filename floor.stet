@@ -1,5 +1,4 @@
 // A region whose cells are numbered from 0, so that the search can keep its facts in lists.
-import graph { Graph }
 import ./adjacency { Adjacency }
 import ./cell { Cell, are_neighbors }
 import ./chains { Chains }
@@ -93,9 +92,6 @@ pub fn Floor.number_of(self, cell: Cell) -> Int fails Refusal {
 
 // The cells that a route could step to from this one.
 pub fn Floor.neighbors(self, cell: Int) -> [u32] { @steps.of(cell) }
-
-// The same for every cell.
-pub fn Floor.ways(self) -> read Graph { @steps.graph }
 
 // The cells that have to come just before or just after this one.
 pub fn Floor.linked_to(self, cell: Int) -> [u32] { @links.of(cell) }

@@ -259,9 +259,8 @@ fn Search.aim_at_free_cell(edit self, edit flood: Flood) -> Int? {
 
   floor = @trail.floor
   found = flood.spread(
-    floor.ways(),
     @trail.tip(),
-    (_, to, _) => @is_in_room[to],
+    (cell, _, edit beside) => @list_beside(cell, edit beside),
     (cell, distance) => {
       distance % 2 == 1
         and @can_enter(cell)
@@ -273,13 +272,19 @@ fn Search.aim_at_free_cell(edit self, edit flood: Flood) -> Int? {
   target = try found
   tip_distance = flood.distance_to(target) else panic("the flood reached its goal")
   _ = flood.spread(
-    floor.ways(),
     target,
-    (_, to, _) => @is_in_room[to],
+    (cell, _, edit beside) => @list_beside(cell, edit beside),
     (_, distance) => distance > tip_distance + margin,
   )
   @effort_left -= flood.reached.size / flooded_cells_per_unit
   tip_distance
+}
+
+// A flood stays in the room.
+fn Search.list_beside(self, cell: Int, edit beside: List<Int>) {
+  for neighbor in @trail.floor.neighbors(cell) {
+    if @is_in_room[neighbor] { beside.push(neighbor) }
+  }
 }
 
 // Returns the place of the cell that would become the tip. It favors those that are near the

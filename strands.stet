@@ -9,10 +9,16 @@ import ./checkerboard { is_dark }
 import ./floor { Floor }
 import ./room { Room }
 
+// The nodes that one node has a step to, and `vacant` for the rest. It only has three partway
+// through a flip. Floods over a large room are much slower if these are Lists.
+type Partners = [i32; 3]
+
+const vacant = -1
+
 pub type Strands {
-  pub readonly ways: Graph,  // The steps that could be chosen.
-  steps: List<List<Int>>,    // For each node, those that it has a step to.
-  links: List<List<Int>>,    // The steps that can't be dropped.
+  ways: Graph,  // The steps that could be chosen.
+  steps: List<Partners>,
+  links: List<Partners>,  // The steps that can't be dropped.
 }
 
 // It begins with just the room's links.
@@ -21,13 +27,21 @@ pub fn Strands.new(floor: Floor, room: Room, edit rng: Rng) -> Strands {
   for node, cell in room.cells { nodes[cell] = node }
 
   var ways = room.cells.map(cell => floor.neighbors(cell).filter_map(other => nodes.get(other)))
-  var links = room.cells.map(cell => floor.linked_to(cell).filter_map(other => nodes.get(other)))
   for cells in possible_ends(floor, room, edit rng) {
     peg = ways.size
     ends = cells.filter_map(cell => nodes.get(cell))
     for end in ends { ways[end].push(peg) }
     ways.push(ends)
-    links.push([])
+  }
+
+  // Their order decides between walks that are equally short.
+  for edit others in ways { rng.shuffle(edit others) }
+
+  var links = List<Partners>.filled(ways.size, [vacant; 3])
+  for node, cell in room.cells {
+    for other in floor.linked_to(cell) {
+      if nodes.get(other) is some(partner) { toggle(edit links[node], partner) }
+    }
   }
 
   Strands { ways: Graph.of_lists(ways), steps: links, links }
@@ -61,24 +75,43 @@ pub fn Strands.start_peg(self) -> Int { @size() - 2 }
 pub fn Strands.is_peg(self, node: Int) -> Bool { node >= @start_peg() }
 
 pub fn Strands.lacks_step(self, node: Int) -> Bool {
-  @steps[node].size < if @is_peg(node) { 1 } else { 2 }
+  @steps[node].count(other => other != vacant) < if @is_peg(node) { 1 } else { 2 }
 }
 
-pub fn Strands.has_step(self, a: Int, b: Int) -> Bool { @steps[a].has(b) }
+// The next three add to `found` the nodes that this one has such a step to. Only the last looks at
+// its ways, since a peg may have as many as half of the cells.
+pub fn Strands.list_steps(self, node: Int, edit found: List<Int>) {
+  for other in @steps[node] {
+    if other != vacant { found.push(other) }
+  }
+}
 
-pub fn Strands.can_drop(self, a: Int, b: Int) -> Bool { @has_step(a, b) and not @links[a].has(b) }
+pub fn Strands.list_steps_to_drop(self, node: Int, edit found: List<Int>) {
+  for other in @steps[node] {
+    if other != vacant and not @links[node].has(other) { found.push(other) }
+  }
+}
+
+pub fn Strands.list_steps_to_choose(self, node: Int, edit found: List<Int>) {
+  for other in @ways.successors(node) {
+    if not @steps[node].has(i32(other)) { found.push(other) }
+  }
+}
 
 // Along a walk, drops each step that's chosen and chooses each that isn't. If those come by turns,
 // only the walk's two ends gain or lose a step.
 pub fn Strands.flip(edit self, walk: [Int]) {
   for at in 1..walk.size {
-    for (a, b) in [(walk[at - 1], walk[at]), (walk[at], walk[at - 1])] {
-      if @steps[a].find(b) is some(index) {
-        _ = @steps[a].swap_remove(index)
-      } else {
-        @steps[a].push(b)
-      }
-    }
+    toggle(edit @steps[walk[at - 1]], walk[at])
+    toggle(edit @steps[walk[at]], walk[at - 1])
+  }
+}
+
+fn toggle(edit partners: Partners, node: Int) {
+  if partners.find(i32(node)) is some(at) {
+    partners[at] = vacant
+  } else {
+    partners[partners.find(vacant) else panic("a node has two steps at most")] = i32(node)
   }
 }
 

@@ -54,7 +54,7 @@ fn Weaver.give_steps_to_all(edit self, edit rng: Rng) -> Bool {
   for node in nodes {
     for _ in 0..2 {
       if not @strands.lacks_step(node) { break }
-      walk = @find_walk(node, :choose, @strands.size(), edit rng, (strands, other) => {
+      walk = @find_walk(node, :choose, @strands.size(), (strands, other) => {
         strands.lacks_step(other)
       }) else return false
 
@@ -74,7 +74,7 @@ fn Weaver.join_strands(edit self, edit rng: Rng) {
   for reach in [block_reach, @random_reach(edit rng)] {
     for (a, b) in gaps {
       if groups.find(a) == groups.find(b) { continue }
-      walk = @find_walk(a, :drop, reach, edit rng, (_, node) => node == b) else continue
+      walk = @find_walk(a, :drop, reach, (_, node) => node == b) else continue
       @strands.flip(walk + [b])
       for node in walk { _ = groups.union(a, node) }
     }
@@ -102,9 +102,13 @@ fn Weaver.group_by_strand(edit self) -> UnionFind? {
 }
 
 // Floods the strand that a node is on. Returns false if there's no effort left to.
-fn Weaver.trace(edit self, node: Int) -> Bool {
+fn Weaver.trace(edit self, source: Int) -> Bool {
   if @effort_left <= 0 { return false }
-  _ = @flood.spread(@strands.ways, node, (a, b, _) => @strands.has_step(a, b), (_, _) => false)
+  _ = @flood.spread(
+    source,
+    (node, _, edit beside) => @strands.list_steps(node, edit beside),
+    (_, _) => false,
+  )
   @pay_for_flood()
   true
 }
@@ -116,39 +120,23 @@ fn Weaver.find_walk(
   source: Int,
   first: Change,
   reach: Int,
-  edit rng: Rng,
   is_goal: fn(Strands, Int) -> Bool,
 ) -> List<Int>? {
   if @effort_left <= 0 { return none }
   goal = @flood.spread(
-    @strands.ways,
     source,
-    (a, b, distance) => distance < reach and can_change(@strands, a, b, first, distance),
+    (node, distance, edit beside) => if distance < reach {
+      if (first == :drop) == (distance % 2 == 0) {
+        @strands.list_steps_to_drop(node, edit beside)
+      } else {
+        @strands.list_steps_to_choose(node, edit beside)
+      }
+    },
     (node, distance) => distance % 2 == 1 and is_goal(@strands, node),
   )
 
   @pay_for_flood()
-  @walk_back_from(try goal, first, edit rng)
-}
-
-fn Weaver.walk_back_from(self, goal: Int, first: Change, edit rng: Rng) -> List<Int> {
-  var walk: List<Int> = [goal]
-  for distance in reverse 0..(@flood.distance_to(goal) else panic("the flood reached its goal")) {
-    node = walk[walk.size - 1]
-    nearer = @strands.ways.successors(node).filter(other => {
-      @flood.distance_to(other) == distance and can_change(@strands, other, node, first, distance)
-    })
-
-    walk.push(rng.choice(nearer) else panic("the flood came from somewhere"))
-  }
-
-  walk
-}
-
-// Whether a walk that began with the change `first` can take this way after `distance` others.
-fn can_change(strands: Strands, a: Int, b: Int, first: Change, distance: Int) -> Bool {
-  is_dropped = (first == :drop) == (distance % 2 == 0)
-  if is_dropped { strands.can_drop(a, b) } else { not strands.has_step(a, b) }
+  @flood.walk_back_from(try goal)
 }
 
 fn Weaver.pay_for_flood(edit self) { @effort_left -= 1 + @flood.reached.size / 2 }
