@@ -23,6 +23,8 @@
 11. Checking and setting stop when their effort is spent, and are undecided or unfinished only then.
 12. A cell that I ask to keep blank never gets a clue.
 13. With no blank cells, the same random numbers give me the same puzzle as before there were any.
+14. On a whole square with no ends or links, a seed always gives me the route that it gave when I
+    printed puzzles from it.
 
 ## Other rules
 - Cells are squares, and two are neighbors when they share a side. There are no walls between them.
@@ -43,8 +45,9 @@
   ends' being outside it or the same, the links, the whole region's colors, dead ends, each part's
   colors and links, and then the pieces and the dead ends that the given ends leave.
 - A request with no route that none of those reasons catches uses up its effort, and is incomplete.
-- A large floor with many scattered links may end as incomplete, though it has a route. README.md
-  gives the limit.
+- Octagons, discs, rings of rooms and floors of passages that have a route get one with the default
+  effort, for at least 95 seeds of 100, and within 2 seconds. README.md gives the sizes, and the kinds
+  of floor that may still end as incomplete.
 - A partial path begins at the start, if one was given. It needn't have the end or the links, and it
   isn't reshaped.
 - A complete route is stirred even if no twistiness is given, unless `reshaping_rounds` is 0.

@@ -98,6 +98,13 @@ pub fn Floor.linked_to(self, cell: Int) -> [u32] { @links.of(cell) }
 
 pub fn Floor.are_linked(self, a: Int, b: Int) -> Bool { @linked_to(a).any(cell => cell == b) }
 
+// Whether a connected floor is a whole square with no links.
+pub fn Floor.is_plain_square(self) -> Bool {
+  (corner, side) = (@cells[0], @size().isqrt())
+  @cells.all(cell => 0 <= cell.x - corner.x < side and cell.y - corner.y < side)
+    and @all_numbers().all(cell => @linked_to(cell).is_empty())
+}
+
 // Flags the cells that are avoided, and those that steps around them lead to from `source`.
 pub fn Floor.reached_from(self, source: Int, is_avoided: [Bool]) -> List<Bool> {
   @steps.reached_from(source, is_avoided)

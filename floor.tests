@@ -15,3 +15,17 @@ test "a cell's neighbors are all the cells beside it" (region: List<Cell>) {
     }
   }
 }
+
+test "a floor is a plain square only if it's a whole one with no links" {
+  for picture in ["#", "##\n##", "....\n.###\n.###\n.###"] {
+    expect Floor(cells_in(picture)).is_plain_square()
+  }
+
+  for picture in ["##", "####", "#\n#\n#\n#", "##\n#", ".##\n##", "##\n.##", "###\n###"] {
+    expect not Floor(cells_in(picture)).is_plain_square()
+  }
+
+  var linked = Floor(cells_in("##\n##"))
+  linked.require_links([(Cell(0, 1), Cell(1, 1))], none, none)
+  expect not linked.is_plain_square()
+}

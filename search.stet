@@ -6,6 +6,8 @@
 // back up further the longer it has gone without progress. If that gets nowhere either, it starts
 // the room over, since its first cell or its first steps may be what's wrong.
 //
+// Some rooms defeat all of those moves, so one that's slow to cover is also woven now and then.
+//
 // Required links are never undone: the tip follows one as soon as it gets to it, and no bite
 // breaks one.
 import random { Rng }
@@ -14,6 +16,7 @@ import ./flood { Flood }
 import ./progress { Progress }
 import ./room { Room }
 import ./trail { Trail }
+import ./weave { weave }
 import ./work { Work }
 
 // A step costs one unit of effort, and these take about as long as a step.
@@ -23,15 +26,20 @@ const flooded_cells_per_unit = 2
 // How far beyond the tip the distances to a free cell are measured, so that it can take a detour.
 const margin = 4
 
+// A room is first woven when it has taken this much effort for each cell, which few open ones do.
+const effort_per_cell_before_weaving = 32
+
 type Search {
   trail: Trail,
   effort_left: Int,
+  weaving_work: ProofOnly<Work> = proof_only(Work {}),
   // The rest is about the room that's being covered.
   is_in_room: List<Bool>,
   first_place: Size = 0,    // Where its first cell is in the trail.
   full_size: Int = 0,       // The trail's size once it's covered.
   way_out: List<Int> = [],  // These cells are saved for last.
   is_head_free: Bool = false,
+  weave_when_left: Size = 0,  // It's woven once there's no more effort left than this.
 }
   claim every method { @trail.floor.cells == old @trail.floor.cells }
   claim every method { @effort_left <= old @effort_left }
@@ -78,21 +86,24 @@ pub fn cover(floor: Floor, rooms: [Room], effort: Size, edit rng: Rng) -> Attemp
     if search.trail.size() < search.full_size { break }
   }
 
-  spec work = search.trail.work.plus(flood.work)
+  spec work = search.work().plus(flood.work)
   Attempt { trail: search.trail, effort_left: search.effort_left, work: proof_only(work) }
 }
 
 // A unit of effort pays for at most this many cells to be placed, moved or flooded.
 const work_per_unit = 40
 
-// The work that's been done on the trail, and that the remaining effort could pay for.
-spec fn Search.budget(self) -> Int { @trail.work.cells + work_per_unit * @effort_left }
+// All of its work but that of the flood which steers bites.
+spec fn Search.work(self) -> Work { @trail.work.plus(@weaving_work) }
+
+// The work that's been done, and that the remaining effort could pay for.
+spec fn Search.budget(self) -> Int { @work().cells + work_per_unit * @effort_left }
 
 spec fn Search.budget_with(self, flood: Flood) -> Int { @budget() + flood.work.cells }
 
-// The effort that's left, and what the work that's been done on the trail is worth. It falls only
-// if effort is thrown away.
-spec fn Search.accounted_for(self) -> Int { @effort_left + @trail.work.worth }
+// The effort that's left, and what the work that's been done is worth. It falls only if effort is
+// thrown away.
+spec fn Search.accounted_for(self) -> Int { @effort_left + @work().worth }
 
 spec fn Search.accounted_for_with(self, flood: Flood) -> Int { @accounted_for() + flood.work.worth }
 
@@ -131,6 +142,14 @@ fn Search.cover_room(edit self, room: Room, edit flood: Flood, edit rng: Rng) {
   @full_size = @first_place + room.cells.size
   @way_out = if is_backward { [] } else { room.way_out(@trail.floor) }
   @is_head_free = room.entry is none and room.exit is none
+
+  // A plain square is never woven. It doesn't need to be, and its seeds have to keep giving the
+  // routes that people have printed.
+  @weave_when_left = if @is_head_free and @trail.floor.is_plain_square() {
+    0
+  } else {
+    max(@effort_left - effort_per_cell_before_weaving * room.cells.size, 0)
+  }
 
   for cell in room.cells { @is_in_room[cell] = true }
   @fill(room, edit flood, edit rng)
@@ -179,7 +198,11 @@ fn Search.fill(edit self, room: Room, edit flood: Flood, edit rng: Rng) {
 
       spent = allowance - @effort_left
       progress.add_setback(@trail.size(), spent)
-      if progress.has_stalled(spent) {
+      if 0 < @effort_left <= @weave_when_left {
+        // Weaving gets two thirds of the effort, in turns that grow.
+        @try_weaving(room, min(2 * spent, @effort_left), edit rng)
+        @weave_when_left = max(allowance - 4 * spent, 0)
+      } else if progress.has_stalled(spent) {
         @start_over(room, edit rng)
         progress = Progress(spent)
       } else {
@@ -192,6 +215,23 @@ fn Search.fill(edit self, room: Room, edit flood: Flood, edit rng: Rng) {
     while @trail.size() > @first_place { @trail.step_back() }
 
     for cell in longest { @trail.step_to(cell) }
+  }
+}
+
+// If weaving finds a route over the room, the trail takes that in place of what it had there.
+fn Search.try_weaving(edit self, room: Room, allowance: Int, edit rng: Rng) {
+  woven = weave(@trail.floor, room, allowance, edit rng)
+  @effort_left -= allowance - woven.effort_left
+  @weaving_work = proof_only(@weaving_work.plus(woven.work))
+  var route = woven.route else return
+
+  if room.entry is none and room.exit is not none { route.reverse() }
+  kept = if @is_head_free { 0 } else { 1 }
+  while @trail.size() > @first_place + kept { @trail.step_back() }
+
+  for cell in route[kept..] {
+    @effort_left -= 1
+    @trail.step_to(cell)
   }
 }
 
@@ -240,7 +280,7 @@ fn Search.bite_toward_free_cell(edit self, edit flood: Flood, edit rng: Rng) -> 
   for _ in 0..8 * distance + 16 {
     invariant @accounted_for_with(flood) > (old self).accounted_for_with(old flood)
 
-    if @effort_left <= 0 { break }
+    if @effort_left <= @weave_when_left { break }
     tip = @trail.tip()
     @bite(@best_bite(flood, came_from, edit rng) else return false)
     if @trail.floor.neighbors(@trail.tip()).any(cell => @can_enter(cell)) { return true }

@@ -39,3 +39,20 @@ test "a search gives up only when its effort is spent, and overspends by a few m
   attempt = cover(floor, rooms_in_order(floor, 65, 68, edit rng), effort, edit rng)
   expect attempt.trail.size() < floor.size() and -2 * floor.size() <= attempt.effort_left <= 0
 }
+
+// Seeds on squares hardly ever take long enough to show this in their routes.
+test "weaving is due after 32 units for each cell, but never on a square with no ends" {
+  (width, entry, exit, due) =
+    each((4, none, none, 0), (5, none, none, 360), (4, some(0), none, 488), (4, none, some(0), 488))
+
+  floor = Floor(rectangle(width, 4))
+  var search = Search {
+    trail: Trail(floor),
+    effort_left: 1000,
+    is_in_room: List.filled(floor.size(), false),
+  }
+
+  var flood = Flood(floor.size()), rng = random.new(0)
+  search.cover_room(Room { cells: floor.all_numbers(), entry, exit }, edit flood, edit rng)
+  expect search.weave_when_left == due
+}
