@@ -2,6 +2,9 @@
 // it spreads.
 import ./work { Work }
 
+// Flooding this many cells takes about as long as a step, which is one unit of effort.
+pub const flooded_cells_per_unit = 2
+
 pub type Flood {
   distances: List<Int?>,
   came_from: List<Int>,

@@ -12,16 +12,15 @@
 // breaks one.
 import random { Rng }
 import ./floor { Floor }
-import ./flood { Flood }
+import ./flood { Flood, flooded_cells_per_unit }
 import ./progress { Progress }
 import ./room { Room }
 import ./trail { Trail }
 import ./weave { weave }
 import ./work { Work }
 
-// A step costs one unit of effort, and these take about as long as a step.
+// A step costs one unit of effort, and moving this many cells takes about as long.
 const moved_cells_per_unit = 32
-const flooded_cells_per_unit = 2
 
 // How far beyond the tip the distances to a free cell are measured, so that it can take a detour.
 const margin = 4
@@ -220,6 +219,12 @@ fn Search.fill(edit self, room: Room, edit flood: Flood, edit rng: Rng) {
 
 // If weaving finds a route over the room, the trail takes that in place of what it had there.
 fn Search.try_weaving(edit self, room: Room, allowance: Int, edit rng: Rng) {
+  proved require 0 <= allowance <= @effort_left
+  claim @effort_left >= -4 * @dearest_move()
+  claim @keeps_head_of(old self)
+  claim @budget() <= (old self).budget()
+  claim @accounted_for() >= (old self).accounted_for()
+
   woven = weave(@trail.floor, room, allowance, edit rng)
   @effort_left -= allowance - woven.effort_left
   @weaving_work = proof_only(@weaving_work.plus(woven.work))
@@ -230,6 +235,8 @@ fn Search.try_weaving(edit self, room: Room, allowance: Int, edit rng: Rng) {
   while @trail.size() > @first_place + kept { @trail.step_back() }
 
   for cell in route[kept..] {
+    invariant @keeps_head_of(old self)
+
     @effort_left -= 1
     @trail.step_to(cell)
   }

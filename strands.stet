@@ -23,6 +23,8 @@ pub type Strands {
 
 // It begins with just the room's links.
 pub fn Strands.new(floor: Floor, room: Room, edit rng: Rng) -> Strands {
+  claim result.size() <= room.cells.size + 2
+
   var nodes = Map<Int, Int>()
   for node, cell in room.cells { nodes[cell] = node }
 

@@ -7,7 +7,7 @@
 // and its alternating cycles.
 import graph { UnionFind }
 import random { Rng }
-import ./flood { Flood }
+import ./flood { Flood, flooded_cells_per_unit }
 import ./floor { Floor }
 import ./room { Room }
 import ./strands { Strands }
@@ -17,6 +17,18 @@ import ./work { Work }
 const block_reach = 3
 
 type Weaver { strands: Strands, flood: Flood, effort_left: Int }
+  claim every method { @keeps_accounts_of(old self) }
+
+// All the effort that's gone since `before` has paid for floods, and all the floods were paid for.
+// None began once the effort was spent.
+spec fn Weaver.keeps_accounts_of(self, before: Weaver) -> Bool {
+  spent = before.effort_left - @effort_left
+  @flood.size() == before.flood.size()
+    and spent >= 0
+    and @flood.work.worth == before.flood.work.worth + spent
+    and @flood.work.cells <= before.flood.work.cells + 2 * spent
+    and @effort_left >= min(before.effort_left, -@flood.size())
+}
 
 type Change = choose | drop
 
@@ -26,6 +38,12 @@ pub data Weaving { route: List<Int>?, effort_left: Int, work: ProofOnly<Work> }
 // The route has the room's cells from its entry to its exit. There's none if effort ran out, or if
 // the cells can't all have two steps, in which case some effort may be left.
 pub fn weave(floor: Floor, room: Room, effort: Int, edit rng: Rng) -> Weaving {
+  require room.cells.size <= floor.size()
+  claim min(effort, -floor.cells.size - 2) <= result.effort_left <= effort
+  claim result.work.worth == effort - result.effort_left
+  claim result.work.cells <= 2 * (effort - result.effort_left)
+  claim terminates
+
   strands = Strands(floor, room, edit rng)
   var weaver = Weaver { flood: Flood(strands.size()), strands, effort_left: effort }
   route = weaver.find_route(edit rng).map(nodes => nodes.map(node => room.cells[node]))
@@ -35,7 +53,10 @@ pub fn weave(floor: Floor, room: Room, effort: Int, edit rng: Rng) -> Weaving {
 fn Weaver.find_route(edit self, edit rng: Rng) -> List<Int>? {
   if not @give_steps_to_all(edit rng) { return none }
 
-  while @trace(@strands.start_peg()) {
+  while @effort_left > 0 {
+    decreases @effort_left
+
+    @trace(@strands.start_peg())
     if @flood.reached.size == @strands.size() {
       return @flood.reached.filter(node => not @strands.is_peg(node))
     }
@@ -94,23 +115,25 @@ fn Weaver.group_by_strand(edit self) -> UnionFind? {
   var groups = UnionFind()
   for first in 0..@strands.size() {
     if groups.find(first) != first { continue }
-    if not @trace(first) { return none }
+    if @effort_left <= 0 { return none }
+    @trace(first)
     for node in @flood.reached { _ = groups.union(first, node) }
   }
 
   groups
 }
 
-// Floods the strand that a node is on. Returns false if there's no effort left to.
-fn Weaver.trace(edit self, source: Int) -> Bool {
-  if @effort_left <= 0 { return false }
+// Floods the strand that a node is on.
+fn Weaver.trace(edit self, source: Int) {
+  proved require @effort_left > 0
+  claim @effort_left < old @effort_left
+
   _ = @flood.spread(
     source,
     (node, _, edit beside) => @strands.list_steps(node, edit beside),
     (_, _) => false,
   )
-  @pay_for_flood()
-  true
+  @effort_left -= price_of(@flood)
 }
 
 // Returns a shortest walk from a goal back to `source`, of at most `reach` ways. Its steps can be
@@ -135,8 +158,8 @@ fn Weaver.find_walk(
     (node, distance) => distance % 2 == 1 and is_goal(@strands, node),
   )
 
-  @pay_for_flood()
+  @effort_left -= price_of(@flood)
   @flood.walk_back_from(try goal)
 }
 
-fn Weaver.pay_for_flood(edit self) { @effort_left -= 1 + @flood.reached.size / 2 }
+fn price_of(flood: Flood) -> Int { 1 + flood.reached.size / flooded_cells_per_unit }
