@@ -168,10 +168,14 @@ These are puzzles on open squares, set by default. bench/puzzles.stet measures a
 A default check confirmed each of those, though a rare one may need more effort. Checking clues of
 your own depends on how far apart they are. It decided every 9 by 9 puzzle that was tried, and every
 eighth number on 20 by 20, but only 8 of 10 like that on 30 by 30. A large floor with few clues is
-undecided, and takes up to about 20 bytes of memory for each unit of effort on the way, so 1 or 2 GB
-by default. The same goes for setting a large floor that's nearly all blank. Neither job counts the
-time to read the request and look for refusals as effort. That takes in up to 32 units for each cell
-to see whether blank cells leave one answer, so a few of them can be set with no effort.
+undecided. Neither job counts the time to read the request and look for refusals as effort. That takes
+in up to 32 units for each cell to see whether blank cells leave one answer, so a few of them can be
+set with no effort.
+
+A check takes up to about 20 bytes of memory for each unit of effort, and 500 for each cell. By default
+that's 1.7 GB at 100 by 100, and 6 GB at 1,000 by 1,000. The most that was measured up to 200 by 200
+is 1.3 GB, at 95 by 95 with no clues. Setting a large floor that's nearly all blank takes as much for
+each unit.
 
 ## What's proved
 These hold for every call that doesn't panic. That `grow`, `check_puzzle` and `set_puzzle` never

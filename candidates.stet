@@ -17,7 +17,7 @@ pub fn Candidates.new(take cells_at: List<List<Int>>) -> Candidates {
     if tour.picks_from(old cells_at) { result.fit(tour) }
   }
 
-  var places_of = List.filled(cells_at.size, List<Int>())
+  var places_of = empty_lists_for(cells_at)
   for place, cells in cells_at {
     invariant every earlier in 0..place {
       every cell in cells_at[earlier] {
@@ -29,6 +29,21 @@ pub fn Candidates.new(take cells_at: List<List<Int>>) -> Candidates {
   }
 
   Candidates { cells_at, places_of }
+}
+
+// A list for each cell, with room for just its places. Nearly all of a large check's memory is in
+// these lists and in `cells_at`, and they could be twice as large if they grew as they were filled.
+fn empty_lists_for(cells_at: [List<Int>]) -> List<List<Int>> {
+  var counts = List.filled(cells_at.size, 0)
+  for cells in cells_at {
+    for cell in cells { counts[cell] += 1 }
+  }
+
+  counts.map(count => {
+    var places = List<Int>()
+    places.reserve_exact(count)
+    places
+  })
 }
 
 // Returns false if it wasn't a candidate.

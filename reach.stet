@@ -19,6 +19,7 @@ pub fn cells_in_reach(floor: Floor, given: [Int?], edit effort_left: Int) -> Lis
   }
 
   var cells_at = List.filled(floor.size(), List<Int>()), marks = Marks(floor.size())
+  var beside = List<Int>()
   first = given.find_where(cell => cell is not none) else 0
   for place in first..floor.size() {
     invariant every tour: Tour {
@@ -33,7 +34,7 @@ pub fn cells_in_reach(floor: Floor, given: [Int?], edit effort_left: Int) -> Lis
     } else if place == 0 {
       floor.all_numbers()
     } else {
-      cells_beside(cells_at[place - 1], floor, edit marks)
+      cells_beside(cells_at[place - 1], floor, edit marks, edit beside)
     }
 
     prove every tour: Tour {
@@ -61,7 +62,7 @@ pub fn cells_in_reach(floor: Floor, given: [Int?], edit effort_left: Int) -> Lis
     }
 
     if place < first {
-      cells_at[place] = cells_beside(cells_at[place + 1], floor, edit marks)
+      cells_at[place] = cells_beside(cells_at[place + 1], floor, edit marks, edit beside)
       effort_left -= cells_at[place].size
     } else {
       marks.set_to(cells_at[place + 1])
@@ -72,15 +73,21 @@ pub fn cells_in_reach(floor: Floor, given: [Int?], edit effort_left: Int) -> Lis
   cells_at
 }
 
-// `listed` is just room to work in.
-fn cells_beside(cells: [Int], floor: Floor, edit listed: Marks) -> List<Int> {
+// `listed` and `beside` are just room to work in. The result is a copy, which has no spare
+// capacity.
+fn cells_beside(
+  cells: [Int],
+  floor: Floor,
+  edit listed: Marks,
+  edit beside: List<Int>,
+) -> List<Int> {
   claim every cell in cells {
     every other: Int {
       if floor.may_step(cell, other) { result.has(other) }
     }
   }
 
-  var beside = List<Int>()
+  beside.clear()
   listed.clear()
   for done, cell in cells {
     for at, neighbor in floor.neighbors(cell) {
@@ -99,7 +106,7 @@ fn cells_beside(cells: [Int], floor: Floor, edit listed: Marks) -> List<Int> {
     }
   }
 
-  beside
+  copy beside
 }
 
 fn keep_those_beside(edit cells: List<Int>, marks: Marks, floor: Floor) {
