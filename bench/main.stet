@@ -1,6 +1,7 @@
 // Reports how often, and how fast, a route is found for requests that are known to have one.
 import random { Rng }
 import wander { Cell, Options }
+import ../test/shapes { disc, octagon, ring_of_rooms }
 
 data Request { region: List<Cell>, options: Options = Options {} }
 
@@ -18,6 +19,12 @@ fn tangle(side: Size, percent: Int, edit rng: Rng) -> List<Cell> {
   }
 
   path
+}
+
+fn square_route(side: Size, edit rng: Rng) -> List<Cell> {
+  outcome = wander.grow(wander.rectangle(side, side), edit rng) catch _ { panic("it was refused") }
+  :complete(route) = outcome else panic("a square has a route")
+  copy route.cells
 }
 
 // Asks for a route with the same ends as a known one, and some of its steps.
@@ -60,6 +67,22 @@ fn main() {
   for side in [100, 200, 300] {
     region = wander.rectangle(side, side).filter(cell => cell.x % 4 < 2 or cell.y % 4 < 2)
     report("{side} square with pillars", 10, (edit _) => Request { region })
+  }
+
+  for side in [60, 200, 400] {
+    report("{side} octagon", 5, (edit _) => Request { region: octagon(side, side * 3 / 10) })
+    report("{side} disc", 5, (edit _) => Request { region: disc(side) })
+    report("ring of rooms, {side} along a side", 5, (edit _) => Request {
+      region: ring_of_rooms(side, 7, [0, 2]),
+    })
+  }
+
+  for (side, tries) in [(50, 100), (100, 100), (200, 20), (300, 6)] {
+    report(
+      "{side} with 40% links, both ends",
+      tries,
+      (edit rng) => like(square_route(side, edit rng), 40, edit rng),
+    )
   }
 
   for side in [10, 20, 40] {

@@ -1,21 +1,42 @@
-// Solves a request for which half of these seeds need more than the default effort, so it fails if
-// the search makes no use of more.
+// Solves requests of which some need more than the default effort, so it fails if the search makes
+// no use of more.
 import random
 import wander { Cell, Options }
 
 data Unsolved { seed: Int }
+data LittleHelp { missed: Int, found_with_more: Int }
+
+const effort = 200_000_000
+
+fn is_solved(region: [Cell], options: Options, seed: Int) -> Bool {
+  var rng = random.new(seed)
+  wander.grow(region, edit rng, Options { ..options, reshaping_rounds: 0 }) is :complete(_)
+}
+
+// The ends of a route over the region, and two fifths of its steps.
+fn scattered_links(region: [Cell], seed: Int) -> Options {
+  var rng = random.new(seed)
+  :complete(route) = wander.grow(region, edit rng) else panic("a square has a route")
+  steps = List.filled_by(region.size - 1, at => (route.cells[at], route.cells[at + 1]))
+  Options { start: route.start(), end: route.end(), links: steps.filter(_ => rng.chance(0.4)) }
+}
 
 fn main() {
   passage = wander.rectangle(6000, 2)
-  options = Options {
-    start: Cell(1500, 0),
-    end: Cell(4500, 1),
-    effort: 200_000_000,
-    reshaping_rounds: 0,
+  for seed in 0..10 {
+    options = Options { start: Cell(1500, 0), end: Cell(4500, 1), effort }
+    if not is_solved(passage, options, seed) { fail Unsolved { seed } }
   }
 
-  for seed in 0..10 {
-    var rng = random.new(seed)
-    if wander.grow(passage, edit rng, options) is :incomplete(_) { fail Unsolved { seed } }
+  square = wander.rectangle(100, 100)
+  var missed = 0, found_with_more = 0
+  for seed in 0..100 {
+    options = scattered_links(square, seed)
+    if is_solved(square, options, seed) { continue }
+    missed += 1
+    found_with_more += Int(is_solved(square, Options { ..options, effort }, seed))
   }
+
+  // This fails if none was missed, too, since it would then show nothing.
+  if 2 * found_with_more <= missed { fail LittleHelp { missed, found_with_more } }
 }
