@@ -166,11 +166,13 @@ These are puzzles on open squares, set by default. bench/puzzles.stet measures a
 | 1,000 by 1,000 | None | A fifth of the cells | 7 s |
 
 A default check confirmed each of those, though a rare one may need more effort. Checking clues of
-your own depends on how far apart they are. It decided every 9 by 9 puzzle that was tried, and every
-eighth number on 20 by 20, but only 8 of 10 like that on 30 by 30. A large floor with few clues is
-undecided. Neither job counts the time to read the request and look for refusals as effort. That takes
-in up to 32 units for each cell to see whether blank cells leave one answer, so a few of them can be
-set with no effort.
+your own depends on how far apart they are. With only a few, even 9 by 9 can be undecided, and more
+effort helps. The clues 18 at (0, 5), 58 at (8, 1) and 71 at (0, 6) are undecided there by default,
+and an effort of 2 billion shows in 5 s that they have no answer. With every eighth number, a default
+check decided each that was tried on 20 by 20, but only 8 of 10 on 30 by 30. A large floor with few
+clues is undecided. Neither job counts the time to read the request and look for refusals as effort.
+That takes in up to 32 units for each cell to see whether blank cells leave one answer, so a few of
+them can be set with no effort.
 
 A check takes up to about 20 bytes of memory for each unit of effort, and 500 for each cell. By default
 that's 1.7 GB at 100 by 100, and 6 GB at 1,000 by 1,000. The most that was measured up to 200 by 200
@@ -270,4 +272,6 @@ rather than give an answer that fails one.
   are finished with a blank middle row, and that with no blank cells, seeds give the puzzles that they
   gave before there was that option. Ninety of those are recorded.
 - That checking and setting overrun their effort by little, and that more effort decides and finishes
-  puzzles that the default doesn't (test/puzzle_effort.stet).
+  puzzles that the default doesn't (test/puzzle_effort.stet and test/far_clues.stet).
+- That a check keeps within its memory, on floors of up to 800 cells. Larger ones were measured by
+  hand.
