@@ -1,9 +1,7 @@
 # Notes
 
 ## Open questions
-- What should setting do when the blank cells leave a second answer, whatever else is shown? The
-  ticket doesn't say, and its own rule (12) clashes there with rule 8. Both are kept, so no puzzle is
-  set: it fails, with the second answer. It also fails if effort runs out before it can tell.
+None.
 
 ## Rules that must always hold
 1. A path never repeats a cell, never leaves my region and steps only between neighbors, whether or
@@ -70,8 +68,9 @@
   blank cells nor any repeats change the puzzle.
 - A count of clues is made up from the cells that aren't blank, and is at most the number of those.
 - Before it chooses clues, setting makes sure that all of the numbers that aren't blank, with my
-  links, leave one answer. It never adds a link of its own. The first 32 units for each cell of the
-  path count as looking for a refusal, and aren't effort, so a few blank cells need none.
+  links, leave one answer. It refuses with the second answer if they don't, and also refuses if effort
+  runs out before it can tell. It never adds a link of its own. The first 32 units for each cell of
+  the path count as looking for a refusal, and aren't effort, so a few blank cells need none.
 - A puzzle that's set has its region in reading order, which doesn't give the answer away, and its
   links as I gave them.
 - A finished puzzle has more clues than my count if each that I didn't insist on is needed, though

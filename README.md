@@ -14,8 +14,9 @@ puzzles and walking labyrinths. It also sets and checks number-trail puzzles tha
 ```
 
 It extends a path, and when that's stuck, joins its tip to an earlier cell and reverses the loose
-portion. Once the region is covered, it reshapes the route by end moves and local reconnections,
-toward the twistiness that you want.
+portion. Where that's slow, it also tries weaving: it gives every cell two steps at once, and joins
+the loops that they form. Once the region is covered, it reshapes the route by end moves and local
+reconnections, toward the twistiness that you want.
 
 ## Using it
 Add it to your project with `stet add PATH/TO/THIS/FOLDER local/wander`.
@@ -56,7 +57,7 @@ A region is any list of `Cell(x, y)`. `rectangle(width, height)` makes one, and 
 
 `grow` ends in one of three ways:
 - `:complete(route)`, with its `cells` in order and its count of `turns`.
-- `:incomplete(path)`, the longest path that it found before effort ran out. There may be no route,
+- `:incomplete(path)`, the longest path that it had grown when effort ran out. There may be no route,
   or another seed or more effort may find one. Some requests with no route meet no reason to refuse
   them, such as a rectangle 6 by 3 from (1, 0) to (4, 0), and those are always incomplete.
 - It fails with a `Refusal`, when there's certainly no route. That's `:checkerboard` with the counts,
@@ -146,11 +147,20 @@ An open square takes under 1 ms at 10 by 10, about 60 ms at 100 by 100, and abou
 to 87 is within reach. With both ends given, on a floor with holes, reshaping can't always turn one
 route into another, so a new seed may reach a twistiness that more rounds don't.
 
-The default effort often isn't enough for these. bench/main.stet measures the first two.
-- A cluttered floor of more than about 50,000 cells.
-- A floor of 20 by 20 or more on which links fix half of the steps, scattered all over.
-- A two-wide passage that's hundreds of thousands long, or just a few thousand if both ends are given
-  partway along it.
+With the default effort, octagons, discs, rings of rooms and floors of passages that have a route
+nearly always get one, as do floors with pillars or scattered holes. An octagon takes about 10 ms at
+60 across, half a second at 300, 2 s at 400 and half a minute at 1,000. The others take no longer for
+their number of cells. A request with no route that isn't refused spends all of its effort, which
+takes about 0.15 s on a small floor, and up to 2 s at 200 by 200.
+
+No search finds every route. The kind that's still missed is a large floor with many scattered links,
+and most often when they fix about two fifths of the steps. Then none of 100 requests was missed at 50
+by 50, but 4 of 100 were at 100 by 100, a quarter at 200 by 200 and half at 300 by 300. More effort
+finds most of those at 100 by 100, but not all. bench/main.stet measures this.
+
+No floor without links is known to be missed, though few were tried beyond 100,000 cells. So if one is
+incomplete for several seeds, it most likely has no route, and it's better to change the floor or its
+ends than to keep trying. That's common for round bands, and for rooms with one-cell doorways.
 
 These are puzzles on open squares, set by default. bench/puzzles.stet measures all but the last.
 
@@ -222,8 +232,8 @@ the code tests its own answer on every call, as the next section describes.
 **Effort**
 - Each call searches once, starting with the effort that you gave, and its search ends.
 - Effort limits `grow`'s search. It places, moves or floods at most 40 cells for each unit, plus about
-  500 for each cell of the region. That's a count and not a time, and it leaves out looking for
-  refusals and reshaping.
+  500 for each cell of the region. That's a count and not a time. It leaves out looking for refusals,
+  reshaping, and the lists that weaving makes between its floods.
 - `grow` gives up only when it has done work that's worth all of your effort. A step, a reversal or a
   flood is worth one unit, and one more for each 32 cells moved or copied and each 2 flooded.
 - Checking and setting are undecided or unfinished only when their own count of effort is down to
@@ -251,15 +261,20 @@ rather than give an answer that fails one.
 - That a route is found when there is one. This is compared with a search of every path, on all shapes
   within 4 by 3, on all shapes and ends within 3 by 3, and on random 4 by 4 requests with links.
   Requests drawn from real routes, on small floors with a hole and in long passages, are solved too.
+  Weaving is also compared with that search by itself.
+- That the default effort finds a route for at least 95 seeds of 100, within 2 s, on some octagons,
+  a disc, rings of rooms and floors of passages (test/floors.stet), and on each of 1,600 floors that
+  are drawn from those kinds (test/floor_kinds.stet).
+- That on a whole square with no ends or links, a seed's route doesn't change. Such a floor is never
+  woven, and the routes of 20 to 100 seeds are recorded for each size up to 30 by 30.
 - That a request which is ruled out by colors, dead ends, links or what its ends leave is always
   refused, that the reason's cells and counts are true, and that reasons come in the order that
   NOTES.md gives. These are compared with a plain model (reasons.tests) on the same requests, on 6,000
   random ones with rooms, doorways and mistakes, and on all the ends of 40 drawn floors with links.
   The model knows only the package's own grounds for refusing, and some ends or links leave no route
   without meeting any of those.
-- That more effort finds routes that less doesn't, on one long passage with ten seeds
-  (test/effort.stet).
-- Exactly what each move costs in effort, and that a partial path is the longest that was found.
+- That more effort finds routes that less doesn't, on squares with scattered links (test/effort.stet).
+- Exactly what each move costs in effort, and that a partial path is the longest that was grown.
 - That reshaping stirs a route, reaches or approaches its twistiness, and never ends further from it.
 - That the order of the cells doesn't matter, and that large regions are solved or refused without a
   panic (test/large.stet).
