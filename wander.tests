@@ -1,6 +1,6 @@
 import ./model
 import ./reasons { Ground }
-import ./test/shapes { large_passages, octagon, ring_of_rooms }
+import ./test/shapes { down_from, large_passages, octagon, right_from, ring_of_rooms }
 
 fn outcome(region: [Cell], options: Options = Options {}, seed: Int = 0) -> Outcome {
   var rng = random.new(seed)
@@ -584,6 +584,13 @@ test "wherever effort runs out on a floor that has to be woven, the path begins 
 test "an octagon is still incomplete with little effort, and refused if its colors rule it out" {
   expect outcome(octagon(60, 18), Options { effort: 10 }) is :incomplete(_)
   expect reason(octagon(31, 10)) == "no path can cover 381 dark and 360 light checkerboard cells"
+}
+
+test "a passage with links is incomplete with little effort, and its path begins at the start" {
+  (start, links) = (Cell(80, 1), [down_from(49, 0), right_from(86, 1)])
+  expect outcome(rectangle(100, 2), Options { start, links, effort: 10 }, each(0..5))
+      is :incomplete(path)
+    and path.start() == start
 }
 
 test "a region has to be in one piece" {

@@ -1,8 +1,11 @@
 // Grows routes over everyday floors with the default effort. Each has to be nearly always complete,
 // and no call may take more than two seconds.
 import random
-import wander { Cell, Options, cells_in }
-import ./shapes { disc, large_passages, octagon, ring_of_rooms, small_passages }
+import wander { Cell, Options, cells_in, rectangle }
+import ./shapes {
+  cloister, disc, down_from, large_passages, octagon, right_from, ring_of_rooms, small_passages,
+  some_steps,
+}
 
 data Missed { names: List<Text> }
 data TooSlow { cells: Size, seed: Int }
@@ -31,6 +34,62 @@ fn Report.try_floor(edit self, name: Str, region: [Cell], options: Options = Opt
   @add("{name}, of {region.size} cells", count_complete(region, options, 100), 95)
 }
 
+fn Report.try_linked_passages(edit self) {
+  passage = rectangle(100, 2)
+  two = Options { links: [down_from(49, 0), right_from(86, 1)] }
+  @try_floor("two links and a start", passage, Options { ..two, start: Cell(80, 1) })
+  @try_floor("two links and an end", passage, Options { ..two, end: Cell(80, 1) })
+
+  both_ends = Options { ..two, start: Cell(80, 1), end: Cell(24, 0) }
+  @add("two links and both ends", count_complete(passage, both_ends, 100), 100)
+
+  @try_floor("five links and a start", passage, Options {
+    start: Cell(69, 1),
+    links: [
+      right_from(2, 0),
+      down_from(18, 0),
+      down_from(37, 0),
+      right_from(71, 1),
+      right_from(86, 0),
+    ],
+  })
+
+  @try_floor("a cloister with six links and a start", cloister(40, 40), Options {
+    start: Cell(33, 38),
+    links: [
+      right_from(31, 1),
+      down_from(38, 5),
+      right_from(0, 8),
+      down_from(1, 24),
+      right_from(0, 26),
+      right_from(38, 27),
+    ],
+  })
+
+  @try_floor("eight links and no ends", rectangle(400, 2), Options {
+    links: [
+      right_from(10, 1),
+      right_from(43, 1),
+      right_from(113, 0),
+      down_from(142, 0),
+      down_from(186, 0),
+      right_from(223, 1),
+      down_from(228, 0),
+      right_from(382, 0),
+    ],
+  })
+
+  var complete = 0
+  for seed in 0..1000 {
+    var rng = random.new(seed)
+    :complete(route) = wander.grow(passage, edit rng) else panic("a passage has a route")
+    again = Options { start: route.start(), links: some_steps(route.cells, 5, edit rng) }
+    complete += count_complete(passage, again, 1)
+  }
+
+  @add("1,000 routes that are asked for again by a start and five steps", complete, 995)
+}
+
 fn main() {
   var report = Report {}
   for (side, cut) in [(30, 10), (40, 12), (60, 18)] {
@@ -55,10 +114,11 @@ fn main() {
   report.try_floor("large passages with a start", passages, Options { start })
   report.try_floor("large passages with both ends", passages, Options { start, end })
   report.try_floor("small passages", cells_in(small_passages))
+  report.try_linked_passages()
 
   // This has no route, so all of the effort is spent.
   no_route = Options { start: Cell(1, 0), end: Cell(4, 0) }
-  if count_complete(wander.rectangle(6, 3), no_route, 5) > 0 { report.missed.push("6 by 3") }
+  if count_complete(rectangle(6, 3), no_route, 5) > 0 { report.missed.push("6 by 3") }
 
   if not report.missed.is_empty() { fail Missed { names: report.missed } }
 }

@@ -1,4 +1,5 @@
-// Floors for the scripts that grow routes.
+// Floors and links for the scripts that grow routes.
+import random { Rng }
 import wander { Cell, rectangle }
 
 // A square with `cut` cells taken off each side at each corner.
@@ -23,6 +24,12 @@ pub fn ring_of_rooms(count: Size, side: Size, offsets: [Int]) -> List<Cell> {
     is_in_ring = min(cell.x, cell.y) < side or max(cell.x, cell.y) >= across - side
     is_in_ring and (x < side or y == offset) and (y < side or x == offset)
   })
+}
+
+// A passage two cells wide, round the edge of a rectangle.
+pub fn cloister(width: Size, height: Size) -> List<Cell> {
+  rectangle(width, height)
+    .filter(cell => min(cell.x, width - 1 - cell.x) < 2 or min(cell.y, height - 1 - cell.y) < 2)
 }
 
 pub const large_passages = """
@@ -63,3 +70,17 @@ pub const small_passages = """
   #....#########.
   ##############.
   """
+
+// The link from a cell to the one on its right.
+pub fn right_from(x: Int, y: Int) -> (Cell, Cell) { (Cell(x, y), Cell(x + 1, y)) }
+
+// The link from a cell to the one below it.
+pub fn down_from(x: Int, y: Int) -> (Cell, Cell) { (Cell(x, y), Cell(x, y + 1)) }
+
+// Some of a route's steps, picked at random.
+pub fn some_steps(route: [Cell], count: Size, edit rng: Rng) -> List<(Cell, Cell)> {
+  var steps = List.filled_by(route.size - 1, at => (route[at], route[at + 1]))
+  rng.shuffle(edit steps)
+  steps.truncate(count)
+  steps
+}
