@@ -2,7 +2,7 @@
 // every floor.
 import random { Rng }
 import wander { Cell, Options, Refusal, rectangle }
-import ./shapes { disc, octagon, ring_of_rooms }
+import ./shapes { cloister, comb, disc, octagon, ring_of_rooms, some_steps, switchback }
 
 data Request { region: List<Cell>, options: Options = Options {} }
 data Missed { count: Int }
@@ -39,6 +39,35 @@ fn any_passages(edit rng: Rng) -> Request {
   Request { region, options }
 }
 
+// A passage two cells wide, which may be straight, a ring, bent or branched.
+fn any_narrow_floor(edit rng: Rng) -> List<Cell> {
+  match rng.below(4) {
+    0 => rectangle(rng.between(20, 400), 2)
+    1 => cloister(rng.between(10, 80), rng.between(10, 80))
+    2 => switchback(rng.between(10, 40), rng.between(2, 8))
+    else => comb(rng.between(3, 7), rng.between(3, 12), rng.between(6, 30))
+  }
+}
+
+// Up to a dozen of a known route's steps are links, and one of its ends or neither is given. The
+// route may start anywhere, since a loop can cover the floor.
+fn with_few_links(take region: List<Cell>, edit rng: Rng) -> Request {
+  known = Options { start: rng.choice(region), reshaping_rounds: 40 }
+  :complete(route) = wander.grow(region, edit rng, known) else panic("the floor has a route")
+  links = some_steps(route.cells, rng.between(1, 12), edit rng)
+  options = match rng.below(3) {
+    0 => Options { links, start: route.start() }
+    1 => Options { links, end: route.end() }
+    else => Options { links }
+  }
+
+  Request { region, options }
+}
+
+fn any_linked_passage(edit rng: Rng) -> Request {
+  with_few_links(any_narrow_floor(edit rng), edit rng)
+}
+
 fn count_missed(name: Str, tries: Size, draw: fn(edit Rng) -> Request fails Refusal) -> Int {
   var missed = List<Int>()
   for seed in 0..tries {
@@ -57,6 +86,7 @@ fn main() {
     + count_missed("discs", 100, any_disc)
     + count_missed("rings of rooms", 300, any_ring)
     + count_missed("passages", 1000, any_passages)
+    + count_missed("passages with a few links", 2000, any_linked_passage)
 
   if count > 0 { fail Missed { count } }
 }

@@ -32,6 +32,18 @@ pub fn cloister(width: Size, height: Size) -> List<Cell> {
     .filter(cell => min(cell.x, width - 1 - cell.x) < 2 or min(cell.y, height - 1 - cell.y) < 2)
 }
 
+// A passage two cells wide that winds to and fro, with walls that are one cell thick.
+pub fn switchback(width: Size, rows: Size) -> List<Cell> {
+  rectangle(width, 3 * rows - 1).filter(cell => {
+    cell.y % 3 < 2 or if cell.y % 6 == 2 { cell.x >= width - 2 } else { cell.x < 2 }
+  })
+}
+
+// A passage two cells wide, with side passages that lead nowhere.
+pub fn comb(teeth: Size, pitch: Size, height: Size) -> List<Cell> {
+  rectangle((teeth - 1) * pitch + 2, height).filter(cell => cell.y < 2 or cell.x % pitch < 2)
+}
+
 pub const large_passages = """
   ##..................
   ##.################.
