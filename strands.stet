@@ -76,6 +76,11 @@ pub fn Strands.start_peg(self) -> Int { @size() - 2 }
 
 pub fn Strands.is_peg(self, node: Int) -> Bool { node >= @start_peg() }
 
+// The pegs that have a choice of cells. Each has a way to every cell of one color.
+pub fn Strands.free_pegs(self) -> List<Int> {
+  [@start_peg(), @start_peg() + 1].filter(peg => @ways.successors(peg).size > 1)
+}
+
 pub fn Strands.lacks_step(self, node: Int) -> Bool {
   @steps[node].count(other => other != vacant) < if @is_peg(node) { 1 } else { 2 }
 }

@@ -21,6 +21,14 @@ test "a given end has one cell, and a free one has all those of the color that i
   expect strands_of(Floor(rectangle(3, 1)), none, none).ends() == [[0, 2], [0, 2]]
 }
 
+test "a peg is free unless its end is given" {
+  floor = Floor(rectangle(3, 2))
+  expect strands_of(floor, 0, 5).free_pegs() == []
+  expect strands_of(floor, 0, none).free_pegs() == [7]
+  expect strands_of(floor, none, 0).free_pegs() == [6]
+  expect strands_of(floor, none, none).free_pegs() == [6, 7]
+}
+
 test "with two free ends and as many cells of each color, either may come first" {
   floor = Floor(rectangle(2, 1))
   seen = Set.of(List.filled_by(20, seed => strands_of(floor, none, none, seed).ends()))

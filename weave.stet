@@ -75,9 +75,12 @@ fn Weaver.give_steps_to_all(edit self, edit rng: Rng) -> Bool {
   for node in nodes {
     for _ in 0..2 {
       if not @strands.lacks_step(node) { break }
-      walk = @find_walk(node, :choose, @strands.size(), (strands, other) => {
-        strands.lacks_step(other)
-      }) else return false
+      walk = @find_walk(
+        node,
+        :choose,
+        (_, _) => true,
+        (strands, other) => { strands.lacks_step(other) },
+      ) else return false
 
       @strands.flip(walk)
     }
@@ -86,20 +89,46 @@ fn Weaver.give_steps_to_all(edit self, edit rng: Rng) -> Bool {
   true
 }
 
-// Tries a trade for each gap between two strands, unless an earlier trade has touched both.
+// Joins the strands that share a block, and then tries one way of getting at the others.
 fn Weaver.join_strands(edit self, edit rng: Rng) {
   var groups = @group_by_strand() else return
   var gaps = @strands.gaps(edit groups)
   rng.shuffle(edit gaps)
 
-  for reach in [block_reach, @random_reach(edit rng)] {
-    for (a, b) in gaps {
-      if groups.find(a) == groups.find(b) { continue }
-      walk = @find_walk(a, :drop, reach, (_, node) => node == b) else continue
-      @strands.flip(walk + [b])
-      for node in walk { _ = groups.union(a, node) }
-    }
+  @trade_at_each(gaps, block_reach, edit groups)
+  if rng.choice(@strands.free_pegs()) is some(peg) and rng.chance(0.5) {
+    @move_end_to_loop(peg, gaps, groups.labels(@strands.size()), edit rng)
+  } else {
+    @trade_at_each(gaps, @random_reach(edit rng), edit groups)
   }
+}
+
+// Tries a trade for each gap between two strands, unless an earlier trade has touched both.
+fn Weaver.trade_at_each(edit self, gaps: [(Int, Int)], reach: Int, edit groups: UnionFind) {
+  for (a, b) in gaps {
+    if groups.find(a) == groups.find(b) { continue }
+    walk =
+      @find_walk(a, :drop, (_, distance) => distance < reach, (_, node) => node == b) else continue
+    @strands.flip(walk + [b])
+    for node in walk { _ = groups.union(a, node) }
+  }
+}
+
+// A link across a passage can keep a loop apart until an end of the route has gone past it. The
+// shortest trade at that gap never takes an end there, and only shifts the gap to and fro.
+fn Weaver.move_end_to_loop(edit self, peg: Int, gaps: [(Int, Int)], labels: [Size], edit rng: Rng) {
+  (on_loop, _) =
+    gaps.first_where(((a, b)) => labels[a] != labels[b] and labels[a] != labels[peg]) else return
+  @trade_from(peg, edit rng, (_, node) => labels[node] == labels[on_loop])
+}
+
+// Makes a trade of any length that gives `source` a step to a goal.
+fn Weaver.trade_from(edit self, source: Int, edit rng: Rng, is_goal: fn(Strands, Int) -> Bool) {
+  // A trade that moves both ends tends just to close their strand and open a loop in its place,
+  // but now and then neither can go alone.
+  held = if rng.chance(0.75) { @strands.free_pegs().filter(peg => peg != source) } else { [] }
+  walk = @find_walk(source, :drop, (node, _) => not held.has(node), is_goal) else return
+  @strands.flip(walk + [walk[0]])
 }
 
 // A longer trade may split as many strands as it joins, but it leaves new blocks to try. Some
@@ -136,19 +165,20 @@ fn Weaver.trace(edit self, source: Int) {
   @effort_left -= price_of(@flood)
 }
 
-// Returns a shortest walk from a goal back to `source`, of at most `reach` ways. Its steps can be
-// changed by turns, and those at both of its ends are changed as `first` says.
+// Returns a shortest walk from a goal back to `source`. Its steps can be changed by turns, and
+// those at both of its ends are changed as `first` says. It goes on from a node only if `can_pass`
+// allows that node at that distance from `source`.
 fn Weaver.find_walk(
   edit self,
   source: Int,
   first: Change,
-  reach: Int,
+  can_pass: fn(Int, Int) -> Bool,
   is_goal: fn(Strands, Int) -> Bool,
 ) -> List<Int>? {
   if @effort_left <= 0 { return none }
   goal = @flood.spread(
     source,
-    (node, distance, edit beside) => if distance < reach {
+    (node, distance, edit beside) => if can_pass(node, distance) {
       if (first == :drop) == (distance % 2 == 0) {
         @strands.list_steps_to_drop(node, edit beside)
       } else {

@@ -1,6 +1,7 @@
 import random
 import ./cell { Cell }
 import ./model
+import ./test/shapes { down_from, right_from }
 import ./wander { Options, cells_in, rectangle }
 
 // Weaves a floor as one room. The request mustn't be one that's refused.
@@ -22,6 +23,21 @@ test "a rectangle is woven, with either end given or free" {
 
   expect weaving(region, options, 100_000, each(0..5)).0 is some(route)
     and model.is_route(route, region, options)
+}
+
+// Weaving gets most of the effort, so it mustn't leave these to the trail.
+test "a free end is moved past the links that cross a passage" {
+  region = rectangle(60, 2)
+  links = [down_from(10, 0), right_from(20, 0), down_from(30, 0), down_from(45, 0)]
+  options = each(
+    Options { links },
+    Options { links, start: Cell(55, 1) },
+    Options { links, end: Cell(55, 1) },
+  )
+  for seed in 0..20 {
+    expect weaving(region, options, 100_000, seed).0 is some(route)
+      and model.is_route(route, region, options)
+  }
 }
 
 test "a small request that isn't refused is woven exactly if it has a route" {
