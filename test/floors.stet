@@ -3,8 +3,8 @@
 import random
 import wander { Cell, Options, cells_in, rectangle }
 import ./shapes {
-  cloister, disc, down_from, large_passages, octagon, right_from, ring_of_rooms, small_passages,
-  some_steps,
+  cloister, courtyards, disc, down_from, large_passages, octagon, right_from, ring_of_rooms,
+  small_passages, some_steps,
 }
 
 data Missed { names: List<Text> }
@@ -76,6 +76,20 @@ fn Report.try_linked_passages(edit self) {
       right_from(223, 1),
       down_from(228, 0),
       right_from(382, 0),
+    ],
+  })
+
+  @try_floor("four courtyards with seven links and both ends", courtyards(2, 19), Options {
+    start: Cell(7, 0),
+    end: Cell(1, 1),
+    links: [
+      down_from(21, 5),
+      down_from(20, 21),
+      right_from(21, 36),
+      right_from(42, 32),
+      right_from(42, 34),
+      down_from(6, 21),
+      right_from(24, 21),
     ],
   })
 

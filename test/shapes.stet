@@ -32,6 +32,12 @@ pub fn cloister(width: Size, height: Size) -> List<Cell> {
     .filter(cell => min(cell.x, width - 1 - cell.x) < 2 or min(cell.y, height - 1 - cell.y) < 2)
 }
 
+// Passages two cells wide, round and between square courtyards, with `count` along each side.
+pub fn courtyards(count: Size, side: Size) -> List<Cell> {
+  (pitch, across) = (side + 2, count * (side + 2) + 2)
+  rectangle(across, across).filter(cell => cell.x % pitch < 2 or cell.y % pitch < 2)
+}
+
 // A passage two cells wide that winds to and fro, with walls that are one cell thick.
 pub fn switchback(width: Size, rows: Size) -> List<Cell> {
   rectangle(width, 3 * rows - 1).filter(cell => {
