@@ -2,7 +2,7 @@
 // every floor.
 import random { Rng }
 import wander { Cell, Options, Refusal, rectangle }
-import ./shapes { cloister, comb, disc, octagon, ring_of_rooms, some_steps, switchback }
+import ./shapes { cloister, comb, courtyards, disc, octagon, ring_of_rooms, some_steps, switchback }
 
 data Request { region: List<Cell>, options: Options = Options {} }
 data Missed { count: Int }
@@ -49,16 +49,15 @@ fn any_narrow_floor(edit rng: Rng) -> List<Cell> {
   }
 }
 
-// Up to a dozen of a known route's steps are links, and one of its ends or neither is given. The
-// route may start anywhere, since a loop can cover the floor.
+// Up to a dozen of a known route's steps are links, and each of its ends may be given. The route
+// may start anywhere, since a loop can cover the floor.
 fn with_few_links(take region: List<Cell>, edit rng: Rng) -> Request {
   known = Options { start: rng.choice(region), reshaping_rounds: 40 }
   :complete(route) = wander.grow(region, edit rng, known) else panic("the floor has a route")
-  links = some_steps(route.cells, rng.between(1, 12), edit rng)
-  options = match rng.below(3) {
-    0 => Options { links, start: route.start() }
-    1 => Options { links, end: route.end() }
-    else => Options { links }
+  options = Options {
+    start: if rng.chance(0.5) { route.start() } else { none },
+    end: if rng.chance(0.5) { route.end() } else { none },
+    links: some_steps(route.cells, rng.between(1, 12), edit rng),
   }
 
   Request { region, options }
@@ -66,6 +65,10 @@ fn with_few_links(take region: List<Cell>, edit rng: Rng) -> Request {
 
 fn any_linked_passage(edit rng: Rng) -> Request {
   with_few_links(any_narrow_floor(edit rng), edit rng)
+}
+
+fn any_linked_courtyards(edit rng: Rng) -> Request {
+  with_few_links(courtyards(rng.between(2, 3), rng.between(4, 24)), edit rng)
 }
 
 fn count_missed(name: Str, tries: Size, draw: fn(edit Rng) -> Request fails Refusal) -> Int {
@@ -86,7 +89,8 @@ fn main() {
     + count_missed("discs", 100, any_disc)
     + count_missed("rings of rooms", 300, any_ring)
     + count_missed("passages", 1000, any_passages)
-    + count_missed("passages with a few links", 2000, any_linked_passage)
+    + count_missed("passages with a few links", 3000, any_linked_passage)
+    + count_missed("courtyards with a few links", 3000, any_linked_courtyards)
 
   if count > 0 { fail Missed { count } }
 }
