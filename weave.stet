@@ -96,10 +96,10 @@ fn Weaver.join_strands(edit self, edit rng: Rng) {
   rng.shuffle(edit gaps)
 
   @trade_at_each(gaps, block_reach, edit groups)
-  if rng.choice(@strands.free_pegs()) is some(peg) and rng.chance(0.5) {
-    @move_end_to_loop(peg, gaps, groups.labels(@strands.size()), edit rng)
-  } else {
+  if rng.chance(0.5) {
     @trade_at_each(gaps, @random_reach(edit rng), edit groups)
+  } else {
+    @open_loop(gaps, groups.labels(@strands.size()), edit rng)
   }
 }
 
@@ -114,20 +114,36 @@ fn Weaver.trade_at_each(edit self, gaps: [(Int, Int)], reach: Int, edit groups: 
   }
 }
 
-// A link across a passage can keep a loop apart until an end of the route has gone past it. The
-// shortest trade at that gap never takes an end there, and only shifts the gap to and fro.
-fn Weaver.move_end_to_loop(edit self, peg: Int, gaps: [(Int, Int)], labels: [Size], edit rng: Rng) {
-  (on_loop, _) =
-    gaps.first_where(((a, b)) => labels[a] != labels[b] and labels[a] != labels[peg]) else return
-  @trade_from(peg, edit rng, (_, node) => labels[node] == labels[on_loop])
+// Where a link across a passage keeps a loop apart, the shortest trade only shifts the gap to and
+// fro. It takes one that moves a free end past the link, or one that goes round a courtyard.
+fn Weaver.open_loop(edit self, gaps: [(Int, Int)], labels: [Size], edit rng: Rng) {
+  (on_loop, beside) = gaps.first_where(((a, b)) => {
+    labels[a] != labels[b] and labels[a] != labels[@strands.start_peg()]
+  }) else return
+
+  if rng.choice(@strands.free_pegs()) is some(peg) and rng.chance(0.5) {
+    @trade_by_detour(peg, edit rng, (_, node) => labels[node] == labels[on_loop])
+  } else {
+    @trade_by_detour(on_loop, edit rng, (_, node) => node == beside)
+  }
 }
 
-// Makes a trade of any length that gives `source` a step to a goal.
-fn Weaver.trade_from(edit self, source: Int, edit rng: Rng, is_goal: fn(Strands, Int) -> Bool) {
-  // A trade that moves both ends tends just to close their strand and open a loop in its place,
-  // but now and then neither can go alone.
-  held = if rng.chance(0.75) { @strands.free_pegs().filter(peg => peg != source) } else { [] }
-  walk = @find_walk(source, :drop, (node, _) => not held.has(node), is_goal) else return
+// Makes a trade of any length that gives `source` a step to a goal. If it can, it avoids one node
+// of the shortest such trade, which is picked at random.
+fn Weaver.trade_by_detour(
+  edit self,
+  source: Int,
+  edit rng: Rng,
+  is_goal: fn(Strands, Int) -> Bool,
+) {
+  // Other ends usually stay put, since a trade that moves both tends just to close their strand
+  // and open a loop in its place. But now and then neither can go alone.
+  var avoided = @strands.free_pegs().filter(peg => peg != source)
+  if rng.chance(0.25) { avoided.clear() }
+
+  shortest = @find_walk(source, :drop, (node, _) => not avoided.has(node), is_goal) else return
+  avoided.push(shortest[rng.below(shortest.size)])
+  walk = @find_walk(source, :drop, (node, _) => not avoided.has(node), is_goal) else shortest
   @strands.flip(walk + [walk[0]])
 }
 

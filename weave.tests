@@ -1,7 +1,7 @@
 import random
 import ./cell { Cell }
 import ./model
-import ./test/shapes { down_from, right_from }
+import ./test/shapes { cloister, down_from, right_from }
 import ./wander { Options, cells_in, rectangle }
 
 // Weaves a floor as one room. The request mustn't be one that's refused.
@@ -34,6 +34,20 @@ test "a free end is moved past the links that cross a passage" {
     Options { links, start: Cell(55, 1) },
     Options { links, end: Cell(55, 1) },
   )
+  for seed in 0..20 {
+    expect weaving(region, options, 100_000, seed).0 is some(route)
+      and model.is_route(route, region, options)
+  }
+}
+
+test "a route is moved to the other side of a courtyard, if its links cross the passage there" {
+  region = cloister(20, 20)
+  options = Options {
+    start: Cell(0, 9),
+    end: Cell(19, 9),
+    links: [down_from(6, 0), down_from(12, 0)],
+  }
+
   for seed in 0..20 {
     expect weaving(region, options, 100_000, seed).0 is some(route)
       and model.is_route(route, region, options)
