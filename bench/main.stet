@@ -1,7 +1,7 @@
 // Reports how often, and how fast, a route is found for requests that are known to have one.
 import random { Rng }
 import wander { Cell, Options }
-import ../test/shapes { disc, octagon, ring_of_rooms }
+import ../test/shapes { disc, octagon, ring_of_rooms, some_steps }
 
 data Request { region: List<Cell>, options: Options = Options {} }
 
@@ -32,6 +32,15 @@ fn like(path: [Cell], link_percent: Int, edit rng: Rng) -> Request {
   steps = List.filled_by(path.size - 1, at => (path[at], path[at + 1]))
   links = steps.filter(_ => rng.below(100) < link_percent)
   Request { region: copy path, options: Options { start: path.first(), end: path.last(), links } }
+}
+
+// Asks for some steps of a route along a passage two cells wide, and leaves both ends free.
+fn linked_passage(length: Size, link_count: Size, edit rng: Rng) -> Request {
+  region = wander.rectangle(length, 2)
+  known = Options { start: rng.choice(region), reshaping_rounds: 40 }
+  outcome = wander.grow(region, edit rng, known) catch _ { panic("it was refused") }
+  :complete(route) = outcome else panic("a passage has a route")
+  Request { region, options: Options { links: some_steps(route.cells, link_count, edit rng) } }
 }
 
 // Doubles a region's width and height, after which a route can always go around its outline.
@@ -83,6 +92,16 @@ fn main() {
       tries,
       (edit rng) => like(square_route(side, edit rng), 40, edit rng),
     )
+  }
+
+  for length in [100, 1000, 10_000] {
+    for count in [12, 30, 100] {
+      report(
+        "{length} by 2 with {count} links, no ends",
+        100,
+        (edit rng) => linked_passage(length, count, edit rng),
+      )
+    }
   }
 
   for side in [10, 20, 40] {

@@ -2,6 +2,7 @@
 // no use of more.
 import random
 import wander { Cell, Options }
+import ./shapes { down_from, right_from }
 
 data Unsolved { seed: Int }
 data LittleHelp { missed: Int, found_with_more: Int }
@@ -29,13 +30,22 @@ fn main() {
   }
 
   square = wander.rectangle(100, 100)
-  var missed = 0, found_with_more = 0
   for seed in 0..100 {
-    options = scattered_links(square, seed)
-    if is_solved(square, options, seed) { continue }
-    missed += 1
-    found_with_more += Int(is_solved(square, Options { ..options, effort }, seed))
+    if not is_solved(square, scattered_links(square, seed), seed) { fail Unsolved { seed } }
   }
+
+  // Both ends are free, and each has to get past all of the links that cross its half.
+  crossed = wander.rectangle(4000, 2)
+  links = List.filled_by(80, at => down_from(50 * at + 5, 0)) + [right_from(2000, 0)]
+  (by_default, with_more) = (Options { links }, Options { links, effort })
+  var missed = 0, found_with_more = 0
+  for seed in 0..30 {
+    if is_solved(crossed, by_default, seed) { continue }
+    missed += 1
+    found_with_more += Int(is_solved(crossed, with_more, seed))
+  }
+
+  Console.print("missed {missed}, and found {found_with_more} of those with more effort")
 
   // This fails if none was missed, too, since it would then show nothing.
   if 2 * found_with_more <= missed { fail LittleHelp { missed, found_with_more } }
