@@ -46,6 +46,8 @@ None.
 - Octagons, discs, rings of rooms and floors of passages that have a route get one with the default
   effort, for at least 95 seeds of 100, and within 2 seconds. README.md gives the sizes, and the kinds
   of floor that may still end as incomplete.
+- So does a passage two cells wide with a few links, whether I give its start, its end, both or
+  neither.
 - A partial path begins at the start, if one was given. It needn't have the end or the links, and it
   isn't reshaped.
 - A complete route is stirred even if no twistiness is given, unless `reshaping_rounds` is 0.

@@ -153,10 +153,22 @@ nearly always get one, as do floors with pillars or scattered holes. An octagon 
 their number of cells. A request with no route that isn't refused spends all of its effort, which
 takes about 0.15 s on a small floor, and up to 2 s at 200 by 200.
 
-No search finds every route. The kind that's still missed is a large floor with many scattered links,
-and most often when they fix about two fifths of the steps. Then none of 100 requests was missed at 50
-by 50, but 4 of 100 were at 100 by 100, a quarter at 200 by 200 and half at 300 by 300. More effort
-finds most of those at 100 by 100, but not all. bench/main.stet measures this.
+A passage two cells wide with up to a dozen links nearly always gets its route too, whichever ends you
+give or leave free. It may be straight, bent or branched, or go round courtyards. That takes under
+0.1 s at 400 by 2, and under a second at 10,000 by 2. With 30 of a route's steps linked on 100 by 2,
+and an end free, none of 30,000 requests was missed.
+
+No search finds every route. These two kinds are known to be missed at times, though they have one.
+- **A very long passage with a hundred links or more, and neither end given.** With 100 links, none of
+  1,000 requests was missed at 1,000 by 2, but 1 of 300 was at 2,000 by 2, and about 1 in 20 at 10,000
+  by 2. Give a start or an end if you can, since none was missed then. Otherwise try other seeds, or
+  an effort of 200 million, which found each of those that was tried again.
+- **A very large floor with many scattered links,** most often when they fix about two fifths of the
+  steps. None was missed up to 300 by 300, which can take 3 s. At 600 by 600, 2 of 5 were with neither
+  end given, after nearly a minute, and none of 5 with both. Try giving the ends, or another seed.
+
+So on such a floor, an incomplete path is no reason to redraw it. bench/main.stet measures both kinds,
+the second up to 300 by 300.
 
 No floor without links is known to be missed, though few were tried beyond 100,000 cells. So if one is
 incomplete for several seeds, it most likely has no route, and it's better to change the floor or its
@@ -263,8 +275,9 @@ rather than give an answer that fails one.
   Requests drawn from real routes, on small floors with a hole and in long passages, are solved too.
   Weaving is also compared with that search by itself.
 - That the default effort finds a route for at least 95 seeds of 100, within 2 s, on some octagons,
-  a disc, rings of rooms and floors of passages (test/floors.stet), and on each of 1,600 floors that
-  are drawn from those kinds (test/floor_kinds.stet).
+  a disc, rings of rooms and floors of passages, some with a few links (test/floors.stet). It also
+  finds one on each of 1,600 floors that are drawn from those kinds, and on 6,000 narrow ones with up
+  to a dozen links and any ends (test/floor_kinds.stet).
 - That on a whole square with no ends or links, a seed's route doesn't change. Such a floor is never
   woven, and the routes of 20 to 100 seeds are recorded for each size up to 30 by 30.
 - That a request which is ruled out by colors, dead ends, links or what its ends leave is always
@@ -273,7 +286,8 @@ rather than give an answer that fails one.
   random ones with rooms, doorways and mistakes, and on all the ends of 40 drawn floors with links.
   The model knows only the package's own grounds for refusing, and some ends or links leave no route
   without meeting any of those.
-- That more effort finds routes that less doesn't, on squares with scattered links (test/effort.stet).
+- That more effort finds routes that less doesn't, on a long passage with many links, and that the
+  default is enough for scattered links on 100 by 100 (test/effort.stet).
 - Exactly what each move costs in effort, and that a partial path is the longest that was grown.
 - That reshaping stirs a route, reaches or approaches its twistiness, and never ends further from it.
 - That the order of the cells doesn't matter, and that large regions are solved or refused without a
