@@ -79,7 +79,7 @@ fn Weaver.give_steps_to_all(edit self, edit rng: Rng) -> Bool {
         node,
         :choose,
         (_, _) => true,
-        (strands, other) => { strands.lacks_step(other) },
+        (strands, other) => strands.lacks_step(other),
       ) else return false
 
       @strands.flip(walk)
