@@ -64,6 +64,17 @@ test "a partial path begins at the start" {
   expect outcome(rectangle(10, 10), options) is :incomplete(path) and path.start() == Cell(4, 4)
 }
 
+test "a partial path needn't have the end or the links" {
+  (start, end, link) = (Cell(0, 0), Cell(9, 0), right_from(8, 9))
+  options = Options { start, end, links: [link], effort: 5 }
+  for seed in 0..100 {
+    expect outcome(rectangle(10, 10), options, seed) is :incomplete(path)
+      and path.cells.size == 6
+      and path.start() == start
+      and not [end, link.0, link.1].any(cell => path.cells.has(cell))
+  }
+}
+
 test "the ends have to be in the region, and differ unless it's one cell" {
   (inside, outside) = (Cell(0, 0), Cell(2, 0))
   expect outcome(rectangle(2, 2), Options { start: outside }) fails Refusal.outside(outside)
@@ -601,6 +612,11 @@ test "a region has to be in one piece" {
 test "a picture's columns are counted in characters" {
   expect cells_in("·#\n##\n") == [Cell(1, 0), Cell(0, 1), Cell(1, 1)]
   expect cells_in("#o", 'o') == [Cell(1, 0)]
+}
+
+test "a picture's lines may end in CR LF, and may be empty" {
+  expect cells_in("#.\r\n\r\n.#\r\n") == [Cell(0, 0), Cell(1, 2)]
+  expect cells_in("").is_empty()
 }
 
 expect rectangle(0, 3).is_empty()

@@ -70,6 +70,29 @@ test "each bad clue is put into words" {
     == "the clues 5 at (0, 0) and 5 at (1, 1) give one number two cells"
 }
 
+test "the first bad clue is named, by number and then in reading order" {
+  expect check_puzzle(square([clue(5, 3, 0), clue(0, 1, 1)]), 0) fails BadClue.out_of_range(
+    clue(0, 1, 1)
+  )
+  expect check_puzzle(square([clue(10, 0, 0), clue(5, 3, 0)]), 0) fails BadClue.outside_region(
+    clue(5, 3, 0)
+  )
+  expect check_puzzle(square([clue(2, 0, 3), clue(2, 3, 0)]), 0) fails BadClue.outside_region(
+    clue(2, 3, 0)
+  )
+  expect reason(square([clue(5, 0, 1), clue(5, 1, 1), clue(5, 2, 0)]))
+    == "the clues 5 at (2, 0) and 5 at (0, 1) give one number two cells"
+}
+
+test "a check takes links in reading order, so it may name another one than growing does" {
+  links = samples.steps([Cell(0, 0), Cell(1, 0), Cell(1, 1), Cell(0, 1), Cell(0, 0)])
+  var rng = random.new(0)
+  expect wander.grow(rectangle(4, 4), edit rng, Options { links }) fails Refusal(why)
+    and "{why}" == "the link from (0, 1) to (0, 0) closes a loop"
+  expect reason(Puzzle { region: rectangle(4, 4), links })
+    == "the link from (0, 1) to (1, 1) closes a loop"
+}
+
 test "repeats in the region don't count as cells" {
   puzzle = Puzzle { region: rectangle(3, 3) + rectangle(3, 3), clues: [clue(10, 0, 0)] }
   expect check_puzzle(puzzle) fails BadClue.out_of_range(_)

@@ -15,6 +15,12 @@ pub fn steps(cells: [Cell]) -> List<(Cell, Cell)> {
   List.filled_by(cells.size - 1, at => (cells[at], cells[at + 1]))
 }
 
+pub fn snake() -> Path {
+  var rng = random.new(0)
+  options = Options { start: Cell(0, 0), links: steps(snake_cells) }
+  route(rectangle(3, 3), edit rng, options)
+}
+
 // A route over a rectangle of up to 5 by 4, or a piece of one, which may have holes and corridors.
 pub fn small_path(edit rng: Rng) -> Path {
   region = rectangle(5 - rng.below(3), 4 - rng.below(2))

@@ -2,7 +2,7 @@ import random
 import wander { Cell, Clue, OffPath, Options, Path, Puzzle, PuzzleOptions, Setting }
 import wander { BadBlank, TooBlank, check_puzzle, rectangle, set_puzzle }
 import ../model
-import ./samples { clue, snake_cells }
+import ./samples { clue, snake, snake_cells }
 
 fn set(path: Path, options: PuzzleOptions = PuzzleOptions {}, seed: Int = 0) -> Setting {
   var rng = random.new(seed)
@@ -13,12 +13,6 @@ fn puzzle_of(setting: Setting) -> Puzzle {
   match setting {
     :finished(puzzle) | :unfinished(puzzle) => puzzle
   }
-}
-
-fn snake() -> Path {
-  var rng = random.new(0)
-  options = Options { start: Cell(0, 0), links: samples.steps(snake_cells) }
-  samples.route(rectangle(3, 3), edit rng, options)
 }
 
 fn square_route(side: Size, seed: Int) -> Path {
@@ -54,6 +48,13 @@ test "a link can take the place of a clue" {
 test "a count makes an easier puzzle, and the cells that have to be shown count toward it" {
   options = PuzzleOptions { ..both_ends, clue_count: 5 }
   expect finished_numbers(set(snake(), options, each(0..10))) is some([1, _, _, _, 9])
+}
+
+test "a puzzle has more clues than its count if it needs them" {
+  options = PuzzleOptions { ..both_ends, clue_count: each(1, 2) }
+  for seed in 0..100 {
+    expect finished_numbers(set(snake(), options, seed)) is some([1, _, 9])
+  }
 }
 
 test "clues are dropped only down to the count" {
