@@ -61,7 +61,7 @@ A region is any list of `Cell(x, y)`. `rectangle(width, height)` makes one, and 
   or another seed or more effort may find one. Some requests with no route meet no reason to refuse
   them, such as a rectangle 6 by 3 from (1, 0) to (4, 0), and those are always incomplete.
 - It fails with a `Refusal`, when there's certainly no route. That's `:checkerboard` with the counts,
-  `:dead_ends` with a cell from each, or another of the cases in refusal.stet. Each prints as a
+  `:dead_ends` with a cell from each, or another of the cases in refusing/refusal.stet. Each prints as a
   sentence. If it's `:cut_off_by_ends` or `:dead_ends_left_by_ends`, try moving an end: with the
   given ends taken out, the region is in pieces, or has dead ends that no route can cover.
 
@@ -260,7 +260,7 @@ rather than give an answer that fails one.
 - A complete route has the ends and links that you asked for. The check is proved right.
 - Before a refusal for dead ends, be they the floor's own or left by the given ends, or for one
   part's colors or links, the floor really has such dead ends or such a part. These checks
-  (doors.stet) are proved never to let a request that has a route be refused.
+  (refusing/doors.stet) are proved never to let a request that has a route be refused.
 - Each move joins neighbors, and the sizes of the parts add up to the region's. The proofs above rely
   on both.
 

@@ -2,24 +2,24 @@
 
 pub module
 
-part checking, setter, setting
+part puzzles/checking, puzzles/setter, puzzles/setting
 
 import random
-import ./board { Board }
-import ./cell
-import ./checkerboard
-import ./ends
-import ./floor { Floor }
-import ./move { End }
-import ./path
-import ./puzzle as puzzles { given_cells, gives_only, in_reading_order }
-import ./refusal
-import ./reshape
-import ./room
-import ./search
-import ./solver { Solver }
-import ./tour { Tour, lists_each_once, path_is_tour }
-import ./trail { Trail }
+import ./grid/cell
+import ./grid/floor { Floor }
+import ./grid/path
+import ./grid/trail { Trail }
+import ./growing/move { End }
+import ./growing/reshape
+import ./growing/search
+import ./proving/tour { Tour, lists_each_once, path_is_tour }
+import ./puzzles/board { Board }
+import ./puzzles/puzzle as puzzles { given_cells, gives_only, in_reading_order }
+import ./puzzles/solver { Solver }
+import ./refusing/checkerboard
+import ./refusing/ends
+import ./refusing/refusal
+import ./refusing/room
 
 pub type Cell = cell.Cell
 pub type Path = path.Path

@@ -1,0 +1,135 @@
+// Steps that have been chosen all over a room, in no order. Once each cell has two, they form one
+// strand between the room's ends and any number of loops, and with no loops they're a route.
+//
+// The nodes are the room's cells, by their indexes in it, and then two pegs. A peg has one step, to
+// the cell where the route starts or ends, so a free end is moved just as any other step is.
+import graph { Graph, UnionFind }
+import random { Rng }
+import ../grid/floor { Floor }
+import ../refusing/checkerboard { is_dark }
+import ../refusing/room { Room }
+
+// The nodes that one node has a step to, and `vacant` for the rest. It only has three partway
+// through a flip. Floods over a large room are much slower if these are Lists.
+type Partners = [i32; 3]
+
+const vacant = -1
+
+pub type Strands {
+  ways: Graph,  // The steps that could be chosen.
+  steps: List<Partners>,
+  links: List<Partners>,  // The steps that can't be dropped.
+}
+
+// It begins with just the room's links.
+pub fn Strands.new(floor: Floor, room: Room, edit rng: Rng) -> Strands {
+  claim result.size() <= room.cells.size + 2
+
+  var nodes = Map<Int, Int>()
+  for node, cell in room.cells { nodes[cell] = node }
+
+  var ways = room.cells.map(cell => floor.neighbors(cell).filter_map(other => nodes.get(other)))
+  for cells in possible_ends(floor, room, edit rng) {
+    peg = ways.size
+    ends = cells.filter_map(cell => nodes.get(cell))
+    for end in ends { ways[end].push(peg) }
+    ways.push(ends)
+  }
+
+  // Their order decides between walks that are equally short.
+  for edit others in ways { rng.shuffle(edit others) }
+
+  var links = List<Partners>.filled(ways.size, [vacant; 3])
+  for node, cell in room.cells {
+    for other in floor.linked_to(cell) {
+      if nodes.get(other) is some(partner) { toggle(edit links[node], partner) }
+    }
+  }
+
+  Strands { ways: Graph.of_lists(ways), steps: links, links }
+}
+
+// The cells where a route could start, and those where it could then end. Each list has just one
+// color, so every way leads from a dark node to a light one, even at a peg.
+fn possible_ends(floor: Floor, room: Room, edit rng: Rng) -> List<List<Int>> {
+  dark = room.cells.filter(cell => is_dark(floor.cells[cell]))
+  light = room.cells.filter(cell => not is_dark(floor.cells[cell]))
+  is_start_dark = if dark.size != light.size {
+    dark.size > light.size
+  } else if room.entry is some(entry) {
+    dark.has(entry)
+  } else if room.exit is some(exit) {
+    light.has(exit)
+  } else {
+    rng.below(2) == 0
+  }
+
+  is_end_dark = is_start_dark == (dark.size != light.size)
+  [(room.entry, is_start_dark), (room.exit, is_end_dark)].map(((given, has_to_be_dark)) => {
+    if given is some(cell) { [cell] } else if has_to_be_dark { dark } else { light }
+  })
+}
+
+pub fn Strands.size(self) -> Size { @steps.size }
+
+pub fn Strands.start_peg(self) -> Int { @size() - 2 }
+
+pub fn Strands.is_peg(self, node: Int) -> Bool { node >= @start_peg() }
+
+// The pegs that have a choice of cells. Each has a way to every cell of one color.
+pub fn Strands.free_pegs(self) -> List<Int> {
+  [@start_peg(), @start_peg() + 1].filter(peg => @ways.successors(peg).size > 1)
+}
+
+pub fn Strands.lacks_step(self, node: Int) -> Bool {
+  @steps[node].count(other => other != vacant) < if @is_peg(node) { 1 } else { 2 }
+}
+
+// The next three add to `found` the nodes that this one has such a step to. Only the last looks at
+// its ways, since a peg may have as many as half of the cells.
+pub fn Strands.list_steps(self, node: Int, edit found: List<Int>) {
+  for other in @steps[node] {
+    if other != vacant { found.push(other) }
+  }
+}
+
+pub fn Strands.list_steps_to_drop(self, node: Int, edit found: List<Int>) {
+  for other in @steps[node] {
+    if other != vacant and not @links[node].has(other) { found.push(other) }
+  }
+}
+
+pub fn Strands.list_steps_to_choose(self, node: Int, edit found: List<Int>) {
+  for other in @ways.successors(node) {
+    if not @steps[node].has(i32(other)) { found.push(other) }
+  }
+}
+
+// Along a walk, drops each step that's chosen and chooses each that isn't. If those come by turns,
+// only the walk's two ends gain or lose a step.
+pub fn Strands.flip(edit self, walk: [Int]) {
+  for at in 1..walk.size {
+    toggle(edit @steps[walk[at - 1]], walk[at])
+    toggle(edit @steps[walk[at]], walk[at - 1])
+  }
+}
+
+fn toggle(edit partners: Partners, node: Int) {
+  if partners.find(i32(node)) is some(at) {
+    partners[at] = vacant
+  } else {
+    partners[partners.find(vacant) else panic("a node has two steps at most")] = i32(node)
+  }
+}
+
+// The ways between cells that are in different groups, each in both directions.
+pub fn Strands.gaps(self, edit groups: UnionFind) -> List<(Int, Int)> {
+  var gaps = List<(Int, Int)>()
+  for a in 0..@start_peg() {
+    for b in @ways.successors(a) {
+      if not @is_peg(b) and groups.find(a) != groups.find(b) { gaps.push((a, b)) }
+    }
+  }
+
+  gaps
+}
