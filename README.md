@@ -282,7 +282,7 @@ rather than give an answer that fails one.
   woven, and the routes of 20 to 100 seeds are recorded for each size up to 30 by 30.
 - That a request which is ruled out by colors, dead ends, links or what its ends leave is always
   refused, that the reason's cells and counts are true, and that reasons come in the order that
-  NOTES.md gives. These are compared with a plain model (reasons.tests) on the same requests, on 6,000
+  NOTES.md gives. These are compared with a plain model (tests/helpers/reasons.tests) on the same requests, on 6,000
   random ones with rooms, doorways and mistakes, and on all the ends of 40 drawn floors with links.
   The model knows only the package's own grounds for refusing, and some ends or links leave no route
   without meeting any of those.

@@ -1,6 +1,6 @@
-import ./model
-import ./reasons { Ground }
-import ./test/shapes { down_from, large_passages, octagon, right_from, ring_of_rooms }
+import ./tests/helpers/model
+import ./tests/helpers/reasons { Ground }
+import ./tests/helpers/shapes { down_from, large_passages, octagon, right_from, ring_of_rooms }
 
 fn outcome(region: [Cell], options: Options = Options {}, seed: Int = 0) -> Outcome {
   var rng = random.new(seed)

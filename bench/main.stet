@@ -1,7 +1,7 @@
 // Reports how often, and how fast, a route is found for requests that are known to have one.
 import random { Rng }
 import wander { Cell, Options }
-import ../test/shapes { disc, octagon, ring_of_rooms, some_steps }
+import ../tests/helpers/shapes { disc, octagon, ring_of_rooms, some_steps }
 
 data Request { region: List<Cell>, options: Options = Options {} }
 

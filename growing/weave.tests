@@ -1,7 +1,7 @@
 import random
 import ../grid/cell { Cell }
-import ../model
-import ../test/shapes { cloister, down_from, right_from }
+import ../tests/helpers/model
+import ../tests/helpers/shapes { cloister, down_from, right_from }
 import ../wander { Options, cells_in, rectangle }
 
 // Weaves a floor as one room. The request mustn't be one that's refused.

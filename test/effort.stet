@@ -2,7 +2,7 @@
 // no use of more.
 import random
 import wander { Cell, Options }
-import ./shapes { down_from, right_from }
+import ../tests/helpers/shapes { down_from, right_from }
 
 data Unsolved { seed: Int }
 data LittleHelp { missed: Int, found_with_more: Int }

@@ -2,7 +2,9 @@
 // every floor.
 import random { Rng }
 import wander { Cell, Options, Refusal, rectangle }
-import ./shapes { cloister, comb, courtyards, disc, octagon, ring_of_rooms, some_steps, switchback }
+import ../tests/helpers/shapes {
+  cloister, comb, courtyards, disc, octagon, ring_of_rooms, some_steps, switchback,
+}
 
 data Request { region: List<Cell>, options: Options = Options {} }
 data Missed { count: Int }

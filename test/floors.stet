@@ -2,7 +2,7 @@
 // and no call may take more than two seconds.
 import random
 import wander { Cell, Options, cells_in, rectangle }
-import ./shapes {
+import ../tests/helpers/shapes {
   cloister, courtyards, disc, down_from, large_passages, octagon, right_from, ring_of_rooms,
   small_passages, some_steps,
 }

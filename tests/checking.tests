@@ -1,8 +1,8 @@
 import random
 import wander { BadClue, Cell, Clue, ColorCounts, Options, Puzzle, Refusal, Verdict }
 import wander { check_puzzle, rectangle }
-import ../model
-import ./samples { clue, snake_cells }
+import ./helpers/model
+import ./helpers/samples { clue, snake_cells }
 
 fn square(clues: [Clue], links: [(Cell, Cell)] = []) -> Puzzle {
   Puzzle { region: rectangle(3, 3), clues, links }

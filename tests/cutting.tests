@@ -1,4 +1,4 @@
-import ./samples { snake }
+import ./helpers/samples { snake }
 
 // Every step of the snake was required as a link.
 test "a cut may fall on a required link" {

@@ -3,7 +3,7 @@
 import random
 import sim
 import wander { Clue, Options, Puzzle, check_puzzle, rectangle }
-import ./samples
+import ./helpers/samples
 
 fn bytes_beyond_floor(puzzle: Puzzle, effort: Size) -> Int {
   sim.bytes_allocated(() => { _ = check_puzzle(puzzle, effort) })

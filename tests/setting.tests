@@ -1,8 +1,8 @@
 import random
 import wander { Cell, Clue, OffPath, Options, Path, Puzzle, PuzzleOptions, Setting }
 import wander { BadBlank, TooBlank, check_puzzle, rectangle, set_puzzle }
-import ../model
-import ./samples { clue, snake, snake_cells }
+import ./helpers/model
+import ./helpers/samples { clue, snake, snake_cells }
 
 fn set(path: Path, options: PuzzleOptions = PuzzleOptions {}, seed: Int = 0) -> Setting {
   var rng = random.new(seed)

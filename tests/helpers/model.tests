@@ -1,6 +1,6 @@
 // What SPEC.md and NOTES.md ask for, written slowly and plainly. It calls none of the package's
 // functions.
-import ./wander { Cell, Clue, Options, Puzzle }
+import ../../wander { Cell, Clue, Options, Puzzle }
 
 pub fn touch(a: Cell, b: Cell) -> Bool {
   (i128(a.x) - i128(b.x)).abs() + (i128(a.y) - i128(b.y)).abs() == 1

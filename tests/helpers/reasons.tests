@@ -1,7 +1,7 @@
 // Which requests NOTES.md says to refuse, and which reasons are true of them, written slowly and
 // plainly. It calls none of the package's functions.
+import ../../wander { Cell, ColorCounts, Options, Refusal }
 import ./model { touch }
-import ./wander { Cell, ColorCounts, Options, Refusal }
 
 // The grounds for a refusal, in the order that they're given.
 pub type Ground =
