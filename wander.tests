@@ -1,5 +1,6 @@
 import ./tests/helpers/model
 import ./tests/helpers/reasons { Ground }
+import ./tests/helpers/routes { seeded_route, steps_of }
 import ./tests/helpers/shapes { down_from, large_passages, octagon, right_from, ring_of_rooms }
 
 fn outcome(region: [Cell], options: Options = Options {}, seed: Int = 0) -> Outcome {
@@ -7,26 +8,26 @@ fn outcome(region: [Cell], options: Options = Options {}, seed: Int = 0) -> Outc
   grow(region, edit rng, options)
 }
 
-// Grows a route, and expects it to be complete and right.
-fn route(region: [Cell], options: Options = Options {}, seed: Int = 0) -> Path {
-  :complete(path) = outcome(region, options, seed) else panic("the route is incomplete")
+// Grows a route, and expects the model to agree that it is one, with that many turns.
+fn checked_route(region: [Cell], options: Options = Options {}, seed: Int = 0) -> Path {
+  path = seeded_route(region, options, seed)
   expect model.is_route(path.cells, region, options) and path.turns == model.turns(path.cells)
   path
 }
 
 test "every small rectangle is covered" {
-  _ = route(rectangle(each(1..=9), each(1..=9)), seed: each(0..3))
+  _ = checked_route(rectangle(each(1..=9), each(1..=9)), seed: each(0..3))
 }
 
 test "a region may lie anywhere on the grid" {
   (left, top) = (Int.max_value() - 3, Int.min_value())
-  _ = route(rectangle(4, 4).map(cell => Cell(left + cell.x, top + cell.y)))
+  _ = checked_route(rectangle(4, 4).map(cell => Cell(left + cell.x, top + cell.y)))
 }
 
 test "the random numbers choose the route, and the order of the cells doesn't" {
   region = rectangle(8, 8)
-  expect route(region, seed: 1) == route(region.reversed() + region, seed: 1)
-  expect Set.of(List.filled_by(20, seed => copy route(region, seed: seed).cells)).size == 20
+  expect checked_route(region, seed: 1) == checked_route(region.reversed() + region, seed: 1)
+  expect Set.of(List.filled_by(20, seed => copy checked_route(region, seed: seed).cells)).size == 20
 }
 
 test "running out of effort gives a partial path that's marked incomplete" {
@@ -42,7 +43,7 @@ test "all the rooms share one allowance of effort, and a step takes one unit" {
   (corridor, effort) = (rectangle(30, 1), each(0..29))
   expect outcome(corridor, Options { effort }) is :incomplete(path)
     and path.cells.size == effort + 1
-  _ = route(corridor, Options { effort: 29 })
+  _ = checked_route(corridor, Options { effort: 29 })
 }
 
 test "the default effort is 5 million, and 1,000 for each cell" {
@@ -56,7 +57,7 @@ test "the default effort stops at the most that can be asked for" {
 test "a route starts and ends where it's asked to" {
   start = each(none, some(Cell(0, 0)), some(Cell(3, 3)))
   end = each(none, some(Cell(1, 0)), some(Cell(7, 4)))
-  _ = route(rectangle(8, 6), Options { start, end }, each(0..5))
+  _ = checked_route(rectangle(8, 6), Options { start, end }, each(0..5))
 }
 
 test "a partial path begins at the start" {
@@ -80,7 +81,7 @@ test "the ends have to be in the region, and differ unless it's one cell" {
   expect outcome(rectangle(2, 2), Options { start: outside }) fails Refusal.outside(outside)
   expect outcome(rectangle(2, 2), Options { end: outside }) fails Refusal.outside(outside)
   expect outcome(rectangle(2, 2), Options { start: inside, end: inside }) fails :same_ends(_)
-  expect route([inside], Options { start: inside, end: inside, effort: 0 }).turns == 0
+  expect checked_route([inside], Options { start: inside, end: inside, effort: 0 }).turns == 0
 }
 
 // The words of the refusal that a request gets.
@@ -132,8 +133,8 @@ test "an end can leave dead ends just as a start can" {
 
 test "the other end can serve one of those dead ends, if it's free or is put there" {
   (region, start, seed) = (cells_in(round_floor), Cell(2, 1), each(0..5))
-  expect [Cell(2, 0), Cell(1, 1)].has(route(region, Options { start }, seed).end())
-  _ = route(region, Options { start, end: Cell(1, 1) }, seed)
+  expect [Cell(2, 0), Cell(1, 1)].has(checked_route(region, Options { start }, seed).end())
+  _ = checked_route(region, Options { start, end: Cell(1, 1) }, seed)
 }
 
 test "176 of the round floor's 676 pairs of ends with suitable colors are refused" {
@@ -141,7 +142,9 @@ test "176 of the round floor's 676 pairs of ends with suitable colors are refuse
   var refused = 0
   for start in region.filter(cell => (cell.x + cell.y) % 2 == 0) {
     for end in region.filter(cell => (cell.x + cell.y) % 2 == 1) {
-      _ = route(region, Options { start, end, reshaping_rounds: 0 }) catch _ { refused += 1 }
+      _ = checked_route(region, Options { start, end, reshaping_rounds: 0 }) catch _ {
+        refused += 1
+      }
     }
   }
 
@@ -161,8 +164,8 @@ test "ends that cut the floor apart are refused, but not those that leave one pi
     Cell { x: 3..=5, .. },
   )
 
-  expect route(passage, Options { start: Cell(0, 0), end: Cell(0, 1) }).turns == 2
-  _ = route(rectangle(2, 1), Options { start: Cell(0, 0), end: Cell(1, 0) })
+  expect checked_route(passage, Options { start: Cell(0, 0), end: Cell(0, 1) }).turns == 2
+  _ = checked_route(rectangle(2, 1), Options { start: Cell(0, 0), end: Cell(1, 0) })
 }
 
 test "ends that wall in a corner are refused with no effort, unless the colors refuse them first" {
@@ -186,7 +189,7 @@ test "rooms that are joined by narrow corridors are covered" {
     #####..#########
     """)
 
-  _ = route(region, Options { start: each(none, some(Cell(0, 0))) }, each(0..10))
+  _ = checked_route(region, Options { start: each(none, some(Cell(0, 0))) }, each(0..10))
 }
 
 // The cells of a rectangle that are picked by the bits of a number.
@@ -213,7 +216,7 @@ fn expect_right_reason(region: [Cell], options: Options, seed: Int) -> Ground? {
 fn expect_model_agrees(region: [Cell], options: Options, seed: Int) {
   _ = expect_right_reason(region, options, seed)
   if model.has_route(region, options) {
-    _ = route(region, options, seed)
+    _ = checked_route(region, options, seed)
   } else {
     found = outcome(region, Options { ..options, effort: 300 }, seed) catch _ { return }
     expect found is :incomplete(path) and model.is_path_in(path.cells, region)
@@ -235,15 +238,14 @@ test "each shape within 3 by 3 gets a route between any ends exactly if it has o
   }
 }
 
-// The links between each cell and the next.
-fn chain(cells: [Cell]) -> List<(Cell, Cell)> {
-  List.filled_by(cells.size - 1, at => (cells[at], cells[at + 1]))
-}
-
 test "a route uses its links, however often and whichever way round they're given" {
   bend = [Cell(2, 2), Cell(3, 2), Cell(3, 3), Cell(3, 4)]
-  links = chain(bend) + chain(bend.reversed()) + chain([Cell(5, 4), Cell(5, 5)])
-  _ = route(rectangle(6, 6), Options { links, end: each(none, some(Cell(5, 5))) }, each(0..10))
+  links = steps_of(bend) + steps_of(bend.reversed()) + steps_of([Cell(5, 4), Cell(5, 5)])
+  _ = checked_route(
+    rectangle(6, 6),
+    Options { links, end: each(none, some(Cell(5, 5))) },
+    each(0..10),
+  )
 }
 
 test "links that no route could use are refused" {
@@ -252,9 +254,9 @@ test "links that no route could use are refused" {
   expect reason(region, Options { links: [(a, Cell(-1, 0))] }) == "(-1, 0) isn't in the region"
   expect outcome(region, Options { links: [(a, c)] }) fails Refusal.not_neighbors(a, c)
   expect outcome(region, Options { links: [(a, a)] }) fails Refusal.not_neighbors(a, a)
-  expect outcome(region, Options { links: chain([a, b, c, d, a]) }) fails Refusal.link_loop(d, a)
+  expect outcome(region, Options { links: steps_of([a, b, c, d, a]) }) fails Refusal.link_loop(d, a)
   expect outcome(region, Options {
-    links: chain([a, b, c]),
+    links: steps_of([a, b, c]),
     start: b,
   }) fails Refusal.too_many_links(b)
 
@@ -277,18 +279,22 @@ test "links can't lead straight from a room's entry to its exit" {
 }
 
 test "a route is found even if it has to begin with an unlikely step" {
-  links = chain([Cell(0, 0), Cell(0, 1), Cell(1, 1)])
+  links = steps_of([Cell(0, 0), Cell(0, 1), Cell(1, 1)])
     + [(Cell(2, 0), Cell(3, 0)), (Cell(2, 2), Cell(2, 3))]
-  _ = route(rectangle(4, 4), Options { start: Cell(1, 2), links }, each(0..10))
+  _ = checked_route(rectangle(4, 4), Options { start: Cell(1, 2), links }, each(0..10))
 }
 
 test "a route is found even if the search begins at a cell where none ends" {
-  links = chain([Cell(0, 1), Cell(0, 2)]) + chain([Cell(2, 0), Cell(2, 1), Cell(2, 2)])
-  _ = route(cells_in("###\n#.#\n###\n###"), Options { links }, each(0..10))
+  links = steps_of([Cell(0, 1), Cell(0, 2)]) + steps_of([Cell(2, 0), Cell(2, 1), Cell(2, 2)])
+  _ = checked_route(cells_in("###\n#.#\n###\n###"), Options { links }, each(0..10))
 }
 
 test "a route is found even if the search sets off the wrong way along a passage" {
-  _ = route(rectangle(500, 2), Options { start: Cell(125, 0), end: Cell(375, 1) }, each(0..10))
+  _ = checked_route(
+    rectangle(500, 2),
+    Options { start: Cell(125, 0), end: Cell(375, 1) },
+    each(0..10),
+  )
 }
 
 test "random small requests get a route exactly if they have one" {
@@ -357,8 +363,8 @@ test "every choice of ends on a drawn floor is refused just if the model says so
   var rng = random.new(each(0..4)), seen = Set<Ground?>()
   for _ in 0..10 {
     floor = rectangle(rng.between(3, 5), 4)
-    region = route(floor, seed: rng.below(1_000_000)).cells[rng.below(4)..]
-    links = chain(region).filter(_ => rng.chance(0.15))
+    region = checked_route(floor, seed: rng.below(1_000_000)).cells[rng.below(4)..]
+    links = steps_of(region).filter(_ => rng.chance(0.15))
     ends = region.map(cell => some(cell)) + [none]
     for start in ends {
       for end in ends {
@@ -387,35 +393,36 @@ test "a route gets the twistiness that's wanted, even with both ends fixed" {
   ends = each(Options {}, Options { start: Cell(0, 0), end: Cell(0, 5) })
 
   // There are 100 cells between the ends, so a percent is a turn.
-  expect route(rectangle(17, 6), Options { ..ends, twistiness }, each(0..3)).turns == twistiness
+  expect checked_route(rectangle(17, 6), Options { ..ends, twistiness }, each(0..3)).turns
+    == twistiness
 }
 
 test "a twistiness is rounded to the nearest turn, and a half is rounded up" {
   // There are 34 cells between the ends, so these come to 13.26, 13.6, 16.32, 16.66 and 25.5.
   (twistiness, turns) = each((39, 13), (40, 14), (48, 16), (49, 17), (75, 26))
-  expect route(rectangle(6, 6), Options { twistiness }).turns == turns
+  expect checked_route(rectangle(6, 6), Options { twistiness }).turns == turns
 }
 
 // The steps of a path, each from its lesser cell to its greater.
-fn steps_of(path: Path) -> Set<(Cell, Cell)> {
-  Set.of(chain(path.cells).map(((a, b)) => if a.x + a.y < b.x + b.y { (a, b) } else { (b, a) }))
+fn undirected_steps(path: Path) -> Set<(Cell, Cell)> {
+  Set.of(steps_of(path.cells).map(((a, b)) => if a.x + a.y < b.x + b.y { (a, b) } else { (b, a) }))
 }
 
 test "a route is stirred even if it has no twistiness, or has that already" {
   (region, seed) = (rectangle(17, 6), each(0..5))
   ends = each(Options {}, Options { start: Cell(0, 0), end: Cell(0, 5) })
-  grown = route(region, Options { ..ends, reshaping_rounds: 0 }, seed)
+  grown = checked_route(region, Options { ..ends, reshaping_rounds: 0 }, seed)
   twistiness = each(none, Percent.of(grown.turns))
-  stirred = route(region, Options { ..ends, twistiness }, seed)
-  expect steps_of(stirred).difference(steps_of(grown)).size >= 10
+  stirred = checked_route(region, Options { ..ends, twistiness }, seed)
+  expect undirected_steps(stirred).difference(undirected_steps(grown)).size >= 10
 }
 
 test "stirring moves each end that's free" {
   ends = each(Options {}, Options { start: Cell(0, 0) }, Options { end: Cell(0, 0) })
   var starts_moved = 0, ends_moved = 0
   for seed in 0..20 {
-    grown = route(rectangle(8, 8), Options { ..ends, reshaping_rounds: 0 }, seed)
-    stirred = route(rectangle(8, 8), ends, seed)
+    grown = checked_route(rectangle(8, 8), Options { ..ends, reshaping_rounds: 0 }, seed)
+    stirred = checked_route(rectangle(8, 8), ends, seed)
     starts_moved += Int(stirred.start() != grown.start())
     ends_moved += Int(stirred.end() != grown.end())
   }
@@ -428,49 +435,50 @@ test "stirring moves the ends even where that means reversing a very long route"
   // Each end move on a ring spans all but one of its 604 cells.
   ring = rectangle(301, 3).filter(cell => cell.y != 1 or cell.x % 300 == 0)
   moved = List.filled_by(5, seed => seed).count(seed => {
-    route(ring, seed: seed) != route(ring, Options { reshaping_rounds: 0 }, seed)
+    checked_route(ring, seed: seed) != checked_route(ring, Options { reshaping_rounds: 0 }, seed)
   })
 
   expect moved >= 3
 }
 
 test "a route with free ends may start in either dead end" {
-  starts = List.filled_by(20, seed => route(rectangle(5, 1), seed: seed).start())
+  starts = List.filled_by(20, seed => checked_route(rectangle(5, 1), seed: seed).start())
   expect Set.of(starts) == Set.of([Cell(0, 0), Cell(4, 0)])
 }
 
 test "with no twistiness, about 55 to 60 cells in 100 are turns" {
-  turns = List.filled_by(10, seed => route(rectangle(20, 20), seed: seed).turns).sum()
+  turns = List.filled_by(10, seed => checked_route(rectangle(20, 20), seed: seed).turns).sum()
   expect 55 <= 100 * turns / (10 * 398) <= 60
 }
 
 test "a route gets its twistiness even if it's long enough for some moves to be passed over" {
-  expect route(rectangle(167, 6), Options { twistiness: 60 }).turns == 600
+  expect checked_route(rectangle(167, 6), Options { twistiness: 60 }).turns == 600
 }
 
 test "a twistiness that's out of reach gets close to the limit" {
   // A route over an 8 by 8 square has from 14 to 56 turns.
   seed = each(0..3)
-  expect route(rectangle(8, 8), Options { twistiness: 0 }, seed).turns == 14
-  expect route(rectangle(8, 8), Options { twistiness: 100 }, seed).turns >= 52
+  expect checked_route(rectangle(8, 8), Options { twistiness: 0 }, seed).turns == 14
+  expect checked_route(rectangle(8, 8), Options { twistiness: 100 }, seed).turns >= 52
 
   // A route between these corners crosses from each column to the next in an odd number of the six
   // rows, so it has to run vertically in every column, which takes 32 turns.
   options = Options { start: Cell(0, 0), end: Cell(16, 5), twistiness: 25 }
-  expect route(rectangle(17, 6), options, seed).turns == 32
+  expect checked_route(rectangle(17, 6), options, seed).turns == 32
 }
 
 test "reshaping never leaves a route further from its twistiness" {
   (twistiness, seed) = (each(0, 30, 100), each(0..5))
-  grown = route(rectangle(17, 6), Options { twistiness, reshaping_rounds: 0 }, seed)
-  reshaped = route(rectangle(17, 6), Options { twistiness, reshaping_rounds: each(1, 3) }, seed)
+  grown = checked_route(rectangle(17, 6), Options { twistiness, reshaping_rounds: 0 }, seed)
+  reshaped =
+    checked_route(rectangle(17, 6), Options { twistiness, reshaping_rounds: each(1, 3) }, seed)
   expect (reshaped.turns - twistiness).abs() <= (grown.turns - twistiness).abs()
 }
 
 test "reshaping uses no effort, and leaves a partial path alone" {
   // Two rows are covered without a wrong step if they're begun at a corner.
   (region, start) = (rectangle(20, 2), Cell(0, 0))
-  expect route(region, Options { start, twistiness: 50, effort: 39 }).turns == 19
+  expect checked_route(region, Options { start, twistiness: 50, effort: 39 }).turns == 19
 
   short = Options { start, effort: 30 }
   expect outcome(region, Options { ..short, twistiness: each(0, 100) })
@@ -479,9 +487,9 @@ test "reshaping uses no effort, and leaves a partial path alone" {
 
 test "a route can be regrown around a part that's kept" {
   (region, seed) = (rectangle(12, 12), each(0..5))
-  first = route(region, seed: seed)
-  links = chain(first.cells).filter(((a, b)) => a.x < 6 and b.x < 6)
-  expect route(region, Options { links, twistiness: 70 }, seed + 100) != first
+  first = checked_route(region, seed: seed)
+  links = steps_of(first.cells).filter(((a, b)) => a.x < 6 and b.x < 6)
+  expect checked_route(region, Options { links, twistiness: 70 }, seed + 100) != first
 }
 
 test "a search that can't succeed stops, and gives the longest path that it found" {
@@ -506,18 +514,18 @@ test "the longest path is given whichever move the effort runs out on" {
 test "a request that's drawn from a real route is never refused, and is solved" {
   var rng = random.new(each(0..4))
   for seed in 0..100 {
-    whole = route(rectangle(8, 8), Options { reshaping_rounds: 40 }, rng.below(1_000_000))
+    whole = checked_route(rectangle(8, 8), Options { reshaping_rounds: 40 }, rng.below(1_000_000))
     region = whole.cells[..rng.between(2, 64)]
     density = rng.float()
     options = Options {
       start: if rng.chance(0.5) { region.first() } else { none },
       end: if rng.chance(0.5) { region.last() } else { none },
-      links: chain(region).filter(_ => rng.chance(density)),
+      links: steps_of(region).filter(_ => rng.chance(density)),
       twistiness: rng.between(0, 100),
       reshaping_rounds: 40,
     }
 
-    _ = route(region, options, seed)
+    _ = checked_route(region, options, seed)
   }
 }
 
@@ -528,15 +536,15 @@ test "every seed solves a small floor with a hole, whichever of a route's ends a
     (width, height) = (rng.between(3, 4), 4)
     hole = Cell(rng.between(1, width - 2), rng.between(1, height - 2))
     region = rectangle(width, height).filter(cell => cell != hole)
-    known = route(region, Options { reshaping_rounds: 8 }, rng.below(1_000_000))
+    known = checked_route(region, Options { reshaping_rounds: 8 }, rng.below(1_000_000))
     options = Options {
       start: if rng.chance(0.2) { known.start() } else { none },
       end: if rng.chance(0.2) { known.end() } else { none },
-      links: chain(known.cells).filter(_ => rng.chance(0.4)),
+      links: steps_of(known.cells).filter(_ => rng.chance(0.4)),
       reshaping_rounds: 0,
     }
 
-    for seed in 0..5 { _ = route(region, options, seed) }
+    for seed in 0..5 { _ = checked_route(region, options, seed) }
   }
 }
 
@@ -544,9 +552,9 @@ test "every seed solves a long passage, wherever along it a route's ends are" {
   var rng = random.new(each(0..4))
   for _ in 0..10 {
     region = rectangle(2 * rng.between(100, 250), rng.between(2, 4))
-    known = route(region, Options { start: rng.choice(region) }, rng.below(1_000_000))
+    known = checked_route(region, Options { start: rng.choice(region) }, rng.below(1_000_000))
     options = Options { start: known.start(), end: known.end(), reshaping_rounds: 0 }
-    for seed in 0..3 { _ = route(region, options, seed) }
+    for seed in 0..3 { _ = checked_route(region, options, seed) }
   }
 }
 
@@ -554,25 +562,26 @@ test "a floor that has to be woven gets its ends and links, whichever of them ar
   region = each(octagon(24, 9), ring_of_rooms(3, 7, [0]), cells_in(large_passages))
   var rng = random.new(0)
   for seed in 0..12 {
-    known = route(region, Options { reshaping_rounds: 8 }, seed)
+    known = checked_route(region, Options { reshaping_rounds: 8 }, seed)
     options = Options {
       start: if seed % 2 == 0 { known.start() } else { none },
       end: if seed % 4 < 2 { known.end() } else { none },
-      links: chain(known.cells).filter(_ => rng.chance(0.2 * F64(seed / 4))),
+      links: steps_of(known.cells).filter(_ => rng.chance(0.2 * F64(seed / 4))),
       reshaping_rounds: 0,
     }
 
-    _ = route(region, options, seed + 100)
+    _ = checked_route(region, options, seed + 100)
   }
 }
 
 test "woven routes vary with the seed alone, and get their twistiness" {
   (region, options) = (ring_of_rooms(3, 7, [0]), Options { reshaping_rounds: 0 })
-  expect route(region, options) == route(region.reversed() + region, options)
-  expect Set.of(List.filled_by(10, seed => copy route(region, options, seed).cells)).size == 10
+  expect checked_route(region, options) == checked_route(region.reversed() + region, options)
+  expect Set.of(List.filled_by(10, seed => copy checked_route(region, options, seed).cells)).size
+    == 10
 
   // There are 398 cells between the ends.
-  expect route(region, Options { twistiness: 50 }, each(0..3)).turns == 199
+  expect checked_route(region, Options { twistiness: 50 }, each(0..3)).turns == 199
 }
 
 test "wherever effort runs out on a floor that has to be woven, the path begins at the start" {
@@ -635,7 +644,7 @@ fn setter_for(floor: Floor, path: Path, options: PuzzleOptions) -> Setter {
 }
 
 test "setting overruns its effort by little, and stops short of it only when it's finished" {
-  path = route(rectangle(9, 9), seed: each(0..4))
+  path = checked_route(rectangle(9, 9), seed: each(0..4))
   (floor, options) = (Floor(path.cells), PuzzleOptions { effort: 2500 * each(0..24) })
   var setter = setter_for(floor, path, options), rng = random.new(0)
   expect (setter.set(edit rng) is :finished(_)) or setter.effort_left <= 0
@@ -643,7 +652,7 @@ test "setting overruns its effort by little, and stops short of it only when it'
 }
 
 test "checking blank cells costs what it takes beyond 32 for each cell, and stops with the effort" {
-  path = route(rectangle(9, 9))
+  path = checked_route(rectangle(9, 9))
   floor = Floor(path.cells)
   left = [0, 1000, 1_000_000, 2_000_000].map(effort => {
     options = PuzzleOptions { blank_cells: copy path.cells[1..], effort: Size(effort) }
@@ -657,7 +666,7 @@ test "checking blank cells costs what it takes beyond 32 for each cell, and stop
 }
 
 test "trying a clue costs what it takes, or else about its allowance" {
-  path = route(rectangle(9, 9))
+  path = checked_route(rectangle(9, 9))
   (floor, options) = (Floor(path.cells), PuzzleOptions {})
   var setter = setter_for(floor, path, options), rng = random.new(0)
   setter.show_enough(edit rng)

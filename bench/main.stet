@@ -1,9 +1,8 @@
 // Reports how often, and how fast, a route is found for requests that are known to have one.
 import random { Rng }
-import wander { Cell, Options }
-import ../tests/helpers/shapes { disc, octagon, ring_of_rooms, some_steps }
-
-data Request { region: List<Cell>, options: Options = Options {} }
+import wander { Cell, Options, Refusal }
+import ../tests/helpers/routes { Request, route_over, some_steps, steps_of }
+import ../tests/helpers/shapes { disc, octagon, ring_of_rooms }
 
 const directions = [(1, 0), (0, 1), (-1, 0), (0, -1)]
 
@@ -21,16 +20,9 @@ fn tangle(side: Size, percent: Int, edit rng: Rng) -> List<Cell> {
   path
 }
 
-fn square_route(side: Size, edit rng: Rng) -> List<Cell> {
-  outcome = wander.grow(wander.rectangle(side, side), edit rng) catch _ { panic("it was refused") }
-  :complete(route) = outcome else panic("a square has a route")
-  copy route.cells
-}
-
 // Asks for a route with the same ends as a known one, and some of its steps.
 fn like(path: [Cell], link_percent: Int, edit rng: Rng) -> Request {
-  steps = List.filled_by(path.size - 1, at => (path[at], path[at + 1]))
-  links = steps.filter(_ => rng.below(100) < link_percent)
+  links = steps_of(path).filter(_ => rng.below(100) < link_percent)
   Request { region: copy path, options: Options { start: path.first(), end: path.last(), links } }
 }
 
@@ -38,8 +30,7 @@ fn like(path: [Cell], link_percent: Int, edit rng: Rng) -> Request {
 fn linked_passage(length: Size, link_count: Size, edit rng: Rng) -> Request {
   region = wander.rectangle(length, 2)
   known = Options { start: rng.choice(region), reshaping_rounds: 40 }
-  outcome = wander.grow(region, edit rng, known) catch _ { panic("it was refused") }
-  :complete(route) = outcome else panic("a passage has a route")
+  route = route_over(region, edit rng, known)
   Request { region, options: Options { links: some_steps(route.cells, link_count, edit rng) } }
 }
 
@@ -50,7 +41,7 @@ fn doubled(region: [Cell]) -> List<Cell> {
   )
 }
 
-fn report(name: Str, tries: Size, make: fn(edit Rng) -> Request) {
+fn report(name: Str, tries: Size, make: fn(edit Rng) -> Request fails Refusal) {
   var found = 0, total = 0s
   for seed in 0..tries {
     var rng = random.new(seed)
@@ -90,7 +81,7 @@ fn main() {
     report(
       "{side} with 40% links, both ends",
       tries,
-      (edit rng) => like(square_route(side, edit rng), 40, edit rng),
+      (edit rng) => like(route_over(wander.rectangle(side, side), edit rng).cells, 40, edit rng),
     )
   }
 

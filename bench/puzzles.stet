@@ -1,18 +1,14 @@
 // Reports how often puzzles of each size are finished and decided by default, and how fast.
-import random { Rng }
-import wander { Cell, Clue, Options, Path, Puzzle }
-
-fn route_over(region: [Cell], options: Options, edit rng: Rng) -> Path {
-  :complete(route) = wander.grow(region, edit rng, options) else panic("the floor is open")
-  route
-}
+import random
+import wander { Cell, Clue, Options, Puzzle }
+import ../tests/helpers/routes { route_over, square_route }
 
 // Sets puzzles, and then checks them.
 fn report_setting(name: Str, tries: Size, region: [Cell], options: Options = Options {}) {
   var finished = 0, confirmed = 0, clues = 0, setting_time = 0s, checking_time = 0s
   for seed in 0..tries {
     var rng = random.new(seed)
-    route = route_over(region, options, edit rng)
+    route = route_over(region, edit rng, options)
     began = Clock.monotonic()
     setting = wander.set_puzzle(route, edit rng)
     set_at = Clock.monotonic()
@@ -37,9 +33,8 @@ fn report_setting(name: Str, tries: Size, region: [Cell], options: Options = Opt
 fn report_checking(side: Size, gap: Size, tries: Size) {
   var decided = 0, total = 0s
   for seed in 0..tries {
-    var rng = random.new(seed)
     region = wander.rectangle(side, side)
-    cells = route_over(region, Options {}, edit rng).cells
+    cells = square_route(side, seed).cells
     clues = List
       .filled_by(cells.size, at => Clue { cell: cells[at], number: at + 1 })
       .filter(clue => clue.number % gap == 1)

@@ -2,6 +2,7 @@
 // no use of more.
 import random
 import wander { Cell, Options }
+import ../tests/helpers/routes { route_over, steps_of }
 import ../tests/helpers/shapes { down_from, right_from }
 
 data Unsolved { seed: Int }
@@ -17,9 +18,9 @@ fn is_solved(region: [Cell], options: Options, seed: Int) -> Bool {
 // The ends of a route over the region, and two fifths of its steps.
 fn scattered_links(region: [Cell], seed: Int) -> Options {
   var rng = random.new(seed)
-  :complete(route) = wander.grow(region, edit rng) else panic("a square has a route")
-  steps = List.filled_by(region.size - 1, at => (route.cells[at], route.cells[at + 1]))
-  Options { start: route.start(), end: route.end(), links: steps.filter(_ => rng.chance(0.4)) }
+  route = route_over(region, edit rng)
+  links = steps_of(route.cells).filter(_ => rng.chance(0.4))
+  Options { start: route.start(), end: route.end(), links }
 }
 
 fn main() {

@@ -2,11 +2,11 @@
 // every floor.
 import random { Rng }
 import wander { Cell, Options, Refusal, rectangle }
+import ../tests/helpers/routes { Request, route_over, some_steps }
 import ../tests/helpers/shapes {
-  cloister, comb, courtyards, disc, octagon, ring_of_rooms, some_steps, switchback,
+  cloister, comb, courtyards, disc, octagon, ring_of_rooms, switchback,
 }
 
-data Request { region: List<Cell>, options: Options = Options {} }
 data Missed { count: Int }
 
 fn any_octagon(edit rng: Rng) -> Request {
@@ -27,10 +27,8 @@ fn any_ring(edit rng: Rng) -> Request {
 // The cells of a piece of a route make passages and rooms. It may keep either of its ends.
 fn any_passages(edit rng: Rng) -> Request {
   side = rng.between(15, 40)
-  :complete(route) = wander.grow(rectangle(side, side), edit rng, Options {
-    twistiness: rng.between(0, 40),
-  }) else panic("a square has a route")
-
+  known = Options { twistiness: rng.between(0, 40) }
+  route = route_over(rectangle(side, side), edit rng, known)
   length = rng.between(side * side / 4, side * side * 3 / 4)
   region = copy route.cells[rng.below(side * side - length)..][..length]
   options = Options {
@@ -55,7 +53,7 @@ fn any_narrow_floor(edit rng: Rng) -> List<Cell> {
 // may start anywhere, since a loop can cover the floor.
 fn with_few_links(take region: List<Cell>, edit rng: Rng) -> Request {
   known = Options { start: rng.choice(region), reshaping_rounds: 40 }
-  :complete(route) = wander.grow(region, edit rng, known) else panic("the floor has a route")
+  route = route_over(region, edit rng, known)
   options = Options {
     start: if rng.chance(0.5) { route.start() } else { none },
     end: if rng.chance(0.5) { route.end() } else { none },

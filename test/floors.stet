@@ -2,9 +2,10 @@
 // and no call may take more than two seconds.
 import random
 import wander { Cell, Options, cells_in, rectangle }
+import ../tests/helpers/routes { route_over, some_steps }
 import ../tests/helpers/shapes {
   cloister, courtyards, disc, down_from, large_passages, octagon, right_from, ring_of_rooms,
-  small_passages, some_steps,
+  small_passages,
 }
 
 data Missed { names: List<Text> }
@@ -96,7 +97,7 @@ fn Report.try_linked_passages(edit self) {
   var complete = 0
   for seed in 0..1000 {
     var rng = random.new(seed)
-    :complete(route) = wander.grow(passage, edit rng) else panic("a passage has a route")
+    route = route_over(passage, edit rng)
     again = Options { start: route.start(), links: some_steps(route.cells, 5, edit rng) }
     complete += count_complete(passage, again, 1)
   }

@@ -1,20 +1,13 @@
 // Sets and checks puzzles of which some need more than the default effort, so it fails if either
 // job makes no use of more.
 import random
-import wander { Clue, Path, Puzzle, PuzzleOptions }
+import wander { Clue, Puzzle, PuzzleOptions }
+import ../tests/helpers/routes { square_route }
 
 const effort = 600_000_000
 
 data Unfinished { seed: Int }
 data Undecided { seed: Int }
-
-fn square_route(side: Size, seed: Int) -> Path {
-  var rng = random.new(seed)
-  :complete(route) =
-    wander.grow(wander.rectangle(side, side), edit rng) else panic("a square has a route")
-
-  route
-}
 
 fn main() {
   for seed in 0..10 {

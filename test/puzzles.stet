@@ -1,16 +1,9 @@
 // Sets and checks puzzles on floors that are too large to finish by default.
 import random
-import wander { Cell, Options, Path, Puzzle, PuzzleOptions }
+import wander { Options, Path, Puzzle, PuzzleOptions }
+import ../tests/helpers/routes { seeded_route, square_route }
 
 data Wrong { name: Text, why: Text }
-
-fn route_over(region: [Cell], seed: Int, reshaping_rounds: Size = 400) -> Path {
-  var rng = random.new(seed)
-  :complete(route) =
-    wander.grow(region, edit rng, Options { reshaping_rounds }) else panic("the floor has a route")
-
-  route
-}
 
 // Expects a puzzle in time, with at most a quarter of the numbers and none in the blank row, and a
 // check to confirm it.
@@ -32,18 +25,18 @@ fn run(name: Str, route: Path, time_limit: Duration = 60s, blank_row: Int? = non
 
 fn main() {
   for seed in 0..5 {
-    route = route_over(wander.rectangle(30, 30), seed)
+    route = square_route(30, seed)
     run("30 by 30", route, 5s)
     run("30 by 30 with a blank row", route, 5s, blank_row: 15)
   }
 
-  square = wander.rectangle(200, 200)
-  run("square", route_over(square, 0))
-  run("square with a blank row", route_over(square, 0), blank_row: 100)
-  run("square with long straights", route_over(square, 0, reshaping_rounds: 0))
-  run("pillars", route_over(square.filter(cell => cell.x % 4 < 2 or cell.y % 4 < 2), 0))
-  run("corridor", route_over(wander.rectangle(40_000, 1), 0, reshaping_rounds: 0))
-  run("ladder", route_over(wander.rectangle(20_000, 2), 0))
+  (square, unshaped) = (wander.rectangle(200, 200), Options { reshaping_rounds: 0 })
+  run("square", seeded_route(square))
+  run("square with a blank row", seeded_route(square), blank_row: 100)
+  run("square with long straights", seeded_route(square, unshaped))
+  run("pillars", seeded_route(square.filter(cell => cell.x % 4 < 2 or cell.y % 4 < 2)))
+  run("corridor", seeded_route(wander.rectangle(40_000, 1), unshaped))
+  run("ladder", seeded_route(wander.rectangle(20_000, 2)))
 
   // With no clues there are 1.6 billion candidates, so it has to stop while it's listing them.
   if wander.check_puzzle(Puzzle { region: square }, effort: 20_000_000) != :undecided {

@@ -2,6 +2,7 @@ import random
 import wander { BadClue, Cell, Clue, ColorCounts, Options, Puzzle, Refusal, Verdict }
 import wander { check_puzzle, rectangle }
 import ./helpers/model
+import ./helpers/routes { steps_of }
 import ./helpers/samples { clue, snake_cells }
 
 fn square(clues: [Clue], links: [(Cell, Cell)] = []) -> Puzzle {
@@ -85,7 +86,7 @@ test "the first bad clue is named, by number and then in reading order" {
 }
 
 test "a check takes links in reading order, so it may name another one than growing does" {
-  links = samples.steps([Cell(0, 0), Cell(1, 0), Cell(1, 1), Cell(0, 1), Cell(0, 0)])
+  links = steps_of([Cell(0, 0), Cell(1, 0), Cell(1, 1), Cell(0, 1), Cell(0, 0)])
   var rng = random.new(0)
   expect wander.grow(rectangle(4, 4), edit rng, Options { links }) fails Refusal(why)
     and "{why}" == "the link from (0, 1) to (0, 0) closes a loop"

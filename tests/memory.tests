@@ -3,7 +3,7 @@
 import random
 import sim
 import wander { Clue, Options, Puzzle, check_puzzle, rectangle }
-import ./helpers/samples
+import ./helpers/routes { route_over }
 
 fn bytes_beyond_floor(puzzle: Puzzle, effort: Size) -> Int {
   sim.bytes_allocated(() => { _ = check_puzzle(puzzle, effort) })
@@ -20,7 +20,7 @@ test "any check keeps within 20 bytes for each unit of effort, and 300 more for 
   var rng = random.new(each(0..20))
   for _ in 0..25 {
     region = rectangle(rng.between(10, 40), rng.between(1, 20))
-    cells = samples.route(region, edit rng, Options { reshaping_rounds: 8 }).cells
+    cells = route_over(region, edit rng, Options { reshaping_rounds: 8 }).cells
     clues = List
       .filled_by(rng.below(1 << rng.below(6)), _ => rng.below(cells.size))
       .map(at => Clue { cell: cells[at], number: at + 1 })

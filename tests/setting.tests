@@ -2,6 +2,7 @@ import random
 import wander { Cell, Clue, OffPath, Options, Path, Puzzle, PuzzleOptions, Setting }
 import wander { BadBlank, TooBlank, check_puzzle, rectangle, set_puzzle }
 import ./helpers/model
+import ./helpers/routes { route_over, square_route, steps_of }
 import ./helpers/samples { clue, snake, snake_cells }
 
 fn set(path: Path, options: PuzzleOptions = PuzzleOptions {}, seed: Int = 0) -> Setting {
@@ -13,11 +14,6 @@ fn puzzle_of(setting: Setting) -> Puzzle {
   match setting {
     :finished(puzzle) | :unfinished(puzzle) => puzzle
   }
-}
-
-fn square_route(side: Size, seed: Int) -> Path {
-  var rng = random.new(seed)
-  samples.route(rectangle(side, side), edit rng)
 }
 
 fn has_only_answer(puzzle: Puzzle, path: Path) -> Bool { check_puzzle(puzzle) == :one_answer(path) }
@@ -157,7 +153,7 @@ fn random_options(path: Path, edit rng: random.Rng) -> PuzzleOptions {
   (cell_share, link_share) = (rng.float() * 0.4 - 0.2, rng.float() * 0.6 - 0.3)
   PuzzleOptions {
     shown_cells: (path.cells + path.cells).filter(_ => rng.float() < cell_share),
-    links: (samples.steps(path.cells) + samples.steps(path.cells.reversed())).filter(
+    links: (steps_of(path.cells) + steps_of(path.cells.reversed())).filter(
       _ => rng.float() < link_share
     ),
     clue_count: if rng.chance(0.5) { 0 } else { rng.below(rng.between(1, 25)) },
@@ -213,7 +209,7 @@ test "the default effort for setting is 20 million, and 100 for each cell" {
 
 test "the README's example is the puzzle that it shows" {
   var rng = random.new(7)
-  route = samples.route(rectangle(6, 6), edit rng)
+  route = route_over(rectangle(6, 6), edit rng)
   ends = PuzzleOptions { shown_cells: [route.start(), route.end()] }
   options = each(ends, PuzzleOptions { ..ends, blank_cells: [] })
   expect set_puzzle(route, edit rng, options) is :finished(puzzle)
@@ -225,7 +221,7 @@ fn fingerprint(side: Size, clue_count: Size, effort: Size?) -> Int {
   var numbers = List<Int>()
   for seed in 0..10 {
     var rng = random.new(seed)
-    route = samples.route(rectangle(side, side), edit rng)
+    route = route_over(rectangle(side, side), edit rng)
     options = PuzzleOptions { ..random_options(route, edit rng), clue_count, effort }
     setting = set_puzzle(route, edit rng, options)
     numbers += puzzle_of(setting).clues.map(each => each.number)
@@ -385,7 +381,7 @@ test "nearly every 9 by 9 puzzle with a blank middle row is finished, and none h
   var finished = 0
   for seed in 0..100 {
     var rng = random.new(seed)
-    route = samples.route(rectangle(9, 9), edit rng)
+    route = route_over(rectangle(9, 9), edit rng)
     setting = set_puzzle(route, edit rng, PuzzleOptions { blank_cells: row(4, 9) })
     finished += Int(setting is :finished(_))
     expect puzzle_of(setting).clues.all(each => each.cell.y != 4)

@@ -1,30 +1,20 @@
-// Paths and puzzles for the tests of checking and setting.
+// Paths and puzzles for the tests of cutting, checking and setting.
 import random { Rng }
 import wander { Cell, Clue, Options, Path, Puzzle, rectangle }
+import ./routes { route_over, seeded_route, steps_of }
 
 pub const snake_cells = [0, 1, 2, 5, 4, 3, 6, 7, 8].map(at => Cell(at % 3, at / 3))
 
 pub fn clue(number: Int, x: Int, y: Int) -> Clue { Clue { cell: Cell(x, y), number } }
 
-pub fn route(region: [Cell], edit rng: Rng, options: Options = Options {}) -> Path {
-  :complete(path) = wander.grow(region, edit rng, options) else panic("the route is incomplete")
-  path
-}
-
-pub fn steps(cells: [Cell]) -> List<(Cell, Cell)> {
-  List.filled_by(cells.size - 1, at => (cells[at], cells[at + 1]))
-}
-
 pub fn snake() -> Path {
-  var rng = random.new(0)
-  options = Options { start: Cell(0, 0), links: steps(snake_cells) }
-  route(rectangle(3, 3), edit rng, options)
+  seeded_route(rectangle(3, 3), Options { start: Cell(0, 0), links: steps_of(snake_cells) })
 }
 
 // A route over a rectangle of up to 5 by 4, or a piece of one, which may have holes and corridors.
 pub fn small_path(edit rng: Rng) -> Path {
   region = rectangle(5 - rng.below(3), 4 - rng.below(2))
-  whole = route(region, edit rng, Options { reshaping_rounds: 20 })
+  whole = route_over(region, edit rng, Options { reshaping_rounds: 20 })
   lost = rng.below(rng.between(1, region.size))
   if lost == 0 { whole } else { copy whole.cut([region.size - lost, lost])[0] }
 }
@@ -37,7 +27,7 @@ pub fn small_puzzle(edit rng: Rng) -> Puzzle {
     .filled_by(cells.size, at => Clue { cell: cells[at], number: at + 1 })
     .filter(_ => rng.float() < clue_share)
 
-  var links = steps(cells).filter(_ => rng.float() < link_share)
+  var links = steps_of(cells).filter(_ => rng.float() < link_share)
   while rng.chance(0.3) {
     clues.push(clue(rng.between(0, cells.size + 1), rng.below(4), rng.below(4)))
   }
@@ -48,7 +38,7 @@ pub fn small_puzzle(edit rng: Rng) -> Puzzle {
   }
 
   if rng.chance(0.02) {
-    links += steps([Cell(0, 0), Cell(1, 0), Cell(1, 1), Cell(0, 1), Cell(0, 0)])
+    links += steps_of([Cell(0, 0), Cell(1, 0), Cell(1, 1), Cell(0, 1), Cell(0, 0)])
   }
 
   Puzzle { region: cells, clues, links }

@@ -1,5 +1,4 @@
-// Floors and links for the scripts that grow routes.
-import random { Rng }
+// Floors and links for the tests, scripts and benchmarks that grow routes.
 import wander { Cell, rectangle }
 
 // A square with `cut` cells taken off each side at each corner.
@@ -94,11 +93,3 @@ pub fn right_from(x: Int, y: Int) -> (Cell, Cell) { (Cell(x, y), Cell(x + 1, y))
 
 // The link from a cell to the one below it.
 pub fn down_from(x: Int, y: Int) -> (Cell, Cell) { (Cell(x, y), Cell(x, y + 1)) }
-
-// Some of a route's steps, picked at random.
-pub fn some_steps(route: [Cell], count: Size, edit rng: Rng) -> List<(Cell, Cell)> {
-  var steps = List.filled_by(route.size - 1, at => (route[at], route[at + 1]))
-  rng.shuffle(edit steps)
-  steps.truncate(count)
-  steps
-}
