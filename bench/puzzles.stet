@@ -1,7 +1,7 @@
 // Reports how often puzzles of each size are finished and decided by default, and how fast.
 import random
-import wander { Cell, Clue, Options, Puzzle }
-import ../tests/helpers/routes { route_over, square_route }
+import wander { Cell, Options, Puzzle }
+import ../tests/helpers/routes { clues_of, puzzle_of, route_over, square_route }
 
 // Sets puzzles, and then checks them.
 fn report_setting(name: Str, tries: Size, region: [Cell], options: Options = Options {}) {
@@ -12,10 +12,7 @@ fn report_setting(name: Str, tries: Size, region: [Cell], options: Options = Opt
     began = Clock.monotonic()
     setting = wander.set_puzzle(route, edit rng)
     set_at = Clock.monotonic()
-    puzzle = match setting {
-      :finished(puzzle) | :unfinished(puzzle) => puzzle
-    }
-
+    puzzle = puzzle_of(setting)
     confirmed += Int(wander.check_puzzle(puzzle) == :one_answer(route))
     checking_time += Clock.monotonic() - set_at
     setting_time += set_at - began
@@ -34,10 +31,7 @@ fn report_checking(side: Size, gap: Size, tries: Size) {
   var decided = 0, total = 0s
   for seed in 0..tries {
     region = wander.rectangle(side, side)
-    cells = square_route(side, seed).cells
-    clues = List
-      .filled_by(cells.size, at => Clue { cell: cells[at], number: at + 1 })
-      .filter(clue => clue.number % gap == 1)
+    clues = clues_of(square_route(side, seed).cells).filter(clue => clue.number % gap == 1)
 
     began = Clock.monotonic()
     decided += Int(wander.check_puzzle(Puzzle { region, clues }) != :undecided)

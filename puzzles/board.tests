@@ -1,10 +1,10 @@
 import ../grid/cell { Cell }
+import ../tests/helpers/samples { given_from }
 import ../wander { cells_in, rectangle }
 
 // Each clue is a place and a cell. A square of 3 by 3 has the cells 0 1 2, 3 4 5, 6 7 8.
 fn deduced(floor: Floor, clues: [(Int, Int)], effort: Int = 10_000) -> Board {
-  var given: List<Int?> = List.filled(floor.size(), none)
-  for (place, cell) in clues { given[place] = cell }
+  given = given_from(clues, floor.size())
   var board = Board.new(floor, given, effort) else panic("the effort is enough to begin")
   board.deduce()
   board

@@ -1,10 +1,10 @@
+import ../tests/helpers/samples { given_from }
 import ../wander { rectangle }
 
 // The cells of a square of 3 by 3 are numbered 0 1 2, 3 4 5, 6 7 8.
 fn reach(clues: [(Int, Int)], effort: Int = 1000) -> List<List<Int>>? {
-  var given: List<Int?> = List.filled(9, none), effort_left = effort
-  for (place, cell) in clues { given[place] = cell }
-  cells_at = try cells_in_reach(Floor(rectangle(3, 3)), given, edit effort_left)
+  var effort_left = effort
+  cells_at = try cells_in_reach(Floor(rectangle(3, 3)), given_from(clues, 9), edit effort_left)
   cells_at.map(cells => cells.sorted())
 }
 

@@ -1,7 +1,7 @@
 // Sets and checks puzzles on floors that are too large to finish by default.
 import random
 import wander { Options, Path, Puzzle, PuzzleOptions }
-import ../tests/helpers/routes { seeded_route, square_route }
+import ../tests/helpers/routes { puzzle_of, seeded_route, square_route }
 
 data Wrong { name: Text, why: Text }
 
@@ -11,10 +11,7 @@ fn run(name: Str, route: Path, time_limit: Duration = 60s, blank_row: Int? = non
   options = PuzzleOptions { blank_cells: route.cells.filter(cell => cell.y == blank_row) }
   var rng = random.new(1)
   began = Clock.monotonic()
-  puzzle = match wander.set_puzzle(route, edit rng, options) {
-    :finished(puzzle) | :unfinished(puzzle) => puzzle
-  }
-
+  puzzle = puzzle_of(wander.set_puzzle(route, edit rng, options))
   took = Clock.monotonic() - began
   Console.print("{name}: {puzzle.clues.size} of {route.cells.size} numbers in {took.ms()} ms")
   if took > time_limit { fail Wrong { name, why: "too slow" } }

@@ -2,18 +2,12 @@ import random
 import wander { Cell, Clue, OffPath, Options, Path, Puzzle, PuzzleOptions, Setting }
 import wander { BadBlank, TooBlank, check_puzzle, rectangle, set_puzzle }
 import ./helpers/model
-import ./helpers/routes { route_over, square_route, steps_of }
+import ./helpers/routes { clues_of, puzzle_of, route_over, square_route, steps_of }
 import ./helpers/samples { clue, snake, snake_cells }
 
 fn set(path: Path, options: PuzzleOptions = PuzzleOptions {}, seed: Int = 0) -> Setting {
   var rng = random.new(seed)
   set_puzzle(path, edit rng, options)
-}
-
-fn puzzle_of(setting: Setting) -> Puzzle {
-  match setting {
-    :finished(puzzle) | :unfinished(puzzle) => puzzle
-  }
 }
 
 fn has_only_answer(puzzle: Puzzle, path: Path) -> Bool { check_puzzle(puzzle) == :one_answer(path) }
@@ -103,8 +97,7 @@ test "a count above the path's length shows every number, and needs no effort" {
     effort: each(none, some(Size(0))),
   }
 
-  expect set(snake(), options) is :finished(puzzle)
-    and puzzle.clues == List.filled_by(9, at => Clue { cell: snake_cells[at], number: at + 1 })
+  expect set(snake(), options) is :finished(puzzle) and puzzle.clues == clues_of(snake_cells)
 }
 
 test "a puzzle's region is in reading order, and its links are as they were given" {
@@ -182,9 +175,7 @@ fn expect_right(setting: Setting, path: Path, options: PuzzleOptions) {
 
 // The puzzle that shows every number that isn't blank.
 fn fullest_puzzle(path: Path, options: PuzzleOptions) -> Puzzle {
-  clues = List
-    .filled_by(path.cells.size, at => Clue { cell: path.cells[at], number: at + 1 })
-    .filter(each => not options.blank_cells.has(each.cell))
+  clues = clues_of(path.cells).filter(each => not options.blank_cells.has(each.cell))
 
   Puzzle { region: path.cells, clues, links: options.links }
 }

@@ -1,7 +1,6 @@
-// Routes over floors that are known to have one, and what tests, scripts and benchmarks make of
-// them.
+// Routes for the tests, scripts and benchmarks, and the links and puzzles that they make of them.
 import random { Rng }
-import wander { Cell, Options, Path, rectangle }
+import wander { Cell, Clue, Options, Path, Puzzle, Setting, rectangle }
 
 pub data Request { region: List<Cell>, options: Options = Options {} }
 
@@ -32,4 +31,15 @@ pub fn some_steps(route: [Cell], count: Size, edit rng: Rng) -> List<(Cell, Cell
   rng.shuffle(edit steps)
   steps.truncate(count)
   steps
+}
+
+// A clue for each cell of a route, in order.
+pub fn clues_of(route: [Cell]) -> List<Clue> {
+  List.filled_by(route.size, at => Clue { cell: route[at], number: at + 1 })
+}
+
+pub fn puzzle_of(setting: Setting) -> Puzzle {
+  match setting {
+    :finished(puzzle) | :unfinished(puzzle) => puzzle
+  }
 }

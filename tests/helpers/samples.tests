@@ -1,11 +1,18 @@
 // Paths and puzzles for the tests of cutting, checking and setting.
 import random { Rng }
 import wander { Cell, Clue, Options, Path, Puzzle, rectangle }
-import ./routes { route_over, seeded_route, steps_of }
+import ./routes { clues_of, route_over, seeded_route, steps_of }
 
 pub const snake_cells = [0, 1, 2, 5, 4, 3, 6, 7, 8].map(at => Cell(at % 3, at / 3))
 
 pub fn clue(number: Int, x: Int, y: Int) -> Clue { Clue { cell: Cell(x, y), number } }
+
+// Each clue is a place and a cell's number. Returns the cell that's given for each place, if any.
+pub fn given_from(clues: [(Int, Int)], place_count: Size) -> List<Int?> {
+  var given: List<Int?> = List.filled(place_count, none)
+  for (place, cell) in clues { given[place] = cell }
+  given
+}
 
 pub fn snake() -> Path {
   seeded_route(rectangle(3, 3), Options { start: Cell(0, 0), links: steps_of(snake_cells) })
@@ -23,9 +30,7 @@ pub fn small_path(edit rng: Rng) -> Path {
 pub fn small_puzzle(edit rng: Rng) -> Puzzle {
   cells = copy small_path(edit rng).cells
   (clue_share, link_share) = (rng.float() * 0.4, rng.float() * 0.4 - 0.1)
-  var clues = List
-    .filled_by(cells.size, at => Clue { cell: cells[at], number: at + 1 })
-    .filter(_ => rng.float() < clue_share)
+  var clues = clues_of(cells).filter(_ => rng.float() < clue_share)
 
   var links = steps_of(cells).filter(_ => rng.float() < link_share)
   while rng.chance(0.3) {
