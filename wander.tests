@@ -1,19 +1,8 @@
 import ./tests/helpers/model
+import ./tests/helpers/outcomes { checked_route, outcome, reason }
 import ./tests/helpers/reasons { Ground }
-import ./tests/helpers/routes { seeded_route, steps_of }
+import ./tests/helpers/routes { steps_of }
 import ./tests/helpers/shapes { down_from, large_passages, octagon, right_from, ring_of_rooms }
-
-fn outcome(region: [Cell], options: Options = Options {}, seed: Int = 0) -> Outcome {
-  var rng = random.new(seed)
-  grow(region, edit rng, options)
-}
-
-// Grows a route, and expects the model to agree that it is one, with that many turns.
-fn checked_route(region: [Cell], options: Options = Options {}, seed: Int = 0) -> Path {
-  path = seeded_route(region, options, seed)
-  expect model.is_route(path.cells, region, options) and path.turns == model.turns(path.cells)
-  path
-}
 
 test "every small rectangle is covered" {
   _ = checked_route(rectangle(each(1..=9), each(1..=9)), seed: each(0..3))
@@ -82,12 +71,6 @@ test "the ends have to be in the region, and differ unless it's one cell" {
   expect outcome(rectangle(2, 2), Options { end: outside }) fails Refusal.outside(outside)
   expect outcome(rectangle(2, 2), Options { start: inside, end: inside }) fails :same_ends(_)
   expect checked_route([inside], Options { start: inside, end: inside, effort: 0 }).turns == 0
-}
-
-// The words of the refusal that a request gets.
-fn reason(region: [Cell], options: Options = Options {}) -> Text {
-  _ = outcome(region, options) catch refused { return "{refused}" }
-  "not refused"
 }
 
 test "a region that's ruled out by its colors is refused with their counts" {
@@ -616,66 +599,4 @@ test "a passage with links is incomplete with little effort, and its path begins
 test "a region has to be in one piece" {
   expect outcome([]) fails :no_cells
   expect outcome(cells_in("#.\n.#")) fails Refusal.disconnected(Cell(0, 0), Cell(1, 1))
-}
-
-test "a picture's columns are counted in characters" {
-  expect cells_in("·#\n##\n") == [Cell(1, 0), Cell(0, 1), Cell(1, 1)]
-  expect cells_in("#o", 'o') == [Cell(1, 0)]
-}
-
-test "a picture's lines may end in CR LF, and may be empty" {
-  expect cells_in("#.\r\n\r\n.#\r\n") == [Cell(0, 0), Cell(1, 2)]
-  expect cells_in("").is_empty()
-}
-
-expect rectangle(0, 3).is_empty()
-
-test "a rectangle with no width is made at once, however tall it is" {
-  expect rectangle(0, Size.largest()).is_empty()
-}
-
-test "a rectangle with a side of 0 is empty, whatever its other side is" (side: Size) {
-  expect rectangle(0, side).is_empty() and rectangle(side, 0).is_empty()
-}
-
-fn setter_for(floor: Floor, path: Path, options: PuzzleOptions) -> Setter {
-  is_showable = showable_places(floor, path, options)
-  Setter(floor, path, options, List.filled(floor.size(), false), is_showable)
-}
-
-test "setting overruns its effort by little, and stops short of it only when it's finished" {
-  path = checked_route(rectangle(9, 9), seed: each(0..4))
-  (floor, options) = (Floor(path.cells), PuzzleOptions { effort: 2500 * each(0..24) })
-  var setter = setter_for(floor, path, options), rng = random.new(0)
-  expect (setter.set(edit rng) is :finished(_)) or setter.effort_left <= 0
-  expect setter.effort_left > -200
-}
-
-test "checking blank cells costs what it takes beyond 32 for each cell, and stops with the effort" {
-  path = checked_route(rectangle(9, 9))
-  floor = Floor(path.cells)
-  left = [0, 1000, 1_000_000, 2_000_000].map(effort => {
-    options = PuzzleOptions { blank_cells: copy path.cells[1..], effort: Size(effort) }
-    var setter = setter_for(floor, path, options)
-    expect setter.check_blanks() fails TooBlank(why) and (why is :undecided) == (effort <= 1000)
-    setter.effort_left
-  })
-
-  expect -200 < left[0] <= 0 and -200 < left[1] <= 0
-  expect left[2] < 999_000 and left[3] == left[2] + 1_000_000
-}
-
-test "trying a clue costs what it takes, or else about its allowance" {
-  path = checked_route(rectangle(9, 9))
-  (floor, options) = (Floor(path.cells), PuzzleOptions {})
-  var setter = setter_for(floor, path, options), rng = random.new(0)
-  setter.show_enough(edit rng)
-  place = setter.is_shown.find(true) else panic("a number is shown")
-  costs = [100, 1000, 1_000_000, 2_000_000].map(allowance => {
-    var tried = copy setter
-    tried.try_without(place, allowance)
-    setter.effort_left - tried.effort_left
-  })
-
-  expect costs[0] == 100 and 1000 <= costs[1] < 1200 and 1000 < costs[2] == costs[3]
 }
