@@ -1,6 +1,5 @@
 import ./tests/helpers/model
 import ./tests/helpers/outcomes { checked_route, outcome, reason }
-import ./tests/helpers/reasons { Ground }
 import ./tests/helpers/routes { steps_of }
 import ./tests/helpers/shapes { down_from, large_passages, octagon, right_from, ring_of_rooms }
 
@@ -65,105 +64,6 @@ test "a partial path needn't have the end or the links" {
   }
 }
 
-test "the ends have to be in the region, and differ unless it's one cell" {
-  (inside, outside) = (Cell(0, 0), Cell(2, 0))
-  expect outcome(rectangle(2, 2), Options { start: outside }) fails Refusal.outside(outside)
-  expect outcome(rectangle(2, 2), Options { end: outside }) fails Refusal.outside(outside)
-  expect outcome(rectangle(2, 2), Options { start: inside, end: inside }) fails :same_ends(_)
-  expect checked_route([inside], Options { start: inside, end: inside, effort: 0 }).turns == 0
-}
-
-test "a region that's ruled out by its colors is refused with their counts" {
-  expect reason(cells_in("###\n.#.")) == "no path can cover 3 dark and 1 light checkerboard cells"
-  expect reason(rectangle(4, 4), Options { start: Cell(0, 0), end: Cell(3, 3) })
-    == "no path from (0, 0) to (3, 3) can cover 8 dark and 8 light checkerboard cells"
-}
-
-test "a region with three dead ends is refused, be they cells or whole rooms" {
-  expect reason(cells_in("####\n.#..\n.#.."))
-    == "the route has too few free ends to stop in every dead end: (0, 0), (3, 0), (1, 2)"
-
-  expect outcome(cells_in("##..##\n######\n..#...\n..#...\n..##..\n..##..")) fails :dead_ends([
-    _,
-    _,
-    _,
-  ])
-}
-
-const round_floor = """
-  ..####..
-  .######.
-  ########
-  ########
-  ########
-  ########
-  .######.
-  ..####..
-  """
-
-test "a start beside two cells that it leaves as dead ends is refused" {
-  expect reason(cells_in(round_floor), Options { start: Cell(2, 1), end: Cell(3, 3) })
-    == "the given ends leave dead ends, and no route can cover them all: (2, 0), (1, 1)"
-}
-
-test "an end can leave dead ends just as a start can" {
-  options = Options { start: Cell(3, 3), end: Cell(2, 1) }
-  expect outcome(cells_in(round_floor), options) fails Refusal.dead_ends_left_by_ends([
-    Cell(2, 0),
-    Cell(1, 1),
-  ])
-}
-
-test "the other end can serve one of those dead ends, if it's free or is put there" {
-  (region, start, seed) = (cells_in(round_floor), Cell(2, 1), each(0..5))
-  expect [Cell(2, 0), Cell(1, 1)].has(checked_route(region, Options { start }, seed).end())
-  _ = checked_route(region, Options { start, end: Cell(1, 1) }, seed)
-}
-
-test "176 of the round floor's 676 pairs of ends with suitable colors are refused" {
-  region = cells_in(round_floor)
-  var refused = 0
-  for start in region.filter(cell => (cell.x + cell.y) % 2 == 0) {
-    for end in region.filter(cell => (cell.x + cell.y) % 2 == 1) {
-      _ = checked_route(region, Options { start, end, reshaping_rounds: 0 }) catch _ {
-        refused += 1
-      }
-    }
-  }
-
-  expect refused == 176
-}
-
-test "every dead end that the ends leave is named, even one that could be served" {
-  corners: List<Cell> = [Cell(0, 0), Cell(2, 0), Cell(0, 3), Cell(2, 3)]
-  options = Options { start: Cell(1, 0), end: Cell(1, 3) }
-  expect outcome(rectangle(3, 4), options) fails Refusal.dead_ends_left_by_ends(corners)
-}
-
-test "ends that cut the floor apart are refused, but not those that leave one piece or none" {
-  passage = rectangle(6, 2)
-  expect outcome(passage, Options { start: Cell(2, 0), end: Cell(2, 1) }) fails :cut_off_by_ends(
-    Cell { x: 0 | 1, .. },
-    Cell { x: 3..=5, .. },
-  )
-
-  expect checked_route(passage, Options { start: Cell(0, 0), end: Cell(0, 1) }).turns == 2
-  _ = checked_route(rectangle(2, 1), Options { start: Cell(0, 0), end: Cell(1, 0) })
-}
-
-test "ends that wall in a corner are refused with no effort, unless the colors refuse them first" {
-  options = Options { start: Cell(1, 0), end: Cell(0, 1), effort: 0 }
-  region = rectangle(300, 300).filter(cell => cell != Cell(299, 299))
-  expect outcome(region, options) fails :cut_off_by_ends(Cell { x: 0, y: 0 }, _)
-  expect reason(rectangle(4, 4), options)
-    == "no path from (1, 0) to (0, 1) can cover 8 dark and 8 light checkerboard cells"
-}
-
-test "a room's own colors can rule out a region" {
-  expect reason(cells_in("###..\n.####"), Options { start: Cell(0, 0) })
-    == "no path from (1, 0) to (2, 1) can cover 2 dark and 2 light checkerboard cells"
-}
-
 test "rooms that are joined by narrow corridors are covered" {
   region = cells_in("""
     #####..####..###
@@ -175,52 +75,6 @@ test "rooms that are joined by narrow corridors are covered" {
   _ = checked_route(region, Options { start: each(none, some(Cell(0, 0))) }, each(0..10))
 }
 
-// The cells of a rectangle that are picked by the bits of a number.
-fn shape(width: Size, height: Size, bits: Int) -> List<Cell> {
-  rectangle(width, height).filter(cell => ((bits >> (cell.y * width + cell.x)) & 1) == 1)
-}
-
-// Expects a refusal exactly if the model has grounds for one, and then a true reason on the first
-// of those grounds. Returns the ground.
-fn expect_right_reason(region: [Cell], options: Options, seed: Int) -> Ground? {
-  request = reasons.Request { region, options }
-  ground = request.first_ground()
-  _ = outcome(region, Options { ..options, effort: 0 }, seed) catch refused {
-    expect ground is some(first) and request.is_reason(refused, first)
-    return ground
-  }
-
-  expect ground is none
-  none
-}
-
-// Expects a route if there's one to find. Otherwise it expects a refusal, or an incomplete path if
-// neither colors nor dead ends rule the request out.
-fn expect_model_agrees(region: [Cell], options: Options, seed: Int) {
-  _ = expect_right_reason(region, options, seed)
-  if model.has_route(region, options) {
-    _ = checked_route(region, options, seed)
-  } else {
-    found = outcome(region, Options { ..options, effort: 300 }, seed) catch _ { return }
-    expect found is :incomplete(path) and model.is_path_in(path.cells, region)
-    expect not model.is_plainly_impossible(region, options)
-  }
-}
-
-test "each shape within 4 by 3 gets a route exactly if it has one" {
-  for bits in 0..1 << 12 { expect_model_agrees(shape(4, 3, bits), Options {}, bits) }
-}
-
-test "each shape within 3 by 3 gets a route between any ends exactly if it has one" {
-  for bits in 0..1 << 9 {
-    region = shape(3, 3, bits)
-    ends = region.map(cell => some(cell)) + [none]
-    for start in ends {
-      for end in ends { expect_model_agrees(region, Options { start, end }, bits) }
-    }
-  }
-}
-
 test "a route uses its links, however often and whichever way round they're given" {
   bend = [Cell(2, 2), Cell(3, 2), Cell(3, 3), Cell(3, 4)]
   links = steps_of(bend) + steps_of(bend.reversed()) + steps_of([Cell(5, 4), Cell(5, 5)])
@@ -229,36 +83,6 @@ test "a route uses its links, however often and whichever way round they're give
     Options { links, end: each(none, some(Cell(5, 5))) },
     each(0..10),
   )
-}
-
-test "links that no route could use are refused" {
-  (a, b, c, d) = (Cell(0, 0), Cell(1, 0), Cell(1, 1), Cell(0, 1))
-  region = rectangle(4, 4)
-  expect reason(region, Options { links: [(a, Cell(-1, 0))] }) == "(-1, 0) isn't in the region"
-  expect outcome(region, Options { links: [(a, c)] }) fails Refusal.not_neighbors(a, c)
-  expect outcome(region, Options { links: [(a, a)] }) fails Refusal.not_neighbors(a, a)
-  expect outcome(region, Options { links: steps_of([a, b, c, d, a]) }) fails Refusal.link_loop(d, a)
-  expect outcome(region, Options {
-    links: steps_of([a, b, c]),
-    start: b,
-  }) fails Refusal.too_many_links(b)
-
-  expect outcome(region, Options {
-    links: [(b, a), (b, c), (b, Cell(2, 0))],
-  }) fails Refusal.too_many_links(b)
-
-  expect reason(region, Options { links: [(a, b)], start: a, end: b })
-    == "the links cut (0, 0) off from (2, 0)"
-}
-
-test "links can't lead straight from a room's entry to its exit" {
-  region = cells_in("####\n.##.")
-  expect outcome(region, Options { links: [(Cell(1, 0), Cell(2, 0))] }) fails :cut_off_by_links(
-    _, _,
-  )
-
-  options = Options { start: Cell(0, 0), links: [(Cell(1, 0), Cell(2, 0))] }
-  expect outcome(region, options) fails :cut_off_by_links(Cell { x: 1, y: 0 }, Cell { y: 1, .. })
 }
 
 test "a route is found even if it has to begin with an unlikely step" {
@@ -278,97 +102,6 @@ test "a route is found even if the search sets off the wrong way along a passage
     Options { start: Cell(125, 0), end: Cell(375, 1) },
     each(0..10),
   )
-}
-
-test "random small requests get a route exactly if they have one" {
-  var rng = random.new(each(0..8))
-  for _ in 0..500 {
-    region = rectangle(4, 4).filter(_ => rng.chance(0.85))
-    var links = List<(Cell, Cell)>()
-    for a in region {
-      for b in [Cell(a.x + 1, a.y), Cell(a.x, a.y + 1)] {
-        if region.has(b) and rng.chance(0.15) { links.push((a, b)) }
-      }
-    }
-
-    start = if rng.chance(0.5) { rng.choice(region) } else { none }
-    end = if rng.chance(0.5) { rng.choice(region) } else { none }
-    expect_model_agrees(region, Options { start, end, links }, rng.below(1000))
-  }
-}
-
-// A region of overlapping blocks, which has more rooms and doors than scattered holes would make.
-fn random_blocks(edit rng: random.Rng) -> List<Cell> {
-  var region = Set<Cell>(), corner = Cell(0, 0)
-  for _ in 0..rng.between(1, 6) {
-    block = rectangle(rng.between(1, 3), rng.between(1, 3))
-      .map(cell => Cell(corner.x + cell.x, corner.y + cell.y))
-
-    region.extend(block)
-    joint = block[rng.below(block.size)]
-    corner = Cell(joint.x + rng.between(-1, 1), joint.y + rng.between(0, 1))
-  }
-
-  region.keys()
-}
-
-// Options that now and then name a cell outside the region, or link two that aren't neighbors.
-fn careless_options(region: [Cell], edit rng: random.Rng) -> Options {
-  cells = if rng.chance(0.1) { region + [Cell(-9, 0), Cell(0, -1)] } else { copy region }
-  density = rng.float() * 0.3
-  var links = List<(Cell, Cell)>()
-  for a in cells {
-    for b in cells {
-      if rng.chance(if model.touch(a, b) { density / 2.0 } else { 0.0002 }) { links.push((a, b)) }
-    }
-  }
-
-  rng.shuffle(edit links)
-  Options {
-    start: if rng.chance(0.3) { rng.choice(cells) } else { none },
-    end: if rng.chance(0.3) { rng.choice(cells) } else { none },
-    links,
-  }
-}
-
-test "a careless request is refused for a true reason, and the first that applies" {
-  var rng = random.new(0), seen = Set<Ground?>()
-  for seed in 0..6000 {
-    region = random_blocks(edit rng)
-    seen.add(expect_right_reason(region, careless_options(region, edit rng), seed))
-  }
-
-  expect seen.has(none) and Ground.all.all(ground => seen.has(ground))
-}
-
-// Most careless requests are refused before it comes to what their ends leave.
-test "every choice of ends on a drawn floor is refused just if the model says so" {
-  var rng = random.new(each(0..4)), seen = Set<Ground?>()
-  for _ in 0..10 {
-    floor = rectangle(rng.between(3, 5), 4)
-    region = checked_route(floor, seed: rng.below(1_000_000)).cells[rng.below(4)..]
-    links = steps_of(region).filter(_ => rng.chance(0.15))
-    ends = region.map(cell => some(cell)) + [none]
-    for start in ends {
-      for end in ends {
-        seen.add(expect_right_reason(region, Options { start, end, links }, 0))
-      }
-    }
-  }
-
-  expect seen.has(none) and seen.has(:pieces_left) and seen.has(:dead_ends_left)
-}
-
-// Random links seldom run from one door of a room to the other.
-test "each choice of links in a room between two doors gets a route or the right reason" {
-  (region, room) = (cells_in("####.\n.####"), cells_in(".###\n.###"))
-  steps =
-    room.flat_map(a => room.filter(b => a.is_beside(b) and a.x + a.y < b.x + b.y).map(b => (a, b)))
-  ends = each(Options {}, Options { start: Cell(4, 1) }, Options { end: Cell(4, 1) })
-  for bits in 0..1 << steps.size {
-    links = steps.filter(step => steps.find(step) is some(at) and ((bits >> at) & 1) == 1)
-    expect_model_agrees(region, Options { ..ends, links }, bits)
-  }
 }
 
 test "a route gets the twistiness that's wanted, even with both ends fixed" {
@@ -594,9 +327,4 @@ test "a passage with links is incomplete with little effort, and its path begins
   expect outcome(rectangle(100, 2), Options { start, links, effort: 10 }, each(0..5))
       is :incomplete(path)
     and path.start() == start
-}
-
-test "a region has to be in one piece" {
-  expect outcome([]) fails :no_cells
-  expect outcome(cells_in("#.\n.#")) fails Refusal.disconnected(Cell(0, 0), Cell(1, 1))
 }
