@@ -260,7 +260,7 @@ rather than give an answer that fails one.
 - A complete route has the ends and links that you asked for. The check is proved right.
 - Before a refusal for dead ends, be they the floor's own or left by the given ends, or for one
   part's colors or links, the floor really has such dead ends or such a part. These checks
-  (refusing/doors.stet) are proved never to let a request that has a route be refused.
+  (refusing/doorways.stet) are proved never to let a request that has a route be refused.
 - Each move joins neighbors, and the sizes of the parts add up to the region's. The proofs above rely
   on both.
 

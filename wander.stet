@@ -18,8 +18,8 @@ import ./puzzles/puzzle as puzzles { given_cells, gives_only, in_reading_order }
 import ./puzzles/solver { Solver }
 import ./refusing/checkerboard
 import ./refusing/ends
+import ./refusing/parts
 import ./refusing/refusal
-import ./refusing/room
 
 pub type Cell = cell.Cell
 pub type Path = path.Path
@@ -114,10 +114,10 @@ pub fn grow(region: [Cell], edit rng: random.Rng, options: Options = Options {})
   }
 
   (start, end) = apply_options(edit floor, options)
-  rooms = room.rooms_in_order(floor, start, end, edit rng)
+  parts = parts.parts_in_order(floor, start, end, edit rng)
   ends.check(floor, start, end)
   effort = options.effort else default_effort(floor.size())
-  var trail = search.cover(floor, rooms, effort, edit rng).trail
+  var trail = search.cover(floor, parts, effort, edit rng).trail
   if trail.size() < floor.size() { return :incomplete(trail.path()) }
 
   reshape.reshape(edit trail, options.goal(floor.size()), options.reshaping_rounds, edit rng)
@@ -127,7 +127,7 @@ pub fn grow(region: [Cell], edit rng: random.Rng, options: Options = Options {})
 }
 
 // Records the links on a new floor, and returns the numbers of the start and the end. It makes all
-// the refusals that don't depend on rooms.
+// the refusals that don't depend on parts.
 fn apply_options(edit floor: Floor, options: Options) -> (Int?, Int?) fails Refusal {
   claim floor.cells == old floor.cells
   claim if succeeds and options.start is some(given) {

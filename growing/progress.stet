@@ -1,5 +1,5 @@
-// How the search of a room is getting on, since it last started there. Each moment is given as the
-// effort that had been spent on the room by then.
+// How the search of a part is getting on, since it last started there. Each moment is given as the
+// effort that had been spent on the part by then.
 
 pub type Progress {
   started_at: Int,
@@ -17,7 +17,7 @@ pub fn Progress.add_setback(edit self, cells: Size, spent: Int) {
 }
 
 // Whether it has gained nothing for twice as long as it took to get this far. Patience also grows
-// with what earlier starts have spent, so that a room which needs a long search gets one.
+// with what earlier starts have spent, so that a part which needs a long search gets one.
 pub fn Progress.has_stalled(self, spent: Int) -> Bool {
   spent - @gained_at > 2 * (@gained_at - @started_at) + @started_at / 8
 }

@@ -1,12 +1,12 @@
-// Grows a trail until it covers the floor, one room at a time.
+// Grows a trail until it covers the floor, one part at a time.
 //
 // The tip steps to a free neighbor whenever it has one. When it's stuck it bites: it joins an
 // earlier cell, and the loose portion is reversed, which moves the tip and gives up no cell. Bites
 // steer the tip toward a free cell. If they don't get it there, the search backs up, and it may
 // back up further the longer it has gone without progress. If that gets nowhere either, it starts
-// the room over, since its first cell or its first steps may be what's wrong.
+// the part over, since its first cell or its first steps may be what's wrong.
 //
-// Some rooms defeat all of those moves, so one that's slow to cover is also woven now and then.
+// Some parts defeat all of those moves, so one that's slow to cover is also woven now and then.
 //
 // Required links are never undone: the tip follows one as soon as it gets to it, and no bite
 // breaks one.
@@ -14,7 +14,7 @@ import random { Rng }
 import ../grid/floor { Floor }
 import ../grid/trail { Trail }
 import ../proving/work { Work }
-import ../refusing/room { Room }
+import ../refusing/parts { Part }
 import ./flood { Flood, flooded_cells_per_unit }
 import ./progress { Progress }
 import ./weave { weave }
@@ -25,15 +25,15 @@ const moved_cells_per_unit = 32
 // How far beyond the tip the distances to a free cell are measured, so that it can take a detour.
 const margin = 4
 
-// A room is first woven when it has taken this much effort for each cell, which few open ones do.
+// A part is first woven when it has taken this much effort for each cell, which few open ones do.
 const effort_per_cell_before_weaving = 32
 
 type Search {
   trail: Trail,
   effort_left: Int,
   weaving_work: ProofOnly<Work> = proof_only(Work {}),
-  // The rest is about the room that's being covered.
-  is_in_room: List<Bool>,
+  // The rest is about the part that's being covered.
+  is_in_part: List<Bool>,
   first_place: Size = 0,    // Where its first cell is in the trail.
   full_size: Int = 0,       // The trail's size once it's covered.
   way_out: List<Int> = [],  // These cells are saved for last.
@@ -46,14 +46,14 @@ type Search {
 // The last move can cost more than was left, so `effort_left` may be below zero.
 pub data Attempt { trail: Trail, effort_left: Int, work: ProofOnly<Work> }
 
-// Returns a trail that covers the rooms, or else the longest that was found when effort ran out.
-pub fn cover(floor: Floor, rooms: [Room], effort: Size, edit rng: Rng) -> Attempt {
-  // Each room shares one cell with the room before it.
-  require rooms.size >= 1 and rooms.sum(room => room.cells.size - 1) == floor.size() - 1
-  require rooms.all(room => room.cells.size >= 1)
-  proved require every at in 1..rooms.size { rooms[at].entry is not none }
+// Returns a trail that covers the parts, or else the longest that was found when effort ran out.
+pub fn cover(floor: Floor, parts: [Part], effort: Size, edit rng: Rng) -> Attempt {
+  // Each part shares one cell with the part before it.
+  require parts.size >= 1 and parts.sum(part => part.cells.size - 1) == floor.size() - 1
+  require parts.all(part => part.cells.size >= 1)
+  proved require every at in 1..parts.size { parts[at].entry is not none }
   claim result.trail.floor.cells == floor.cells
-  claim if rooms[0].entry is some(start) { result.trail.order.first() == start }
+  claim if parts[0].entry is some(start) { result.trail.order.first() == start }
   claim result.trail.order.size == floor.cells.size or result.effort_left <= 0
 
   // No effort is thrown away: all that's gone has paid for work.
@@ -66,22 +66,22 @@ pub fn cover(floor: Floor, rooms: [Room], effort: Size, edit rng: Rng) -> Attemp
   var search = Search {
     trail: Trail(floor),
     effort_left: effort,
-    is_in_room: List.filled(floor.size(), false),
+    is_in_part: List.filled(floor.size(), false),
   }
 
   var flood = Flood(floor.size())
-  for at, room in rooms {
+  for at, part in parts {
     invariant (at == 0) == (search.trail.order.size == 0)
-    invariant if at > 0 and rooms[0].entry is some(start) { search.head() == start }
+    invariant if at > 0 and parts[0].entry is some(start) { search.head() == start }
     invariant if at > 0 {
-      search.trail.order.size > rooms[..at].sum(each => each.cells.size - 1)
+      search.trail.order.size > parts[..at].sum(each => each.cells.size - 1)
     }
 
     invariant flood.size() == floor.cells.size and search.effort_left >= -12 * search.dearest_move()
     invariant search.budget_with(flood)
       <= work_per_unit * effort + if at == 0 { 0 } else { floor.cells.size + 1 }
 
-    search.cover_room(room, edit flood, edit rng)
+    search.cover_part(part, edit flood, edit rng)
     if search.trail.size() < search.full_size { break }
   }
 
@@ -116,10 +116,10 @@ spec fn Search.keeps_head_of(self, before: Search) -> Bool {
   before.is_head_free or before.head() is none or @head() == before.head()
 }
 
-fn Search.cover_room(edit self, room: Room, edit flood: Flood, edit rng: Rng) {
+fn Search.cover_part(edit self, part: Part, edit flood: Flood, edit rng: Rng) {
   proved require flood.size() == @trail.floor.cells.size
-  claim if room.entry is some(entry) { @head() == ((old self).head() else entry) }
-  claim @full_size == max(old @trail.order.size, 1) - 1 + room.cells.size
+  claim if part.entry is some(entry) { @head() == ((old self).head() else entry) }
+  claim @full_size == max(old @trail.order.size, 1) - 1 + part.cells.size
   claim @trail.order.size >= @full_size or @effort_left <= 0
   claim flood.size() == (old flood).size()
   claim @effort_left >= min(old @effort_left, -12 * @dearest_move())
@@ -129,39 +129,39 @@ fn Search.cover_room(edit self, room: Room, edit flood: Flood, edit rng: Rng) {
   claim @budget_with(flood)
     <= (old self).budget_with(old flood)
       + Int(old @trail.order.size == 0)
-      + if room.entry is none { @trail.order.size } else { 0 }
+      + if part.entry is none { @trail.order.size } else { 0 }
 
-  // It's easier to grow from a given cell than to one, so a room with just an exit goes backward.
-  is_backward = room.entry is none and room.exit is not none
+  // It's easier to grow from a given cell than to one, so a part with just an exit goes backward.
+  is_backward = part.entry is none and part.exit is not none
   if @trail.size() == 0 {
-    @trail.step_to(room.entry else room.exit else any_possible_end(@trail.floor, room, edit rng))
+    @trail.step_to(part.entry else part.exit else any_possible_end(@trail.floor, part, edit rng))
   }
 
   @first_place = @trail.size() - 1
-  @full_size = @first_place + room.cells.size
-  @way_out = if is_backward { [] } else { room.way_out(@trail.floor) }
-  @is_head_free = room.entry is none and room.exit is none
+  @full_size = @first_place + part.cells.size
+  @way_out = if is_backward { [] } else { part.way_out(@trail.floor) }
+  @is_head_free = part.entry is none and part.exit is none
 
   // A plain square is never woven. It doesn't need to be, and its seeds have to keep giving the
   // routes that people have printed.
   @weave_when_left = if @is_head_free and @trail.floor.is_plain_square() {
     0
   } else {
-    max(@effort_left - effort_per_cell_before_weaving * room.cells.size, 0)
+    max(@effort_left - effort_per_cell_before_weaving * part.cells.size, 0)
   }
 
-  for cell in room.cells { @is_in_room[cell] = true }
-  @fill(room, edit flood, edit rng)
-  for cell in room.cells { @is_in_room[cell] = false }
+  for cell in part.cells { @is_in_part[cell] = true }
+  @fill(part, edit flood, edit rng)
+  for cell in part.cells { @is_in_part[cell] = false }
   if is_backward { @trail.reverse(0, @trail.size()) }
 }
 
-fn any_possible_end(floor: Floor, room: Room, edit rng: Rng) -> Int {
-  rng.choice(room.cells.filter(cell => floor.linked_to(cell).size < 2))
+fn any_possible_end(floor: Floor, part: Part, edit rng: Rng) -> Int {
+  rng.choice(part.cells.filter(cell => floor.linked_to(cell).size < 2))
     else panic("links form no loop, so each chain of them has ends")
 }
 
-fn Search.fill(edit self, room: Room, edit flood: Flood, edit rng: Rng) {
+fn Search.fill(edit self, part: Part, edit flood: Flood, edit rng: Rng) {
   proved require flood.size() == @trail.floor.cells.size
   claim @trail.order.size >= @full_size or @effort_left <= 0
   claim @effort_left >= min(old @effort_left, -12 * @dearest_move())
@@ -199,10 +199,10 @@ fn Search.fill(edit self, room: Room, edit flood: Flood, edit rng: Rng) {
       progress.add_setback(@trail.size(), spent)
       if 0 < @effort_left <= @weave_when_left {
         // Weaving gets two thirds of the effort, in turns that grow.
-        @try_weaving(room, min(2 * spent, @effort_left), edit rng)
+        @try_weaving(part, min(2 * spent, @effort_left), edit rng)
         @weave_when_left = max(allowance - 4 * spent, 0)
       } else if progress.has_stalled(spent) {
-        @start_over(room, edit rng)
+        @start_over(part, edit rng)
         progress = Progress(spent)
       } else {
         @back_up(progress.setbacks, edit rng)
@@ -217,20 +217,20 @@ fn Search.fill(edit self, room: Room, edit flood: Flood, edit rng: Rng) {
   }
 }
 
-// If weaving finds a route over the room, the trail takes that in place of what it had there.
-fn Search.try_weaving(edit self, room: Room, allowance: Int, edit rng: Rng) {
+// If weaving finds a route over the part, the trail takes that in place of what it had there.
+fn Search.try_weaving(edit self, part: Part, allowance: Int, edit rng: Rng) {
   proved require 0 <= allowance <= @effort_left
   claim @effort_left >= -4 * @dearest_move()
   claim @keeps_head_of(old self)
   claim @budget() <= (old self).budget()
   claim @accounted_for() >= (old self).accounted_for()
 
-  woven = weave(@trail.floor, room, allowance, edit rng)
+  woven = weave(@trail.floor, part, allowance, edit rng)
   @effort_left -= allowance - woven.effort_left
   @weaving_work = proof_only(@weaving_work.plus(woven.work))
   var route = woven.route else return
 
-  if room.entry is none and room.exit is not none { route.reverse() }
+  if part.entry is none and part.exit is not none { route.reverse() }
   kept = if @is_head_free { 0 } else { 1 }
   while @trail.size() > @first_place + kept { @trail.step_back() }
 
@@ -242,9 +242,9 @@ fn Search.try_weaving(edit self, room: Room, allowance: Int, edit rng: Rng) {
   }
 }
 
-fn Search.is_free(self, cell: Int) -> Bool { @is_in_room[cell] and not @trail.has(cell) }
+fn Search.is_free(self, cell: Int) -> Bool { @is_in_part[cell] and not @trail.has(cell) }
 
-fn Search.is_visited(self, cell: Int) -> Bool { @is_in_room[cell] and @trail.has(cell) }
+fn Search.is_visited(self, cell: Int) -> Bool { @is_in_part[cell] and @trail.has(cell) }
 
 fn Search.can_enter(self, cell: Int) -> Bool {
   cells_left = @full_size - @trail.size()
@@ -327,10 +327,10 @@ fn Search.aim_at_free_cell(edit self, edit flood: Flood) -> Int? {
   tip_distance
 }
 
-// A flood stays in the room.
+// A flood stays in the part.
 fn Search.list_beside(self, cell: Int, edit beside: List<Int>) {
   for neighbor in @trail.floor.neighbors(cell) {
-    if @is_in_room[neighbor] { beside.push(neighbor) }
+    if @is_in_part[neighbor] { beside.push(neighbor) }
   }
 }
 
@@ -402,8 +402,8 @@ fn Search.back_up(edit self, setbacks: Int, edit rng: Rng) {
   }
 }
 
-// Gives up all of the room but its first cell, and chooses that afresh if it's free.
-fn Search.start_over(edit self, room: Room, edit rng: Rng) {
+// Gives up all of the part but its first cell, and chooses that afresh if it's free.
+fn Search.start_over(edit self, part: Part, edit rng: Rng) {
   claim @keeps_head_of(old self)
   claim @budget() <= (old self).budget() + 1
   claim @accounted_for() >= (old self).accounted_for()
@@ -412,7 +412,7 @@ fn Search.start_over(edit self, room: Room, edit rng: Rng) {
 
   if @is_head_free {
     @trail.step_back()
-    @trail.step_to(any_possible_end(@trail.floor, room, edit rng))
+    @trail.step_to(any_possible_end(@trail.floor, part, edit rng))
   }
 }
 

@@ -1,4 +1,4 @@
-import ../refusing/room { rooms_in_order }
+import ../refusing/parts { parts_in_order }
 import ../wander { rectangle }
 
 // A search that has gone right along the top of two rows, and then left for `back` cells.
@@ -10,7 +10,7 @@ fn hairpin(floor: Floor, back: Size, effort: Int) -> Search {
   Search {
     trail,
     effort_left: effort,
-    is_in_room: List.filled(floor.size(), true),
+    is_in_part: List.filled(floor.size(), true),
     full_size: floor.size(),
   }
 }
@@ -27,8 +27,8 @@ test "a flood costs a unit for each two cells that it reaches" {
   floor = Floor(rectangle(400, 2))
   var search = hairpin(floor, 398, 1000), flood = Flood(floor.size())
 
-  // The two cells that are left are put out of the room, so it spreads over the other 798.
-  for cell in [400, 401] { search.is_in_room[cell] = false }
+  // The two cells that are left are put out of the part, so it spreads over the other 798.
+  for cell in [400, 401] { search.is_in_part[cell] = false }
   expect search.aim_at_free_cell(edit flood) is none and search.effort_left == 601
 }
 
@@ -36,7 +36,7 @@ test "a search gives up only when its effort is spent, and overspends by a few m
   // No route joins these two cells, which are three apart halfway along a wall.
   (floor, effort) = (Floor(rectangle(134, 3)), each(0, 1, 700, 20_000))
   var rng = random.new(each(0..3))
-  attempt = cover(floor, rooms_in_order(floor, 65, 68, edit rng), effort, edit rng)
+  attempt = cover(floor, parts_in_order(floor, 65, 68, edit rng), effort, edit rng)
   expect attempt.trail.size() < floor.size() and -2 * floor.size() <= attempt.effort_left <= 0
 }
 
@@ -49,10 +49,10 @@ test "weaving is due after 32 units for each cell, but never on a square with no
   var search = Search {
     trail: Trail(floor),
     effort_left: 1000,
-    is_in_room: List.filled(floor.size(), false),
+    is_in_part: List.filled(floor.size(), false),
   }
 
   var flood = Flood(floor.size()), rng = random.new(0)
-  search.cover_room(Room { cells: floor.all_numbers(), entry, exit }, edit flood, edit rng)
+  search.cover_part(Part { cells: floor.all_numbers(), entry, exit }, edit flood, edit rng)
   expect search.weave_when_left == due
 }

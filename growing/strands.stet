@@ -1,16 +1,16 @@
-// Steps that have been chosen all over a room, in no order. Once each cell has two, they form one
-// strand between the room's ends and any number of loops, and with no loops they're a route.
+// Steps that have been chosen all over a part, in no order. Once each cell has two, they form one
+// strand between the part's ends and any number of loops, and with no loops they're a route.
 //
-// The nodes are the room's cells, by their indexes in it, and then two pegs. A peg has one step, to
+// The nodes are the part's cells, by their indexes in it, and then two pegs. A peg has one step, to
 // the cell where the route starts or ends, so a free end is moved just as any other step is.
 import graph { Graph, UnionFind }
 import random { Rng }
 import ../grid/floor { Floor }
 import ../refusing/checkerboard { is_dark }
-import ../refusing/room { Room }
+import ../refusing/parts { Part }
 
 // The nodes that one node has a step to, and `vacant` for the rest. It only has three partway
-// through a flip. Floods over a large room are much slower if these are Lists.
+// through a flip. Floods over a large part are much slower if these are Lists.
 type Partners = [i32; 3]
 
 const vacant = -1
@@ -21,15 +21,15 @@ pub type Strands {
   links: List<Partners>,  // The steps that can't be dropped.
 }
 
-// It begins with just the room's links.
-pub fn Strands.new(floor: Floor, room: Room, edit rng: Rng) -> Strands {
-  claim result.size() <= room.cells.size + 2
+// It begins with just the part's links.
+pub fn Strands.new(floor: Floor, part: Part, edit rng: Rng) -> Strands {
+  claim result.size() <= part.cells.size + 2
 
   var nodes = Map<Int, Int>()
-  for node, cell in room.cells { nodes[cell] = node }
+  for node, cell in part.cells { nodes[cell] = node }
 
-  var ways = room.cells.map(cell => floor.neighbors(cell).filter_map(other => nodes.get(other)))
-  for cells in possible_ends(floor, room, edit rng) {
+  var ways = part.cells.map(cell => floor.neighbors(cell).filter_map(other => nodes.get(other)))
+  for cells in possible_ends(floor, part, edit rng) {
     peg = ways.size
     ends = cells.filter_map(cell => nodes.get(cell))
     for end in ends { ways[end].push(peg) }
@@ -40,7 +40,7 @@ pub fn Strands.new(floor: Floor, room: Room, edit rng: Rng) -> Strands {
   for edit others in ways { rng.shuffle(edit others) }
 
   var links = List<Partners>.filled(ways.size, [vacant; 3])
-  for node, cell in room.cells {
+  for node, cell in part.cells {
     for other in floor.linked_to(cell) {
       if nodes.get(other) is some(partner) { toggle(edit links[node], partner) }
     }
@@ -51,21 +51,21 @@ pub fn Strands.new(floor: Floor, room: Room, edit rng: Rng) -> Strands {
 
 // The cells where a route could start, and those where it could then end. Each list has just one
 // color, so every way leads from a dark node to a light one, even at a peg.
-fn possible_ends(floor: Floor, room: Room, edit rng: Rng) -> List<List<Int>> {
-  dark = room.cells.filter(cell => is_dark(floor.cells[cell]))
-  light = room.cells.filter(cell => not is_dark(floor.cells[cell]))
+fn possible_ends(floor: Floor, part: Part, edit rng: Rng) -> List<List<Int>> {
+  dark = part.cells.filter(cell => is_dark(floor.cells[cell]))
+  light = part.cells.filter(cell => not is_dark(floor.cells[cell]))
   is_start_dark = if dark.size != light.size {
     dark.size > light.size
-  } else if room.entry is some(entry) {
+  } else if part.entry is some(entry) {
     dark.has(entry)
-  } else if room.exit is some(exit) {
+  } else if part.exit is some(exit) {
     light.has(exit)
   } else {
     rng.below(2) == 0
   }
 
   is_end_dark = is_start_dark == (dark.size != light.size)
-  [(room.entry, is_start_dark), (room.exit, is_end_dark)].map(((given, has_to_be_dark)) => {
+  [(part.entry, is_start_dark), (part.exit, is_end_dark)].map(((given, has_to_be_dark)) => {
     if given is some(cell) { [cell] } else if has_to_be_dark { dark } else { light }
   })
 }

@@ -4,7 +4,7 @@ import ../wander { rectangle }
 
 fn strands_of(floor: Floor, entry: Int?, exit: Int?, seed: Int = 0) -> Strands {
   var rng = random.new(seed)
-  Strands(floor, Room { cells: floor.all_numbers(), entry, exit }, edit rng)
+  Strands(floor, Part { cells: floor.all_numbers(), entry, exit }, edit rng)
 }
 
 fn Strands.sorted_ways(self) -> List<List<Int>> { @ways.to_lists().map(others => others.sorted()) }
@@ -35,10 +35,10 @@ test "with two free ends and as many cells of each color, either may come first"
   expect seen.size == 2 and seen.has([[0], [1]]) and seen.has([[1], [0]])
 }
 
-test "it has only the ways and links within its room, and a link can't be dropped" {
+test "it has only the ways and links within its part, and a link can't be dropped" {
   var floor = Floor(rectangle(3, 2)), rng = random.new(0)
   floor.require_links([(Cell(0, 0), Cell(1, 0)), (Cell(1, 0), Cell(2, 0))], none, none)
-  strands = Strands(floor, Room { cells: [1, 2, 4, 5], entry: 1, exit: 4 }, edit rng)
+  strands = Strands(floor, Part { cells: [1, 2, 4, 5], entry: 1, exit: 4 }, edit rng)
   expect strands.sorted_ways() == [[1, 4], [0, 3], [3, 5], [1, 2], [0], [2]]
 
   var steps = List<Int>(), to_drop = List<Int>(), to_choose = List<Int>()

@@ -1,5 +1,5 @@
-// Looks for a route over a whole room at once. A trail grows only at its tip, so it can't mend a
-// choice that it made far away, such as leaving one part of the room with too many dark cells.
+// Looks for a route over a whole part at once. A trail grows only at its tip, so it can't mend a
+// choice that it made far away, such as leaving one side of the part with too many dark cells.
 //
 // Weaving first gives every cell two steps, which settles all such counts, and leaves one strand
 // and some loops. It then joins those by trades. A trade goes round a closed walk, dropping and
@@ -9,7 +9,7 @@ import graph { UnionFind }
 import random { Rng }
 import ../grid/floor { Floor }
 import ../proving/work { Work }
-import ../refusing/room { Room }
+import ../refusing/parts { Part }
 import ./flood { Flood, flooded_cells_per_unit }
 import ./strands { Strands }
 
@@ -35,18 +35,18 @@ type Change = choose | drop
 // The last flood can cost more than was left, so `effort_left` may be below zero.
 pub data Weaving { route: List<Int>?, effort_left: Int, work: ProofOnly<Work> }
 
-// The route has the room's cells from its entry to its exit. There's none if effort ran out, or if
+// The route has the part's cells from its entry to its exit. There's none if effort ran out, or if
 // the cells can't all have two steps, in which case some effort may be left.
-pub fn weave(floor: Floor, room: Room, effort: Int, edit rng: Rng) -> Weaving {
-  require room.cells.size <= floor.size()
+pub fn weave(floor: Floor, part: Part, effort: Int, edit rng: Rng) -> Weaving {
+  require part.cells.size <= floor.size()
   claim min(effort, -floor.cells.size - 2) <= result.effort_left <= effort
   claim result.work.worth == effort - result.effort_left
   claim result.work.cells <= 2 * (effort - result.effort_left)
   claim terminates
 
-  strands = Strands(floor, room, edit rng)
+  strands = Strands(floor, part, edit rng)
   var weaver = Weaver { flood: Flood(strands.size()), strands, effort_left: effort }
-  route = weaver.find_route(edit rng).map(nodes => nodes.map(node => room.cells[node]))
+  route = weaver.find_route(edit rng).map(nodes => nodes.map(node => part.cells[node]))
   Weaving { route, effort_left: weaver.effort_left, work: weaver.flood.work }
 }
 

@@ -4,13 +4,13 @@ import ../tests/helpers/model
 import ../tests/helpers/shapes { cloister, down_from, right_from }
 import ../wander { Options, cells_in, rectangle }
 
-// Weaves a floor as one room. The request mustn't be one that's refused.
+// Weaves a floor as one part. The request mustn't be one that's refused.
 fn weaving(region: [Cell], options: Options, effort: Int, seed: Int) -> (List<Cell>?, Int) {
   var floor = Floor(region), rng = random.new(seed)
   entry = options.start.map(cell => floor.number_of(cell))
   exit = options.end.map(cell => floor.number_of(cell))
   floor.require_links(options.links, entry, exit)
-  woven = weave(floor, Room { cells: floor.all_numbers(), entry, exit }, effort, edit rng)
+  woven = weave(floor, Part { cells: floor.all_numbers(), entry, exit }, effort, edit rng)
   (woven.route.map(route => route.map(cell => floor.cells[cell])), woven.effort_left)
 }
 

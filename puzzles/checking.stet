@@ -94,10 +94,10 @@ fn apply_puzzle(edit floor: Floor, puzzle: Puzzle) -> List<Int?> fails BadClue |
     if solves(tour, floor, puzzle) { tour.meets(given) and follows(tour, floor, options) }
   }
 
-  // These are the refusals that `grow` makes. The seed only picks which way round a room is named.
+  // These are the refusals that `grow` makes. The seed only picks which way round a part is named.
   var rng = random.new(0)
   (start, end) = apply_options(edit floor, options)
-  _ = room.rooms_in_order(floor, start, end, edit rng)
+  _ = parts.parts_in_order(floor, start, end, edit rng)
   ends.check(floor, start, end)
   given
 }
@@ -121,7 +121,7 @@ fn confirmed(order: [Int], floor: Floor, puzzle: Puzzle) -> Path {
     and meets_options(route, Options { links: puzzle.links })
     and puzzle.clues.all(clue => route.cells.get(clue.number - 1) == clue.cell)
 
-  if not is_right { panic("the solver ignored a part of the puzzle") }
+  if not is_right { panic("the solver ignored some of the puzzle") }
   route
 }
 

@@ -4,9 +4,9 @@
 import ../grid/cell { Cell }
 import ../grid/floor { Floor }
 import ../proving/tour { Tour, flag_stays }
-import ./doors
+import ./doorways
+import ./parts
 import ./refusal { Refusal }
-import ./room
 
 pub fn check(floor: Floor, start: Int?, end: Int?) fails Refusal {
   claim every tour: Tour {
@@ -38,13 +38,13 @@ pub fn check(floor: Floor, start: Int?, end: Int?) fails Refusal {
     fail :cut_off_by_ends(floor.cells[first], floor.cells[apart])
   }
 
-  dead_ends = room.find_dead_ends(floor, first, [start, end].filter_map(cell => cell))
+  dead_ends = parts.find_dead_ends(floor, first, [start, end].filter_map(cell => cell))
   if not can_serve_all(floor, dead_ends, start, end) {
-    if not doors.are_dead_ends_left(floor, dead_ends, start, end) {
+    if not doorways.are_dead_ends_left(floor, dead_ends, start, end) {
       panic("the dead ends aren't real")
     }
 
-    fail :dead_ends_left_by_ends(room.one_cell_of_each(dead_ends, floor))
+    fail :dead_ends_left_by_ends(parts.one_cell_of_each(dead_ends, floor))
   }
 }
 

@@ -41,7 +41,7 @@ fn main() {
   run("corridor", wander.rectangle(size, 1), Options {})
   run("ladder", wander.rectangle(size / 2, 2), Options {})
 
-  // Each block of 2 by 2 is a room of its own.
+  // Each block of 2 by 2 is a part of its own.
   rooms = wander.rectangle(size / 5 * 3, 2).filter(cell => cell.y == 0 or cell.x % 3 != 2)
   run("row of rooms", rooms, Options {})
 
@@ -57,7 +57,7 @@ fn main() {
   comb = wander.rectangle(size / 4 * 3, 2).filter(cell => cell.y == 0 or cell.x % 3 == 0)
   run_refused("comb", comb, "the route has too few free ends")
 
-  // Halfway along is one block of 2 by 2, whose doors are at opposite corners.
+  // Halfway along is one block of 2 by 2, whose doorways are at opposite corners.
   half = wander.rectangle(size / 2, 1)
   bend = half + half.map(cell => Cell(cell.x + size / 2 - 2, 1))
   run_refused("corridor with a bend", bend, "no path from")

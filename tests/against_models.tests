@@ -69,11 +69,11 @@ test "random small requests get a route exactly if they have one" {
   }
 }
 
-// Random links seldom run from one door of a room to the other.
-test "each choice of links in a room between two doors gets a route or the right reason" {
-  (region, room) = (cells_in("####.\n.####"), cells_in(".###\n.###"))
+// Random links seldom run from one doorway of a part to the other.
+test "each choice of links in a part between two doorways gets a route or the right reason" {
+  (region, part) = (cells_in("####.\n.####"), cells_in(".###\n.###"))
   steps =
-    room.flat_map(a => room.filter(b => a.is_beside(b) and a.x + a.y < b.x + b.y).map(b => (a, b)))
+    part.flat_map(a => part.filter(b => a.is_beside(b) and a.x + a.y < b.x + b.y).map(b => (a, b)))
   ends = each(Options {}, Options { start: Cell(4, 1) }, Options { end: Cell(4, 1) })
   for bits in 0..1 << steps.size {
     links = steps.filter(step => steps.find(step) is some(at) and ((bits >> at) & 1) == 1)
@@ -81,7 +81,8 @@ test "each choice of links in a room between two doors gets a route or the right
   }
 }
 
-// A region of overlapping blocks, which has more rooms and doors than scattered holes would make.
+// A region of overlapping blocks, which has more parts and doorways than scattered holes would
+// make.
 fn random_blocks(edit rng: random.Rng) -> List<Cell> {
   var region = Set<Cell>(), corner = Cell(0, 0)
   for _ in 0..rng.between(1, 6) {

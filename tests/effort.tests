@@ -20,8 +20,8 @@ test "running out of effort gives a partial path that's marked incomplete" {
     and effort / 2 < path.cells.size <= effort + 1
 }
 
-test "all the rooms share one allowance of effort, and a step takes one unit" {
-  // Each step along a corridor is a room.
+test "all the parts share one allowance of effort, and a step takes one unit" {
+  // Each step along a corridor is a part.
   (corridor, effort) = (rectangle(30, 1), each(0..29))
   expect outcome(corridor, Options { effort }) is :incomplete(path)
     and path.cells.size == effort + 1

@@ -53,12 +53,12 @@ test "a region with three dead ends is refused, be they cells or whole rooms" {
   ])
 }
 
-test "a room's own colors can rule out a region" {
+test "a part's own colors can rule out a region" {
   expect reason(cells_in("###..\n.####"), Options { start: Cell(0, 0) })
     == "no path from (1, 0) to (2, 1) can cover 2 dark and 2 light checkerboard cells"
 }
 
-test "links can't lead straight from a room's entry to its exit" {
+test "links can't lead straight from a part's entry to its exit" {
   region = cells_in("####\n.##.")
   expect outcome(region, Options { links: [(Cell(1, 0), Cell(2, 0))] }) fails :cut_off_by_links(
     _, _,

@@ -147,22 +147,24 @@ fn Request.pieces_of(self, cells: [Cell]) -> List<List<Cell>> {
 }
 
 // A cell without which some cells would fall into several sides.
-data Door { cell: Cell, sides: List<List<Cell>> }
+data Doorway { cell: Cell, sides: List<List<Cell>> }
 
-fn Request.doors_of(self, cells: [Cell]) -> List<Door> {
+fn Request.doorways_of(self, cells: [Cell]) -> List<Doorway> {
   cells
-    .map(cell => Door { cell, sides: @pieces_of(cells.filter(other => other != cell)) })
-    .filter(door => door.sides.size > 1)
+    .map(cell => Doorway { cell, sides: @pieces_of(cells.filter(other => other != cell)) })
+    .filter(doorway => doorway.sides.size > 1)
 }
 
-fn Door.parts(self, a: Cell, b: Cell) -> Bool {
+fn Doorway.parts(self, a: Cell, b: Cell) -> Bool {
   a != @cell and b != @cell and not @sides.any(side => side.has(a) and side.has(b))
 }
 
 // The smallest areas among these cells that have one way in from the rest of them.
 fn Request.dead_ends_of(self, cells: [Cell]) -> List<List<Cell>> {
-  doors = @doors_of(cells)
-  doors.flat_map(door => copy door.sides).filter(side => not doors.any(door => side.has(door.cell)))
+  doorways = @doorways_of(cells)
+  doorways
+    .flat_map(doorway => copy doorway.sides)
+    .filter(side => not doorways.any(doorway => side.has(doorway.cell)))
 }
 
 // The region's dead ends, apart from those that hold a given end.
@@ -173,27 +175,29 @@ fn Request.open_dead_ends(self) -> List<List<Cell>> {
 // Cells that a route has to cover in one stretch, and where it has to begin and end that.
 data Part { cells: List<Cell>, entry: Cell?, exit: Cell? }
 
-// The parts between doors, each in every direction that a route could cross it.
+// The parts between doorways, each in every direction that a route could cross it.
 fn Request.parts(self) -> List<Part> {
-  doors = @doors_of(@region)
+  doorways = @doorways_of(@region)
   var groups = Set<List<Cell>>()
   for a in @region {
     for b in @region.filter(other => @can_step(a, other)) {
       groups.add(
-        @region.filter(cell => not doors.any(door => door.parts(cell, a) or door.parts(cell, b)))
+        @region.filter(
+          cell => not doorways.any(doorway => doorway.parts(cell, a) or doorway.parts(cell, b))
+        )
       )
     }
   }
 
   var parts = List<Part>()
   for cells in groups {
-    ways = doors.filter(door => cells.has(door.cell))
+    ways = doorways.filter(doorway => cells.has(doorway.cell))
 
-    // The way from this part to a cell is the door that leads there, or else that cell itself.
+    // The way from this part to a cell is the doorway that leads there, or else that cell itself.
     starts = @options.start.map(start => way_to(start, cells, ways))
     ends = @options.end.map(end => way_to(end, cells, ways))
     var openings = Set.of(
-      ways.map(door => some(door.cell)) + [starts, ends].filter(way => way is not none)
+      ways.map(doorway => some(doorway.cell)) + [starts, ends].filter(way => way is not none)
     ).keys()
     openings.grow_to(2, none)
 
@@ -207,8 +211,8 @@ fn Request.parts(self) -> List<Part> {
   parts
 }
 
-fn way_to(goal: Cell, cells: [Cell], doors: [Door]) -> Cell {
-  doors.first_where(door => cells.any(cell => door.parts(cell, goal)))?.cell else goal
+fn way_to(goal: Cell, cells: [Cell], doorways: [Doorway]) -> Cell {
+  doorways.first_where(doorway => cells.any(cell => doorway.parts(cell, goal)))?.cell else goal
 }
 
 // Tries both ways of alternating colors along a path of this many cells.

@@ -13,7 +13,7 @@ test "only three separate places that each need an end of the route are enough" 
   expect not needs_three_ends(floor, [[4], [3]], 2, none)
 }
 
-test "a room is one stretch only if the rest of the floor lies behind its doors" {
+test "a part is one stretch only if the rest of the floor lies behind its doorways" {
   floor = Floor(cells_in(pan))
   expect is_one_stretch(floor, [1, 2], 1, 2, [0, 4, 5], none, none)
   expect is_one_stretch(floor, [0, 1, 4, 5], 0, 1, [], 0, none)

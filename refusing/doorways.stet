@@ -1,4 +1,4 @@
-// Confirms that the dead ends or the room behind a refusal are really there. The search that finds
+// Confirms that the dead ends or the part behind a refusal are really there. The search that finds
 // them isn't proved, but these checks are, and they only run when a request is being refused.
 import ../grid/floor { Floor }
 import ../proving/tour { Tour, flag_stays }
@@ -32,8 +32,8 @@ fn holds_an_end(floor: Floor, area: [Bool], start: Int?, end: Int?) -> Bool {
   if start is some(cell) and area[cell] { return true }
   if end is some(cell) and area[cell] { return true }
   for cell, is_inside in area {
-    if is_inside and floor.neighbors(cell).first_where(other => not area[other]) is some(door) {
-      return has_one_door(floor, area, door)
+    if is_inside and floor.neighbors(cell).first_where(other => not area[other]) is some(doorway) {
+      return has_one_doorway(floor, area, doorway)
     }
   }
 
@@ -68,17 +68,17 @@ fn is_dead_end_left(floor: Floor, cells: [Int], start: Int?, end: Int?) -> Bool 
   given = [start, end].filter_map(cell => cell)
   if given.any(cell => area[cell]) { return false }
   for cell in cells {
-    door = floor.neighbors(cell).first_where(other => not area[other] and not given.has(other))
+    doorway = floor.neighbors(cell).first_where(other => not area[other] and not given.has(other))
       else continue
 
-    is_right = opens_only_on(floor, area, given + [Int(door)])
+    is_right = opens_only_on(floor, area, given + [Int(doorway)])
     prove every tour: Tour {
       if is_right and floor.allows(tour) and tour.has_ends(start, end) {
         tour.serves(cells, start, end)
       }
     } by {
-      flag_stays(tour, area, Int(start is not none), tour.places[door])
-      flag_stays(tour, area, tour.places[door] + 1, tour.size() - Int(end is not none))
+      flag_stays(tour, area, Int(start is not none), tour.places[doorway])
+      flag_stays(tour, area, tour.places[doorway] + 1, tour.size() - Int(end is not none))
     }
 
     return is_right
@@ -87,11 +87,11 @@ fn is_dead_end_left(floor: Floor, cells: [Int], start: Int?, end: Int?) -> Bool 
   false
 }
 
-// Whether a route has to cover `room` in one stretch between `entry` and `exit`, because the rest
+// Whether a route has to cover `part` in one stretch between `entry` and `exit`, because the rest
 // of the floor lies behind those. `earlier` has the cells that are behind the entry.
 pub fn is_one_stretch(
   floor: Floor,
-  room: [Int],
+  part: [Int],
   entry: Int?,
   exit: Int?,
   earlier: [Int],
@@ -100,13 +100,13 @@ pub fn is_one_stretch(
 ) -> Bool {
   claim every tour: Tour {
     if result and floor.allows(tour) and tour.has_ends(start, end) {
-      tour.crosses(room, entry, exit)
+      tour.crosses(part, entry, exit)
     }
   }
 
-  (inside, before) = (flags_for(room, floor), flags_for(earlier, floor))
+  (inside, before) = (flags_for(part, floor), flags_for(earlier, floor))
   after = List.filled_by(floor.size(), cell => not inside[cell] and not before[cell])
-  if room.size < 2 or room.any(cell => before[cell]) or (entry is not none and entry == exit) {
+  if part.size < 2 or part.any(cell => before[cell]) or (entry is not none and entry == exit) {
     return false
   }
 
@@ -116,42 +116,43 @@ pub fn is_one_stretch(
   is_right = is_behind(floor, before, entry, start) and is_behind(floor, after, exit, end)
   prove every tour: Tour {
     if is_right and floor.allows(tour) and tour.has_ends(start, end) {
-      tour.crosses(room, entry, exit)
+      tour.crosses(part, entry, exit)
     }
   } by {
-    stretch_between(tour, room, inside, before, after, entry, exit)
+    stretch_between(tour, part, inside, before, after, entry, exit)
   }
 
   is_right
 }
 
-// Whether `area` is shut off by this door, or else is empty, and the door is the route's own end.
-fn is_behind(floor: Floor, area: [Bool], door: Int?, own_end: Int?) -> Bool {
+// Whether `area` is shut off by this doorway, or else is empty, and the doorway is the route's own
+// end.
+fn is_behind(floor: Floor, area: [Bool], doorway: Int?, own_end: Int?) -> Bool {
   require area.size == floor.size()
-  claim if result and not area.has(true) { door == own_end }
+  claim if result and not area.has(true) { doorway == own_end }
   claim every tour: Tour {
     if result and area.has(true) and floor.allows(tour) {
-      door is some(cell) and splits(tour, area, cell)
+      doorway is some(cell) and splits(tour, area, cell)
     }
   }
 
-  if not area.has(true) { return door == own_end }
-  door is some(cell) and has_one_door(floor, area, cell)
+  if not area.has(true) { return doorway == own_end }
+  doorway is some(cell) and has_one_doorway(floor, area, cell)
 }
 
 // Whether every step into or out of an area is by way of this cell.
-fn has_one_door(floor: Floor, area: [Bool], door: Int) -> Bool {
+fn has_one_doorway(floor: Floor, area: [Bool], doorway: Int) -> Bool {
   require area.size == floor.size()
   claim every tour: Tour {
-    if result and floor.allows(tour) { splits(tour, area, door) }
+    if result and floor.allows(tour) { splits(tour, area, doorway) }
   }
 
-  if area[door] or not opens_only_on(floor, area, [door]) { return false }
+  if area[doorway] or not opens_only_on(floor, area, [doorway]) { return false }
   prove every tour: Tour {
-    if floor.allows(tour) { splits(tour, area, door) }
+    if floor.allows(tour) { splits(tour, area, doorway) }
   } by {
-    flag_stays(tour, area, 0, tour.places[door])
-    flag_stays(tour, area, tour.places[door] + 1, tour.size())
+    flag_stays(tour, area, 0, tour.places[doorway])
+    flag_stays(tour, area, tour.places[doorway] + 1, tour.size())
   }
 
   true
@@ -190,21 +191,21 @@ fn flags_for(cells: [Int], floor: Floor) -> List<Bool> {
   flags
 }
 
-// Whether the area has all or none of the cells before the door, and likewise of those after it.
-spec fn splits(tour: Tour, area: [Bool], door: Int) -> Bool {
+// Whether the area has all or none of the cells before the doorway, and likewise of those after it.
+spec fn splits(tour: Tour, area: [Bool], doorway: Int) -> Bool {
   area.size == tour.size()
-    and 0 <= door < area.size
-    and not area[door]
+    and 0 <= doorway < area.size
+    and not area[doorway]
     and every cell in 0..area.size {
-      end = if tour.places[cell] < tour.places[door] { 0 } else { tour.size() - 1 }
-      cell == door or area[cell] == area[tour.order[end]]
+      end = if tour.places[cell] < tour.places[doorway] { 0 } else { tour.size() - 1 }
+      cell == doorway or area[cell] == area[tour.order[end]]
     }
 }
 
-// What lies behind each door is one end of the tour, so the room is what's left in the middle.
+// What lies behind each doorway is one end of the tour, so the part is what's left in the middle.
 proof fn stretch_between(
   tour: Tour,
-  room: [Int],
+  part: [Int],
   inside: [Bool],
   before: [Bool],
   after: [Bool],
@@ -212,16 +213,16 @@ proof fn stretch_between(
   exit: Int?,
 ) {
   require inside.size == tour.size(), before.size == tour.size(), after.size == tour.size()
-  require room.size >= 2, room.all_distinct(cell => cell)
-  require every cell in room { 0 <= cell < inside.size }
-  require every cell in 0..inside.size { room.has(cell) == inside[cell] }
+  require part.size >= 2, part.all_distinct(cell => cell)
+  require every cell in part { 0 <= cell < inside.size }
+  require every cell in 0..inside.size { part.has(cell) == inside[cell] }
   require every cell in 0..inside.size {
     Int(inside[cell]) + Int(before[cell]) + Int(after[cell]) == 1
   }
 
   require entry is none or entry != exit
-  require if entry is some(cell) { room.has(cell) }
-  require if exit is some(cell) { room.has(cell) }
+  require if entry is some(cell) { part.has(cell) }
+  require if exit is some(cell) { part.has(cell) }
   require if before.has(true) {
     entry is some(cell) and splits(tour, before, cell)
   } else {
@@ -234,7 +235,7 @@ proof fn stretch_between(
     tour.has_ends(none, exit)
   }
 
-  claim tour.crosses(room, entry, exit)
+  claim tour.crosses(part, entry, exit)
 
   last = tour.size() - 1
   entry_place = if entry is some(cell) { tour.places[cell] } else { 0 }
@@ -242,9 +243,9 @@ proof fn stretch_between(
   if before[tour.order[last]] or after[tour.order[0]] {
     from = if exit is none { 0 } else { exit_place }
     to = if entry is none { last } else { entry_place }
-    prove tour.is_stretch(room, from, to) and tour.has_at(from, exit) and tour.has_at(to, entry)
+    prove tour.is_stretch(part, from, to) and tour.has_at(from, exit) and tour.has_at(to, entry)
   } else {
-    prove tour.is_stretch(room, entry_place, exit_place)
+    prove tour.is_stretch(part, entry_place, exit_place)
       and tour.has_at(entry_place, entry)
       and tour.has_at(exit_place, exit)
   }
