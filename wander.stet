@@ -2,7 +2,7 @@
 
 pub module
 
-part puzzles/checking, puzzles/setter, puzzles/setting
+part puzzles/check_puzzle, puzzles/clue_chooser, puzzles/set_puzzle
 
 import random
 import ./grid/cell

@@ -14,8 +14,8 @@ const first_allowance_per_cell = 32
 // isn't counted as effort. So a few blank cells can be set with none.
 const uncounted_per_cell = 32
 
-// A puzzle that's being set. Its lists have an item for each place in the path.
-type Setter {
+// Its lists have an item for each place in the path.
+type ClueChooser {
   floor: read Floor,
   path: read Path,
   options: read PuzzleOptions,
@@ -35,13 +35,13 @@ type Setter {
   claim @is_showable == @path.cells.map(cell => not @options.blank_cells.has(cell))
   claim every place, is_shown in @is_shown { @is_showable[place] or not is_shown }
 
-fn Setter.new(
+fn ClueChooser.new(
   floor: Floor,
   path: Path,
   options: PuzzleOptions,
   is_insisted_on: [Bool],
   is_showable: [Bool],
-) -> Setter {
+) -> ClueChooser {
   proved require is_floor_for(floor, path, options)
   proved require is_insisted_on == path.cells.map(cell => options.shown_cells.has(cell))
   proved require is_showable == path.cells.map(cell => not options.blank_cells.has(cell))
@@ -59,7 +59,7 @@ fn Setter.new(
     answer.push(floor.number_of(cell) catch _ { panic("the floor is the path") })
   }
 
-  Setter {
+  ClueChooser {
     floor,
     path,
     options,
@@ -71,7 +71,7 @@ fn Setter.new(
   }
 }
 
-fn Setter.set(edit self, edit rng: random.Rng) -> Setting fails TooBlank {
+fn ClueChooser.choose(edit self, edit rng: random.Rng) -> Setting fails TooBlank {
   proved require @keeps_only_insisted() and @allows_every_route()
   claim if succeeds { has_only_answer(result.puzzle(), @path.cells) }
   claim if succeeds { shows_all(result.puzzle(), @path, @options) }
@@ -95,7 +95,7 @@ fn Setter.set(edit self, edit rng: random.Rng) -> Setting fails TooBlank {
 
 // Makes sure that the path is the only answer when every number that isn't blank is shown. Clues
 // that settle those numbers then settle the blank ones too.
-fn Setter.check_blanks(edit self) fails TooBlank {
+fn ClueChooser.check_blanks(edit self) fails TooBlank {
   claim if succeeds { @has_one_answer_with(@is_showable) }
   claim if fails TooBlank(why) { why.is_true_of(@options, @path) }
   claim if fails TooBlank(:undecided) { @effort_left <= 0 }
@@ -129,7 +129,7 @@ fn Setter.check_blanks(edit self) fails TooBlank {
 // Shows a number every few steps, and then others until the board's rules alone find all that
 // aren't blank. That takes one board, so it's quick on any floor. Once effort is spent, it shows
 // every one of those that's still in doubt.
-fn Setter.show_enough(edit self, edit rng: random.Rng) {
+fn ClueChooser.show_enough(edit self, edit rng: random.Rng) {
   proved require @has_one_answer_with(@is_showable)
   claim @has_one_answer()
 
@@ -159,7 +159,7 @@ fn Setter.show_enough(edit self, edit rng: random.Rng) {
   @effort_left = board.effort_left
 }
 
-fn Setter.leave_no_long_gap(edit self, edit rng: random.Rng) {
+fn ClueChooser.leave_no_long_gap(edit self, edit rng: random.Rng) {
   var steps_left = rng.below(longest_gap)
   for place in 0..@answer.size {
     if steps_left <= 0 and @is_showable[place] { @is_shown[place] = true }
@@ -169,7 +169,7 @@ fn Setter.leave_no_long_gap(edit self, edit rng: random.Rng) {
 }
 
 // Shows more numbers if there are fewer than were asked for.
-fn Setter.make_up_count(edit self, edit rng: random.Rng) {
+fn ClueChooser.make_up_count(edit self, edit rng: random.Rng) {
   claim @clue_count() >= @wanted_count()
   claim every place, was_shown in old @is_shown { @is_shown[place] or not was_shown }
 
@@ -191,7 +191,7 @@ fn Setter.make_up_count(edit self, edit rng: random.Rng) {
 
 // Tries the clues in rounds, with twice the effort for each in every round. That way a few hard
 // ones can't take it all, and a puzzle that's left unfinished isn't too hard to check.
-fn Setter.drop_spare_clues(edit self, edit rng: random.Rng) {
+fn ClueChooser.drop_spare_clues(edit self, edit rng: random.Rng) {
   proved require @is_sound()
   claim @is_sound() and (@is_finished() or @effort_left <= 0)
   claim terminates
@@ -219,7 +219,7 @@ fn Setter.drop_spare_clues(edit self, edit rng: random.Rng) {
 
 // Drops a clue if it's spare, and keeps it for good if it's needed: a second answer is still one
 // when other clues have gone. If the allowance runs out first, it stays as it was.
-fn Setter.try_without(edit self, place: Int, allowance: Int) {
+fn ClueChooser.try_without(edit self, place: Int, allowance: Int) {
   proved require 0 <= place < @answer.size and not @is_kept[place]
   proved require 0 < allowance <= @effort_left
   proved require @is_sound() and @clue_count() > @wanted_count()
@@ -252,7 +252,7 @@ fn Setter.try_without(edit self, place: Int, allowance: Int) {
   @effort_left -= allowance - solver.board.effort_left
 }
 
-fn Setter.shuffled_places(self, edit rng: random.Rng) -> List<Int> {
+fn ClueChooser.shuffled_places(self, edit rng: random.Rng) -> List<Int> {
   claim every place: Int { result.has(place) == (0 <= place < @answer.size) }
 
   var places = @floor.all_numbers()
@@ -260,22 +260,22 @@ fn Setter.shuffled_places(self, edit rng: random.Rng) -> List<Int> {
   places
 }
 
-fn Setter.can_add(self, place: Int) -> Bool { @is_showable[place] and not @is_shown[place] }
+fn ClueChooser.can_add(self, place: Int) -> Bool { @is_showable[place] and not @is_shown[place] }
 
-fn Setter.clue_count(self) -> Size { @is_shown.count(is_shown => is_shown) }
+fn ClueChooser.clue_count(self) -> Size { @is_shown.count(is_shown => is_shown) }
 
-fn Setter.wanted_count(self) -> Size {
+fn ClueChooser.wanted_count(self) -> Size {
   claim result == count_to_show(@options, @path)
 
   min(@options.clue_count, @is_showable.count(flag => flag))
 }
 
-fn Setter.is_finished(self) -> Bool {
+fn ClueChooser.is_finished(self) -> Bool {
   @clue_count() == @wanted_count()
     or every place, is_shown in @is_shown { @is_kept[place] or not is_shown }
 }
 
-fn Setter.given_by(self, is_shown: [Bool]) -> List<Int?> {
+fn ClueChooser.given_by(self, is_shown: [Bool]) -> List<Int?> {
   proved require is_shown.size == @answer.size
   claim every tour: Tour {
     if @fits(tour, is_shown) { tour.meets(result) }
@@ -285,7 +285,7 @@ fn Setter.given_by(self, is_shown: [Bool]) -> List<Int?> {
 }
 
 // The region is in the floor's order, since the path's would give the answer away.
-fn Setter.puzzle_with(self, is_shown: [Bool]) -> Puzzle {
+fn ClueChooser.puzzle_with(self, is_shown: [Bool]) -> Puzzle {
   proved require is_shown.size == @answer.size
   claim @is_puzzle_with(result, is_shown)
 
@@ -304,7 +304,7 @@ spec fn is_floor_for(floor: Floor, path: Path, options: PuzzleOptions) -> Bool {
 }
 
 // Whether the floor rules out no tour that uses the links.
-spec fn Setter.allows_every_route(self) -> Bool {
+spec fn ClueChooser.allows_every_route(self) -> Bool {
   every tour: Tour {
     if tour.walks(@floor.cells) and @options.links.all(link => @floor.is_used(link, tour)) {
       @floor.allows(tour)
@@ -313,30 +313,30 @@ spec fn Setter.allows_every_route(self) -> Bool {
 }
 
 // What holds from when there are enough clues.
-spec fn Setter.is_sound(self) -> Bool {
+spec fn ClueChooser.is_sound(self) -> Bool {
   @has_one_answer() and @keeps_only_needed() and @clue_count() >= @wanted_count()
 }
 
 // Whether a tour is an answer when the numbers at these places are shown.
-spec fn Setter.fits(self, tour: Tour, is_shown: [Bool]) -> Bool {
+spec fn ClueChooser.fits(self, tour: Tour, is_shown: [Bool]) -> Bool {
   @floor.allows(tour) and every place in 0..min(is_shown.size, @answer.size) {
     not is_shown[place] or tour.puts(@answer[place], place)
   }
 }
 
-spec fn Setter.has_one_answer(self) -> Bool { @has_one_answer_with(@is_shown) }
+spec fn ClueChooser.has_one_answer(self) -> Bool { @has_one_answer_with(@is_shown) }
 
-spec fn Setter.has_one_answer_with(self, is_shown: [Bool]) -> Bool {
+spec fn ClueChooser.has_one_answer_with(self, is_shown: [Bool]) -> Bool {
   every tour: Tour {
     if @fits(tour, is_shown) { tour.order == @answer }
   }
 }
 
-spec fn Setter.keeps_only_insisted(self) -> Bool {
+spec fn ClueChooser.keeps_only_insisted(self) -> Bool {
   every place, cell in @path.cells { @is_kept[place] == @options.shown_cells.has(cell) }
 }
 
-spec fn Setter.keeps_only_needed(self) -> Bool {
+spec fn ClueChooser.keeps_only_needed(self) -> Bool {
   every place, cell in @path.cells {
     not @is_kept[place]
       or @options.shown_cells.has(cell)
@@ -345,7 +345,7 @@ spec fn Setter.keeps_only_needed(self) -> Bool {
 }
 
 // Whether a route other than the path would be an answer without the clue at this place.
-spec fn Setter.is_other_answer(self, route: [Cell], spare: Int) -> Bool {
+spec fn ClueChooser.is_other_answer(self, route: [Cell], spare: Int) -> Bool {
   route != @path.cells
     and covers(route, @floor.cells, @options.links)
     and every place, cell in @path.cells {
@@ -353,7 +353,7 @@ spec fn Setter.is_other_answer(self, route: [Cell], spare: Int) -> Bool {
     }
 }
 
-spec fn Setter.is_puzzle_with(self, puzzle: Puzzle, is_shown: [Bool]) -> Bool {
+spec fn ClueChooser.is_puzzle_with(self, puzzle: Puzzle, is_shown: [Bool]) -> Bool {
   puzzle.region == @floor.cells
     and puzzle.links == @options.links
     and are_clues_for(puzzle.clues, @path.cells, is_shown)
@@ -371,24 +371,26 @@ spec fn are_clues_for(clues: [Clue], cells: [Cell], is_shown: [Bool]) -> Bool {
     }
 }
 
-proof fn answer_is_only(setter: Setter, puzzle: Puzzle) {
-  require setter.allows_every_route()
-  require setter.has_one_answer() and setter.is_puzzle_with(puzzle, setter.is_shown)
-  claim has_only_answer(puzzle, setter.path.cells)
+proof fn answer_is_only(chooser: ClueChooser, puzzle: Puzzle) {
+  require chooser.allows_every_route()
+  require chooser.has_one_answer() and chooser.is_puzzle_with(puzzle, chooser.is_shown)
+  claim has_only_answer(puzzle, chooser.path.cells)
 
   prove every tour: Tour {
-    if solves(tour, setter.floor, puzzle) { tour.cells_of(setter.floor.cells) == setter.path.cells }
+    if solves(tour, chooser.floor, puzzle) {
+      tour.cells_of(chooser.floor.cells) == chooser.path.cells
+    }
   }
 
   prove every route: List<Cell> {
-    if is_answer(route, puzzle) { route == setter.path.cells }
+    if is_answer(route, puzzle) { route == chooser.path.cells }
   } by {
-    tour_of_answer(route, setter.floor, puzzle)
+    tour_of_answer(route, chooser.floor, puzzle)
   }
 }
 
-proof fn none_is_spare(setter: Setter, puzzle: Puzzle) {
-  require setter.keeps_only_needed() and setter.is_finished()
-  require setter.is_puzzle_with(puzzle, setter.is_shown)
-  claim has_none_to_spare(puzzle, setter.path, setter.options)
+proof fn none_is_spare(chooser: ClueChooser, puzzle: Puzzle) {
+  require chooser.keeps_only_needed() and chooser.is_finished()
+  require chooser.is_puzzle_with(puzzle, chooser.is_shown)
+  claim has_none_to_spare(puzzle, chooser.path, chooser.options)
 }

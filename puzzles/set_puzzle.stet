@@ -79,25 +79,25 @@ pub fn set_puzzle(
 
   // It sets once, with the effort that it was given, and is unfinished or undecided only if that's
   // spent.
-  claim Setter.set.calls.size <= 1
-  claim before Setter.set(started, _) {
+  claim ClueChooser.choose.calls.size <= 1
+  claim before ClueChooser.choose(started, _) {
     started.effort_left == (options.effort else default_setting_effort(path.cells.size))
   }
 
-  claim if succeeds and result is :unfinished(_) { last Setter.set returned :unfinished(_) }
-  claim if fails TooBlank(:undecided) { Setter.set failed :undecided }
+  claim if succeeds and result is :unfinished(_) { last ClueChooser.choose returned :unfinished(_) }
+  claim if fails TooBlank(:undecided) { ClueChooser.choose failed :undecided }
 
-  is_insisted_on = places_to_show(path, options)
+  is_insisted_on = insisted_places(path, options)
   var floor = Floor(path.cells)
-  is_showable = showable_places(floor, path, options)
+  is_showable = places_not_blank(floor, path, options)
   floor.require_links(options.links, none, none) catch _ { panic("the path uses these links") }
 
-  var setter = Setter(floor, path, options, is_insisted_on, is_showable)
-  setter.set(edit rng)
+  var chooser = ClueChooser(floor, path, options, is_insisted_on, is_showable)
+  chooser.choose(edit rng)
 }
 
 // Flags the places of the cells that have to be shown, and refuses whatever is off the path.
-fn places_to_show(path: Path, options: PuzzleOptions) -> List<Bool> fails OffPath {
+fn insisted_places(path: Path, options: PuzzleOptions) -> List<Bool> fails OffPath {
   claim succeeds == is_on_path(options, path)
   claim if fails OffPath(refused) { refused.is_true_of(options, path) }
   claim if succeeds {
@@ -125,7 +125,7 @@ fn places_to_show(path: Path, options: PuzzleOptions) -> List<Bool> fails OffPat
 }
 
 // Flags the places that aren't blank, and refuses the first blank cell that can't be.
-fn showable_places(floor: Floor, path: Path, options: PuzzleOptions) -> List<Bool> fails BadBlank {
+fn places_not_blank(floor: Floor, path: Path, options: PuzzleOptions) -> List<Bool> fails BadBlank {
   proved require every cell: Cell { floor.cells.has(cell) == path.cells.has(cell) }
   claim succeeds == are_good_blanks(options, path)
   claim if fails BadBlank(refused) { refused.is_first_of(options, path) }

@@ -1,16 +1,16 @@
 import ../tests/helpers/outcomes { checked_route }
 
-fn setter_for(floor: Floor, path: Path, options: PuzzleOptions) -> Setter {
-  is_showable = showable_places(floor, path, options)
-  Setter(floor, path, options, List.filled(floor.size(), false), is_showable)
+fn chooser_for(floor: Floor, path: Path, options: PuzzleOptions) -> ClueChooser {
+  is_showable = places_not_blank(floor, path, options)
+  ClueChooser(floor, path, options, List.filled(floor.size(), false), is_showable)
 }
 
 test "setting overruns its effort by little, and stops short of it only when it's finished" {
   path = checked_route(rectangle(9, 9), seed: each(0..4))
   (floor, options) = (Floor(path.cells), PuzzleOptions { effort: 2500 * each(0..24) })
-  var setter = setter_for(floor, path, options), rng = random.new(0)
-  expect (setter.set(edit rng) is :finished(_)) or setter.effort_left <= 0
-  expect setter.effort_left > -200
+  var chooser = chooser_for(floor, path, options), rng = random.new(0)
+  expect (chooser.choose(edit rng) is :finished(_)) or chooser.effort_left <= 0
+  expect chooser.effort_left > -200
 }
 
 test "checking blank cells costs what it takes beyond 32 for each cell, and stops with the effort" {
@@ -18,9 +18,9 @@ test "checking blank cells costs what it takes beyond 32 for each cell, and stop
   floor = Floor(path.cells)
   left = [0, 1000, 1_000_000, 2_000_000].map(effort => {
     options = PuzzleOptions { blank_cells: copy path.cells[1..], effort: Size(effort) }
-    var setter = setter_for(floor, path, options)
-    expect setter.check_blanks() fails TooBlank(why) and (why is :undecided) == (effort <= 1000)
-    setter.effort_left
+    var chooser = chooser_for(floor, path, options)
+    expect chooser.check_blanks() fails TooBlank(why) and (why is :undecided) == (effort <= 1000)
+    chooser.effort_left
   })
 
   expect -200 < left[0] <= 0 and -200 < left[1] <= 0
@@ -30,13 +30,13 @@ test "checking blank cells costs what it takes beyond 32 for each cell, and stop
 test "trying a clue costs what it takes, or else about its allowance" {
   path = checked_route(rectangle(9, 9))
   (floor, options) = (Floor(path.cells), PuzzleOptions {})
-  var setter = setter_for(floor, path, options), rng = random.new(0)
-  setter.show_enough(edit rng)
-  place = setter.is_shown.find(true) else panic("a number is shown")
+  var chooser = chooser_for(floor, path, options), rng = random.new(0)
+  chooser.show_enough(edit rng)
+  place = chooser.is_shown.find(true) else panic("a number is shown")
   costs = [100, 1000, 1_000_000, 2_000_000].map(allowance => {
-    var tried = copy setter
+    var tried = copy chooser
     tried.try_without(place, allowance)
-    setter.effort_left - tried.effort_left
+    chooser.effort_left - tried.effort_left
   })
 
   expect costs[0] == 100 and 1000 <= costs[1] < 1200 and 1000 < costs[2] == costs[3]
