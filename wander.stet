@@ -107,7 +107,7 @@ pub fn grow(region: [Cell], edit rng: random.Rng, options: Options = Options {})
   var floor = Floor(region)
   prove every route: List<Cell> {
     if is_route(route, region, options) {
-      any tour: Tour { floor.allows(tour) and follows(tour, floor, options) }
+      any tour: Tour { floor.allows(tour) and tour_obeys(tour, floor, options) }
     }
   } by {
     tour_of(route, floor, options)
@@ -135,7 +135,7 @@ fn apply_options(edit floor: Floor, options: Options) -> (Int?, Int?) fails Refu
   }
 
   claim every tour: Tour {
-    if (old floor).allows(tour) and follows(tour, old floor, options) {
+    if (old floor).allows(tour) and tour_obeys(tour, old floor, options) {
       succeeds and floor.allows(tour) and tour.has_ends(result.0, result.1)
     }
   }
@@ -191,8 +191,8 @@ spec fn is_route(route: [Cell], region: [Cell], options: Options) -> Bool {
     and obeys(route, options)
 }
 
-// Whether a tour has the ends and links that were asked for.
-spec fn follows(tour: Tour, floor: Floor, options: Options) -> Bool {
+// The same as `obeys`, of a tour.
+spec fn tour_obeys(tour: Tour, floor: Floor, options: Options) -> Bool {
   tour.size() == floor.cells.size
     and (options.start is none or options.start == floor.cells[tour.order[0]])
     and (options.end is none or options.end == floor.cells[tour.order[tour.size() - 1]])
@@ -201,11 +201,12 @@ spec fn follows(tour: Tour, floor: Floor, options: Options) -> Bool {
 
 proof fn tour_of(route: [Cell], floor: Floor, options: Options) {
   require is_route(route, floor.cells, options)
-  claim any tour: Tour { tour.walks(floor.cells) and follows(tour, floor, options) }
+  claim any tour: Tour { tour.walks(floor.cells) and tour_obeys(tour, floor, options) }
 
   path_is_tour(route, floor.cells)
 }
 
+// Whether a route has the ends and links that were asked for.
 spec fn obeys(route: [Cell], options: Options) -> Bool {
   (options.start is none or options.start == route.first())
     and (options.end is none or options.end == route.last())

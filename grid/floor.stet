@@ -119,6 +119,11 @@ pub spec fn Floor.allows(self, tour: Tour) -> Bool {
   }
 }
 
+// Whether it has all the cells of a region, and no others.
+pub spec fn Floor.is_made_of(self, region: [Cell]) -> Bool {
+  every cell: Cell { @cells.has(cell) == region.has(cell) }
+}
+
 pub spec fn Floor.may_step(self, a: Int, b: Int) -> Bool { @steps.joins(a, b) }
 
 pub spec fn Floor.must_step(self, a: Int, b: Int) -> Bool { @links.joins(a, b) }
@@ -180,11 +185,11 @@ pub fn Floor.require_links(edit self, links: [(Cell, Cell)], start: Int?, end: I
     chains.link(@cells, a, b)
   }
 
-  @follow(chains)
+  @adopt_links(chains)
   if @unreachable_from_first() is some(apart) { fail :cut_off_by_links(@cells[0], apart) }
 }
 
-fn Floor.follow(edit self, chains: Chains) {
+fn Floor.adopt_links(edit self, chains: Chains) {
   claim @cells == old @cells
   claim every tour: Tour {
     if (old self).allows(tour) and chains.fit(tour) { @allows(tour) }

@@ -59,7 +59,7 @@ pub fn check_puzzle(puzzle: Puzzle, effort: Size? = none) -> Verdict fails BadCl
 // Records a puzzle's links on a new floor, and returns the cell that a clue puts at each place. It
 // makes all of the refusals.
 fn apply_puzzle(edit floor: Floor, puzzle: Puzzle) -> List<Int?> fails BadClue | Refusal {
-  proved require is_floor_of(floor, puzzle)
+  proved require floor.is_made_of(puzzle.region)
   proved require every tour: Tour {
     if tour.walks(floor.cells) { floor.allows(tour) }
   }
@@ -91,7 +91,7 @@ fn apply_puzzle(edit floor: Floor, puzzle: Puzzle) -> List<Int?> fails BadClue |
   }
 
   prove every tour: Tour {
-    if solves(tour, floor, puzzle) { tour.meets(given) and follows(tour, floor, options) }
+    if solves(tour, floor, puzzle) { tour.meets(given) and tour_obeys(tour, floor, options) }
   }
 
   // These are the refusals that `grow` makes. The seed only picks which way round a part is named.
@@ -104,7 +104,7 @@ fn apply_puzzle(edit floor: Floor, puzzle: Puzzle) -> List<Int?> fails BadClue |
 
 // Makes a path of an answer that the solver has found, and makes sure that it is one.
 fn confirmed(order: [Int], floor: Floor, puzzle: Puzzle) -> Path {
-  proved require is_floor_of(floor, puzzle)
+  proved require floor.is_made_of(puzzle.region)
   claim is_answer(result.cells, puzzle)
   claim result.cells.size == order.size
     and every place, cell in order { floor.cells.get(cell) == result.cells[place] }
@@ -144,10 +144,6 @@ spec fn covers(route: [Cell], region: [Cell], links: [(Cell, Cell)]) -> Bool {
     and every link in links { steps_between(route, link.0, link.1) }
 }
 
-spec fn is_floor_of(floor: Floor, puzzle: Puzzle) -> Bool {
-  every cell: Cell { floor.cells.has(cell) == puzzle.region.has(cell) }
-}
-
 // The same as `is_answer`, of a tour.
 spec fn solves(tour: Tour, floor: Floor, puzzle: Puzzle) -> Bool {
   tour.walks(floor.cells)
@@ -158,7 +154,7 @@ spec fn solves(tour: Tour, floor: Floor, puzzle: Puzzle) -> Bool {
 }
 
 proof fn tour_of_answer(route: [Cell], floor: Floor, puzzle: Puzzle) {
-  require is_answer(route, puzzle), is_floor_of(floor, puzzle)
+  require is_answer(route, puzzle), floor.is_made_of(puzzle.region)
   claim any tour: Tour {
     solves(tour, floor, puzzle) and tour.cells_of(floor.cells) == route
   }

@@ -25,7 +25,7 @@ type ClueChooser {
   is_kept: List<Bool>,  // Whether a clue is insisted on, or known to be needed.
   effort_left: Int,
 }
-  claim is_floor_for(@floor, @path, @options)
+  claim @floor.is_made_of(@path.cells) and is_on_path(@options, @path)
   claim @answer.size == @path.cells.size and @answer.size == @floor.cells.size
   claim @is_shown.size == @answer.size and @is_kept.size == @answer.size
   claim every place, cell in @answer { @floor.cells.get(cell) == @path.cells[place] }
@@ -42,7 +42,7 @@ fn ClueChooser.new(
   is_insisted_on: [Bool],
   is_showable: [Bool],
 ) -> ClueChooser {
-  proved require is_floor_for(floor, path, options)
+  proved require floor.is_made_of(path.cells) and is_on_path(options, path)
   proved require is_insisted_on == path.cells.map(cell => options.shown_cells.has(cell))
   proved require is_showable == path.cells.map(cell => not options.blank_cells.has(cell))
   proved require are_good_blanks(options, path)
@@ -297,10 +297,6 @@ fn ClueChooser.puzzle_with(self, is_shown: [Bool]) -> Puzzle {
   }
 
   Puzzle { region: @floor.cells, clues, links: @options.links }
-}
-
-spec fn is_floor_for(floor: Floor, path: Path, options: PuzzleOptions) -> Bool {
-  is_on_path(options, path) and every cell: Cell { floor.cells.has(cell) == path.cells.has(cell) }
 }
 
 // Whether the floor rules out no tour that uses the links.

@@ -126,7 +126,7 @@ fn insisted_places(path: Path, options: PuzzleOptions) -> List<Bool> fails OffPa
 
 // Flags the places that aren't blank, and refuses the first blank cell that can't be.
 fn places_not_blank(floor: Floor, path: Path, options: PuzzleOptions) -> List<Bool> fails BadBlank {
-  proved require every cell: Cell { floor.cells.has(cell) == path.cells.has(cell) }
+  proved require floor.is_made_of(path.cells)
   claim succeeds == are_good_blanks(options, path)
   claim if fails BadBlank(refused) { refused.is_first_of(options, path) }
   claim if succeeds {

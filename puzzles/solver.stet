@@ -151,14 +151,14 @@ fn tightest(lists: [List<Int>], weights: [Int]) -> Int? {
 }
 
 // Whether a tour is still ahead of the search. The board fits it now, or else it will once the
-// first guess that the tour doesn't follow is taken back.
+// first guess that the tour doesn't bear out is taken back.
 pub spec fn Solver.will_reach(self, tour: Tour) -> Bool {
   @board.floor.allows(tour)
-    and (not follows(tour, @guesses, @guesses.size) or @board.fits(tour))
+    and (not bears_out(tour, @guesses, @guesses.size) or @board.fits(tour))
     and every depth, guess in @guesses {
       guess.struck_before <= @board.candidates.struck.size
         and (every earlier in 0..depth { @guesses[earlier].struck_before <= guess.struck_before })
-        and (not follows(tour, @guesses, depth)
+        and (not bears_out(tour, @guesses, depth)
           or @board.candidates.fitted(tour, guess.struck_before))
     }
 }
@@ -170,6 +170,6 @@ spec fn Solver.loses_nothing_of(self, before: Solver) -> Bool {
 }
 
 // Whether the first `count` guesses are true of a tour.
-spec fn follows(tour: Tour, guesses: [Guess], count: Int) -> Bool {
+spec fn bears_out(tour: Tour, guesses: [Guess], count: Int) -> Bool {
   every at in 0..min(count, guesses.size) { tour.puts(guesses[at].cell, guesses[at].place) }
 }
