@@ -25,12 +25,12 @@ test "distances go around gaps, and each flood forgets the last" {
   expect flood.walk_back_from(4) == [4, 1]
 }
 
-test "a flood goes only to the cells that are listed, which may depend on the distance" {
+test "a flood goes only to the nodes that are listed, which may depend on the distance" {
   var flood = Flood(9)
   found = flood.spread(
     0,
-    (cell, distance, edit beside) => if distance < 3 { beside.push(cell + distance + 1) },
-    (cell, _) => cell == 2,
+    (node, distance, edit beside) => if distance < 3 { beside.push(node + distance + 1) },
+    (node, _) => node == 2,
   )
   expect found is none and flood.reached == [0, 1, 3, 6]
 }

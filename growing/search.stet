@@ -15,7 +15,7 @@ import ../grid/floor { Floor }
 import ../grid/trail { Trail }
 import ../proving/work { Work }
 import ../refusing/parts { Part }
-import ./flood { Flood, flooded_cells_per_unit }
+import ./flood { Flood, flooded_nodes_per_unit }
 import ./progress { Progress }
 import ./weave { weave }
 
@@ -315,7 +315,7 @@ fn Search.aim_at_free_cell(edit self, edit flood: Flood) -> Int? {
     },
   )
 
-  @effort_left -= flood.reached.size / flooded_cells_per_unit
+  @effort_left -= flood.reached.size / flooded_nodes_per_unit
   target = try found
   tip_distance = flood.distance_to(target) else panic("the flood reached its goal")
   _ = flood.spread(
@@ -323,7 +323,7 @@ fn Search.aim_at_free_cell(edit self, edit flood: Flood) -> Int? {
     (cell, _, edit beside) => @list_beside(cell, edit beside),
     (_, distance) => distance > tip_distance + margin,
   )
-  @effort_left -= flood.reached.size / flooded_cells_per_unit
+  @effort_left -= flood.reached.size / flooded_nodes_per_unit
   tip_distance
 }
 

@@ -9,16 +9,17 @@ import ../grid/floor { Floor }
 import ../refusing/checkerboard { is_dark }
 import ../refusing/parts { Part }
 
-// The nodes that one node has a step to, and `vacant` for the rest. It only has three partway
-// through a flip. Floods over a large part are much slower if these are Lists.
+// The nodes that one node has a chosen step or a link to, and `vacant` for the rest. It only has
+// three partway through a flip. Floods over a large part are much slower if these are Lists.
 type Partners = [i32; 3]
 
 const vacant = -1
 
+// `steps` and `links` mean what they do in Floor.
 pub type Strands {
-  ways: Graph,  // The steps that could be chosen.
-  steps: List<Partners>,
-  links: List<Partners>,  // The steps that can't be dropped.
+  steps: Graph,            // The steps that a route may take.
+  links: List<Partners>,   // The steps that it has to take, which are never dropped.
+  chosen: List<Partners>,  // The steps that it takes for now.
 }
 
 // It begins with just the part's links.
@@ -28,29 +29,29 @@ pub fn Strands.new(floor: Floor, part: Part, edit rng: Rng) -> Strands {
   var nodes = Map<Int, Int>()
   for node, cell in part.cells { nodes[cell] = node }
 
-  var ways = part.cells.map(cell => floor.neighbors(cell).filter_map(other => nodes.get(other)))
+  var steps = part.cells.map(cell => floor.neighbors(cell).filter_map(other => nodes.get(other)))
   for cells in possible_ends(floor, part, edit rng) {
-    peg = ways.size
+    peg = steps.size
     ends = cells.filter_map(cell => nodes.get(cell))
-    for end in ends { ways[end].push(peg) }
-    ways.push(ends)
+    for end in ends { steps[end].push(peg) }
+    steps.push(ends)
   }
 
   // Their order decides between walks that are equally short.
-  for edit others in ways { rng.shuffle(edit others) }
+  for edit others in steps { rng.shuffle(edit others) }
 
-  var links = List<Partners>.filled(ways.size, [vacant; 3])
+  var links = List<Partners>.filled(steps.size, [vacant; 3])
   for node, cell in part.cells {
     for other in floor.linked_to(cell) {
       if nodes.get(other) is some(partner) { toggle(edit links[node], partner) }
     }
   }
 
-  Strands { ways: Graph.of_lists(ways), steps: links, links }
+  Strands { steps: Graph.of_lists(steps), links, chosen: links }
 }
 
 // The cells where a route could start, and those where it could then end. Each list has just one
-// color, so every way leads from a dark node to a light one, even at a peg.
+// color, so every step leads from a dark node to a light one, even at a peg.
 fn possible_ends(floor: Floor, part: Part, edit rng: Rng) -> List<List<Int>> {
   dark = part.cells.filter(cell => is_dark(floor.cells[cell]))
   light = part.cells.filter(cell => not is_dark(floor.cells[cell]))
@@ -70,38 +71,38 @@ fn possible_ends(floor: Floor, part: Part, edit rng: Rng) -> List<List<Int>> {
   })
 }
 
-pub fn Strands.size(self) -> Size { @steps.size }
+pub fn Strands.size(self) -> Size { @chosen.size }
 
 pub fn Strands.start_peg(self) -> Int { @size() - 2 }
 
 pub fn Strands.is_peg(self, node: Int) -> Bool { node >= @start_peg() }
 
-// The pegs that have a choice of cells. Each has a way to every cell of one color.
+// The pegs that have a choice of cells. Each may step to any cell of one color.
 pub fn Strands.free_pegs(self) -> List<Int> {
-  [@start_peg(), @start_peg() + 1].filter(peg => @ways.successors(peg).size > 1)
+  [@start_peg(), @start_peg() + 1].filter(peg => @steps.successors(peg).size > 1)
 }
 
 pub fn Strands.lacks_step(self, node: Int) -> Bool {
-  @steps[node].count(other => other != vacant) < if @is_peg(node) { 1 } else { 2 }
+  @chosen[node].count(other => other != vacant) < if @is_peg(node) { 1 } else { 2 }
 }
 
 // The next three add to `found` the nodes that this one has such a step to. Only the last looks at
-// its ways, since a peg may have as many as half of the cells.
-pub fn Strands.list_steps(self, node: Int, edit found: List<Int>) {
-  for other in @steps[node] {
+// all that it may take, since a peg may have as many as half of the cells.
+pub fn Strands.list_chosen_steps(self, node: Int, edit found: List<Int>) {
+  for other in @chosen[node] {
     if other != vacant { found.push(other) }
   }
 }
 
 pub fn Strands.list_steps_to_drop(self, node: Int, edit found: List<Int>) {
-  for other in @steps[node] {
+  for other in @chosen[node] {
     if other != vacant and not @links[node].has(other) { found.push(other) }
   }
 }
 
 pub fn Strands.list_steps_to_choose(self, node: Int, edit found: List<Int>) {
-  for other in @ways.successors(node) {
-    if not @steps[node].has(i32(other)) { found.push(other) }
+  for other in @steps.successors(node) {
+    if not @chosen[node].has(i32(other)) { found.push(other) }
   }
 }
 
@@ -109,8 +110,8 @@ pub fn Strands.list_steps_to_choose(self, node: Int, edit found: List<Int>) {
 // only the walk's two ends gain or lose a step.
 pub fn Strands.flip(edit self, walk: [Int]) {
   for at in 1..walk.size {
-    toggle(edit @steps[walk[at - 1]], walk[at])
-    toggle(edit @steps[walk[at]], walk[at - 1])
+    toggle(edit @chosen[walk[at - 1]], walk[at])
+    toggle(edit @chosen[walk[at]], walk[at - 1])
   }
 }
 
@@ -122,11 +123,11 @@ fn toggle(edit partners: Partners, node: Int) {
   }
 }
 
-// The ways between cells that are in different groups, each in both directions.
+// The steps between cells that are in different groups, each in both directions.
 pub fn Strands.gaps(self, edit groups: UnionFind) -> List<(Int, Int)> {
   var gaps = List<(Int, Int)>()
   for a in 0..@start_peg() {
-    for b in @ways.successors(a) {
+    for b in @steps.successors(a) {
       if not @is_peg(b) and groups.find(a) != groups.find(b) { gaps.push((a, b)) }
     }
   }

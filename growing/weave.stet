@@ -10,7 +10,7 @@ import random { Rng }
 import ../grid/floor { Floor }
 import ../proving/work { Work }
 import ../refusing/parts { Part }
-import ./flood { Flood, flooded_cells_per_unit }
+import ./flood { Flood, flooded_nodes_per_unit }
 import ./strands { Strands }
 
 // The shortest trade goes round a block of 2 by 2, and always makes one strand of two.
@@ -175,7 +175,7 @@ fn Weaver.trace(edit self, source: Int) {
 
   _ = @flood.spread(
     source,
-    (node, _, edit beside) => @strands.list_steps(node, edit beside),
+    (node, _, edit beside) => @strands.list_chosen_steps(node, edit beside),
     (_, _) => false,
   )
   @effort_left -= price_of(@flood)
@@ -208,4 +208,4 @@ fn Weaver.find_walk(
   @flood.walk_back_from(try goal)
 }
 
-fn price_of(flood: Flood) -> Int { 1 + flood.reached.size / flooded_cells_per_unit }
+fn price_of(flood: Flood) -> Int { 1 + flood.reached.size / flooded_nodes_per_unit }
