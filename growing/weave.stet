@@ -16,6 +16,23 @@ import ./strands { Strands }
 // The shortest trade goes round a block of 2 by 2, and always makes one strand of two.
 const block_reach = 3
 
+// The next shortest goes round a block of 2 by 3.
+const first_long_reach = 5
+
+// Weaving can't tell whether a floor needs long trades at every gap or one that opens a loop, so it
+// tries each as often.
+const long_trades_chance = 0.5
+
+// Nor can it tell whether a loop is better opened by a free end or by a trade at its gap.
+const free_end_chance = 0.5
+
+// A trade that moves both ends tends just to close their strand and open a loop in its place. But
+// now and then neither can go alone.
+const both_ends_chance = 0.25
+
+// Each time that a long trade's reach could be doubled, it stops with one chance in this many.
+const reach_stop_rarity = 3
+
 type Weaver { strands: Strands, flood: Flood, effort_left: Int }
   claim every method { @keeps_accounts_of(old self) }
 
@@ -78,8 +95,8 @@ fn Weaver.give_steps_to_all(edit self, edit rng: Rng) -> Bool {
       walk = @find_walk(
         node,
         :choose,
-        (_, _) => true,
-        (strands, other) => strands.lacks_step(other),
+        can_pass: (_, _) => true,
+        is_goal: (strands, other) => strands.lacks_step(other),
       ) else return false
 
       @strands.flip(walk)
@@ -96,7 +113,7 @@ fn Weaver.join_strands(edit self, edit rng: Rng) {
   rng.shuffle(edit gaps)
 
   @trade_at_each(gaps, block_reach, edit groups)
-  if rng.chance(0.5) {
+  if rng.chance(long_trades_chance) {
     @trade_at_each(gaps, @random_reach(edit rng), edit groups)
   } else {
     @open_loop(gaps, groups.labels(@strands.size()), edit rng)
@@ -107,8 +124,13 @@ fn Weaver.join_strands(edit self, edit rng: Rng) {
 fn Weaver.trade_at_each(edit self, gaps: [(Int, Int)], reach: Int, edit groups: UnionFind) {
   for (a, b) in gaps {
     if groups.find(a) == groups.find(b) { continue }
-    walk =
-      @find_walk(a, :drop, (_, distance) => distance < reach, (_, node) => node == b) else continue
+    walk = @find_walk(
+      a,
+      :drop,
+      can_pass: (_, distance) => distance < reach,
+      is_goal: (_, node) => node == b,
+    ) else continue
+
     @strands.flip(walk + [b])
     for node in walk { _ = groups.union(a, node) }
   }
@@ -121,10 +143,10 @@ fn Weaver.open_loop(edit self, gaps: [(Int, Int)], labels: [Size], edit rng: Rng
     labels[a] != labels[b] and labels[a] != labels[@strands.start_peg()]
   }) else return
 
-  if rng.choice(@strands.free_pegs()) is some(peg) and rng.chance(0.5) {
-    @trade_by_detour(peg, edit rng, (_, node) => labels[node] == labels[on_loop])
+  if rng.choice(@strands.free_pegs()) is some(peg) and rng.chance(free_end_chance) {
+    @trade_by_detour(peg, edit rng, is_goal: (_, node) => labels[node] == labels[on_loop])
   } else {
-    @trade_by_detour(on_loop, edit rng, (_, node) => node == beside)
+    @trade_by_detour(on_loop, edit rng, is_goal: (_, node) => node == beside)
   }
 }
 
@@ -136,22 +158,30 @@ fn Weaver.trade_by_detour(
   edit rng: Rng,
   is_goal: fn(Strands, Int) -> Bool,
 ) {
-  // Other ends usually stay put, since a trade that moves both tends just to close their strand
-  // and open a loop in its place. But now and then neither can go alone.
+  // Other ends usually stay put.
   var avoided = @strands.free_pegs().filter(peg => peg != source)
-  if rng.chance(0.25) { avoided.clear() }
+  if rng.chance(both_ends_chance) { avoided.clear() }
 
-  shortest = @find_walk(source, :drop, (node, _) => not avoided.has(node), is_goal) else return
+  shortest = @find_detour(source, avoided, is_goal) else return
   avoided.push(shortest[rng.below(shortest.size)])
-  walk = @find_walk(source, :drop, (node, _) => not avoided.has(node), is_goal) else shortest
+  walk = @find_detour(source, avoided, is_goal) else shortest
   @strands.flip(walk + [walk[0]])
+}
+
+fn Weaver.find_detour(
+  edit self,
+  source: Int,
+  avoided: [Int],
+  is_goal: fn(Strands, Int) -> Bool,
+) -> List<Int>? {
+  @find_walk(source, :drop, can_pass: (node, _) => not avoided.has(node), is_goal: is_goal)
 }
 
 // A longer trade may split as many strands as it joins, but it leaves new blocks to try. Some
 // floors need a very long one, and on others those do more harm than good, so they're rare.
 fn Weaver.random_reach(self, edit rng: Rng) -> Int {
-  var reach = 5
-  while reach < @strands.size() and rng.below(3) > 0 { reach *= 2 }
+  var reach = first_long_reach
+  while reach < @strands.size() and rng.below(reach_stop_rarity) > 0 { reach *= 2 }
   reach
 }
 
@@ -175,8 +205,8 @@ fn Weaver.trace(edit self, source: Int) {
 
   _ = @flood.spread(
     source,
-    (node, _, edit beside) => @strands.list_chosen_steps(node, edit beside),
-    (_, _) => false,
+    list_beside: (node, _, edit beside) => @strands.list_chosen_steps(node, edit beside),
+    is_goal: (_, _) => false,
   )
   @effort_left -= price_of(@flood)
 }
@@ -194,14 +224,14 @@ fn Weaver.find_walk(
   if @effort_left <= 0 { return none }
   goal = @flood.spread(
     source,
-    (node, distance, edit beside) => if can_pass(node, distance) {
+    list_beside: (node, distance, edit beside) => if can_pass(node, distance) {
       if (first == :drop) == (distance % 2 == 0) {
         @strands.list_steps_to_drop(node, edit beside)
       } else {
         @strands.list_steps_to_choose(node, edit beside)
       }
     },
-    (node, distance) => distance % 2 == 1 and is_goal(@strands, node),
+    is_goal: (node, distance) => distance % 2 == 1 and is_goal(@strands, node),
   )
 
   @effort_left -= price_of(@flood)
