@@ -2,7 +2,7 @@
 
 pub module
 
-part puzzles/check_puzzle, puzzles/clue_chooser, puzzles/set_puzzle
+part puzzles/check_puzzle, puzzles/clue_chooser, puzzles/set_puzzle, refusing/request
 
 import random
 import ./grid/cell
@@ -18,7 +18,7 @@ import ./puzzles/puzzle as puzzles { given_cells, gives_only, in_reading_order }
 import ./puzzles/solver { Solver }
 import ./refusing/checkerboard
 import ./refusing/ends
-import ./refusing/parts
+import ./refusing/parts { Part, parts_in_order }
 import ./refusing/refusal
 
 pub type Cell = cell.Cell
@@ -113,9 +113,7 @@ pub fn grow(region: [Cell], edit rng: random.Rng, options: Options = Options {})
     tour_of(route, floor, options)
   }
 
-  (start, end) = apply_options(edit floor, options)
-  parts = parts.parts_in_order(floor, start, end, edit rng)
-  ends.check(floor, start, end)
+  parts = refuse_or_plan(edit floor, options, edit rng)
   effort = options.effort else default_effort(floor.size())
   var trail = search.cover(floor, parts, effort, edit rng).trail
   if trail.size() < floor.size() { return :incomplete(trail.path()) }
@@ -124,45 +122,6 @@ pub fn grow(region: [Cell], edit rng: random.Rng, options: Options = Options {})
   route = trail.path()
   if not meets_options(route, options) { panic("the search ignored an option") }
   :complete(route)
-}
-
-// Records the links on a new floor, and returns the numbers of the start and the end. It makes all
-// the refusals that don't depend on parts.
-fn apply_options(edit floor: Floor, options: Options) -> (Int?, Int?) fails Refusal {
-  claim floor.cells == old floor.cells
-  claim if succeeds and options.start is some(given) {
-    result.0 is some(number) and floor.cells.get(number) == given
-  }
-
-  claim every tour: Tour {
-    if (old floor).allows(tour) and tour_obeys(tour, old floor, options) {
-      succeeds and floor.allows(tour) and tour.has_ends(result.0, result.1)
-    }
-  }
-
-  floor.check_connected()
-  start = options.start.map(cell => floor.number_of(cell))
-  end = options.end.map(cell => floor.number_of(cell))
-  if start is some(cell) and end == cell and floor.size() > 1 { fail :same_ends(floor.cells[cell]) }
-
-  floor.require_links(options.links, start, end)
-
-  prove every tour: Tour {
-    if tour.walks(floor.cells) and tour.has_ends(start, end) {
-      checkerboard.counts_fit(floor.cells, options.start, options.end)
-    }
-  } by {
-    lists_each_once(tour, floor.cells)
-    checkerboard.refuses_no_route(
-      tour.cells_of(floor.cells),
-      floor.cells,
-      options.start,
-      options.end,
-    )
-  }
-
-  checkerboard.check(floor.cells, options.start, options.end)
-  (start, end)
 }
 
 fn Options.goal(self, cell_count: Size) -> reshape.Goal {

@@ -37,7 +37,7 @@ pub fn check_puzzle(puzzle: Puzzle, effort: Size? = none) -> Verdict fails BadCl
   }
 
   var floor = Floor(puzzle.region)
-  given = apply_puzzle(edit floor, puzzle)
+  given = refuse_or_place_clues(edit floor, puzzle)
   board = Board.new(floor, given, effort else default_checking_effort(floor.size()))
     else return :undecided
 
@@ -56,9 +56,9 @@ pub fn check_puzzle(puzzle: Puzzle, effort: Size? = none) -> Verdict fails BadCl
   }
 }
 
-// Records a puzzle's links on a new floor, and returns the cell that a clue puts at each place. It
-// makes all of the refusals.
-fn apply_puzzle(edit floor: Floor, puzzle: Puzzle) -> List<Int?> fails BadClue | Refusal {
+// Refuses a bad clue, and then whatever `grow` would. Otherwise it records the puzzle's links on a
+// new floor, and returns the cell that a clue puts at each place.
+fn refuse_or_place_clues(edit floor: Floor, puzzle: Puzzle) -> List<Int?> fails BadClue | Refusal {
   proved require floor.is_made_of(puzzle.region)
   proved require every tour: Tour {
     if tour.walks(floor.cells) { floor.allows(tour) }
@@ -94,11 +94,9 @@ fn apply_puzzle(edit floor: Floor, puzzle: Puzzle) -> List<Int?> fails BadClue |
     if solves(tour, floor, puzzle) { tour.meets(given) and tour_obeys(tour, floor, options) }
   }
 
-  // These are the refusals that `grow` makes. The seed only picks which way round a part is named.
+  // The seed only picks which way round a part is named.
   var rng = random.new(0)
-  (start, end) = apply_options(edit floor, options)
-  _ = parts.parts_in_order(floor, start, end, edit rng)
-  ends.check(floor, start, end)
+  _ = refuse_or_plan(edit floor, options, edit rng)
   given
 }
 
