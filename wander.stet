@@ -198,11 +198,17 @@ fn meets_options(route: Path, options: Options) -> Bool {
   unused.is_empty()
 }
 
-// 5 million, and 1,000 for each cell, up to the most that `Options.effort` can hold.
+// 5 million, and 1,000 for each cell, up to the most that a Size can hold.
 pub fn default_effort(cell_count: Size) -> Size {
   claim never panics
 
-  Size(min(5_000_000 + 1000 * i128(cell_count), Size.largest()))
+  scaled_effort(cell_count, base: 5_000_000, per_cell: 1000)
+}
+
+fn scaled_effort(cell_count: Size, base: u32, per_cell: u32) -> Size {
+  claim never panics
+
+  Size(min(i128(base) + i128(per_cell) * i128(cell_count), Size.largest()))
 }
 
 // Returns the cells of a rectangle whose top left corner is (0, 0), row by row.

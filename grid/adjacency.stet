@@ -43,22 +43,8 @@ pub fn Adjacency.push(edit self, others: [Int]) {
   @graph.end_node()
 }
 
-// A flag for each cell, which is set if joins lead there from the first cell.
-pub fn Adjacency.reached_from_first(self) -> List<Bool> {
-  require @size() >= 1
-  claim result.size == @size() and result[0]
-  claim every a in 0..result.size {
-    every b in 0..result.size {
-      if result[a] and @joins(a, b) { result[b] }
-    }
-  }
-
-  // allow(slow-guard): the list of starts has one item.
-  @graph.reached([0])
-}
-
-// The same from any cell, by ways that avoid those that are flagged in `is_avoided`. Those stay
-// flagged.
+// Flags each cell that joins lead to from `source`, by ways that avoid those that are flagged in
+// `is_avoided`. Those stay flagged.
 pub fn Adjacency.reached_from(self, source: Int, is_avoided: [Bool]) -> List<Bool> {
   require is_avoided.size == @size(), 0 <= source < @size()
   claim result.size == @size() and result[source]

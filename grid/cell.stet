@@ -17,6 +17,9 @@ pub fn Cell.is_beside(self, other: Cell) -> Bool {
   (@y == other.y and differ_by_one(@x, other.x)) or (@x == other.x and differ_by_one(@y, other.y))
 }
 
+// Sorting by this key puts cells in reading order, which is row by row and from left to right.
+pub fn reading_order(cell: Cell) -> (Int, Int) { (cell.y, cell.x) }
+
 // The comparisons come first so that no coordinates can overflow.
 fn differ_by_one(a: Int, b: Int) -> Bool { (a < b and a + 1 == b) or (b < a and b + 1 == a) }
 

@@ -2,7 +2,7 @@
 import ../proving/tour { Tour, flag_stays }
 import ../refusing/refusal { Refusal }
 import ./adjacency { Adjacency }
-import ./cell { Cell, are_neighbors }
+import ./cell { Cell, are_neighbors, reading_order }
 import ./chains { Chains }
 
 const directions = [(0, -1), (-1, 0), (1, 0), (0, 1)]
@@ -25,7 +25,7 @@ pub fn Floor.new(region: [Cell]) -> Floor {
     if tour.walks(result.cells) { result.allows(tour) }
   }
 
-  cells = Set.of(region).keys().sorted_by(cell => (cell.y, cell.x))
+  cells = Set.of(region).keys().sorted_by(reading_order)
   var numbers = Map<Cell, Int>()
   for number, cell in cells { numbers[cell] = number }
   prove every number, cell in cells { numbers.get(cell) == number }
@@ -147,7 +147,7 @@ fn Floor.unreachable_from_first(self) -> Cell? {
     if @allows(tour) { result is none }
   }
 
-  reached = @steps.reached_from_first()
+  reached = @reached_from(0, List.filled(@size(), false))
   prove every tour: Tour {
     if @allows(tour) {
       every cell in 0..reached.size { reached[cell] }

@@ -128,7 +128,7 @@ fn confirmed(order: [Int], floor: Floor, puzzle: Puzzle) -> Path {
 pub fn default_checking_effort(cell_count: Size) -> Size {
   claim never panics
 
-  Size(min(80_000_000 + 200 * i128(cell_count), Size.largest()))
+  scaled_effort(cell_count, base: 80_000_000, per_cell: 200)
 }
 
 // An answer is a path over just the cells of the region that uses every link and has every clue.

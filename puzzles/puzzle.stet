@@ -1,5 +1,5 @@
 // A number-trail puzzle, and the mistakes that its clues can have.
-import ../grid/cell { Cell }
+import ../grid/cell { Cell, reading_order }
 import ../grid/floor { Floor }
 
 // An answer reaches the cell at this number, counting from 1.
@@ -38,7 +38,7 @@ pub fn given_cells(clues: [Clue], floor: Floor) -> List<Int?> fails BadClue {
   var numbers: List<Int?> = List.filled(floor.size(), none)
 
   // They're sorted so that their order can't change which one is named.
-  sorted = clues.sorted_by(each => (each.number, each.cell.y, each.cell.x))
+  sorted = clues.sorted_by(each => (each.number, reading_order(each.cell)))
   for clue in sorted {
     invariant gives_only(given, clues, floor.cells) and numbers.size == floor.cells.size
     invariant every cell, known in numbers {
@@ -67,8 +67,8 @@ pub fn in_reading_order(links: [(Cell, Cell)]) -> List<(Cell, Cell)> {
   claim every link in result { links.has(link) or links.has((link.1, link.0)) }
 
   links
-    .map(((a, b)) => if (b.y, b.x) < (a.y, a.x) { (b, a) } else { (a, b) })
-    .sorted_by(((a, b)) => (a.y, a.x, b.y, b.x))
+    .map(((a, b)) => if reading_order(b) < reading_order(a) { (b, a) } else { (a, b) })
+    .sorted_by(((a, b)) => (reading_order(a), reading_order(b)))
 }
 
 pub spec fn Clue.is_on(self, route: [Cell]) -> Bool {

@@ -146,7 +146,7 @@ fn places_not_blank(floor: Floor, path: Path, options: PuzzleOptions) -> List<Bo
 pub fn default_setting_effort(cell_count: Size) -> Size {
   claim never panics
 
-  Size(min(20_000_000 + 100 * i128(cell_count), Size.largest()))
+  scaled_effort(cell_count, base: 20_000_000, per_cell: 100)
 }
 
 // Whether a puzzle would have an answer other than `answer` without this clue.

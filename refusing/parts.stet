@@ -3,7 +3,7 @@
 // Each step along a narrow corridor is a part of two cells. In graph theory these are cut vertices
 // and biconnected components.
 import random { Rng }
-import ../grid/cell { Cell }
+import ../grid/cell { Cell, reading_order }
 import ../grid/floor { Floor }
 import ../proving/tour { Tour, stays_near, stretch_is_path }
 import ./checkerboard
@@ -149,7 +149,7 @@ pub fn find_dead_ends(floor: Floor, root: Int, taken_out: [Int]) -> List<List<In
 
 // The cells that a refusal names for these dead ends, in reading order.
 pub fn one_cell_of_each(dead_ends: [List<Int>], floor: Floor) -> List<Cell> {
-  dead_ends.map(cells => floor.cells[cells[0]]).sorted_by(cell => (cell.y, cell.x))
+  dead_ends.map(cells => floor.cells[cells[0]]).sorted_by(reading_order)
 }
 
 // A cell on the depth-first search's stack.
