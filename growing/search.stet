@@ -17,6 +17,7 @@ import ../proving/work { Work }
 import ../refusing/parts { Part }
 import ./flood { Flood, flooded_nodes_per_unit }
 import ./progress { Progress }
+import ./schedule { Schedule }
 import ./weave { weave }
 
 // A step costs one unit of effort, and moving this many cells takes about as long.
@@ -24,9 +25,6 @@ const moved_cells_per_unit = 32
 
 // How far beyond the tip the distances to a free cell are measured, so that it can take a detour.
 const margin = 4
-
-// A part is first woven when it has taken this much effort for each cell, which few open ones do.
-const effort_per_cell_before_weaving = 32
 
 type Search {
   trail: Trail,
@@ -38,7 +36,8 @@ type Search {
   full_size: Int = 0,       // The trail's size once it's covered.
   way_out: List<Int> = [],  // These cells are saved for last.
   is_head_free: Bool = false,
-  weave_when_left: Size = 0,  // It's woven once there's no more effort left than this.
+  effort_on_entry: Int = 0,  // What was left when it came to the part.
+  schedule: Schedule = Schedule.without_weaving(),
 }
   claim every method { @trail.floor.cells == old @trail.floor.cells }
   claim every method { @effort_left <= old @effort_left }
@@ -141,14 +140,8 @@ fn Search.cover_part(edit self, part: Part, edit flood: Flood, edit rng: Rng) {
   @full_size = @first_place + part.cells.size
   @way_out = if is_backward { [] } else { part.way_out(@trail.floor) }
   @is_head_free = part.entry is none and part.exit is none
-
-  // A plain square is never woven. It doesn't need to be, and its seeds have to keep giving the
-  // routes that people have printed.
-  @weave_when_left = if @is_head_free and @trail.floor.is_plain_square() {
-    0
-  } else {
-    max(@effort_left - effort_per_cell_before_weaving * part.cells.size, 0)
-  }
+  @effort_on_entry = @effort_left
+  @schedule = Schedule(@trail.floor, part)
 
   for cell in part.cells { @is_in_part[cell] = true }
   @fill(part, edit flood, edit rng)
@@ -170,7 +163,6 @@ fn Search.fill(edit self, part: Part, edit flood: Flood, edit rng: Rng) {
   claim @budget_with(flood) <= (old self).budget_with(old flood)
   claim @accounted_for_with(flood) >= (old self).accounted_for_with(old flood)
 
-  allowance = @effort_left
   var longest = List<Int>(), progress = Progress(0)
   while @trail.size() < @full_size and @effort_left > 0 {
     decreases @effort_left
@@ -189,18 +181,17 @@ fn Search.fill(edit self, part: Part, edit flood: Flood, edit rng: Rng) {
     @effort_left -= 1
     if (@required_step() else @best_step(edit rng)) is some(cell) {
       @trail.step_to(cell)
-    } else if not @bite_toward_free_cell(edit flood, edit rng) {
+    } else if not @bite_toward_free_cell(@effort_for_bites(), edit flood, edit rng) {
       if @trail.size() - @first_place > longest.size {
         longest = @trail.copy_from(@first_place)
         @effort_left -= longest.size / moved_cells_per_unit
       }
 
-      spent = allowance - @effort_left
+      spent = @spent()
       progress.add_setback(@trail.size(), spent)
-      if 0 < @effort_left <= @weave_when_left {
-        // Weaving gets two thirds of the effort, in turns that grow.
-        @try_weaving(part, min(2 * spent, @effort_left), edit rng)
-        @weave_when_left = max(allowance - 4 * spent, 0)
+      if @effort_left > 0 and @schedule.is_due(spent) {
+        turn = @schedule.take_turn(spent)
+        @try_weaving(part, min(turn, @effort_left), edit rng)
       } else if progress.has_stalled(spent) {
         @start_over(part, edit rng)
         progress = Progress(spent)
@@ -272,8 +263,21 @@ fn Search.best_step(self, edit rng: Rng) -> Int? {
   best
 }
 
-// Returns whether the tip got to where it can step again.
-fn Search.bite_toward_free_cell(edit self, edit flood: Flood, edit rng: Rng) -> Bool {
+// The effort that has gone on this part.
+fn Search.spent(self) -> Size { @effort_on_entry - @effort_left }
+
+// One run of bites over a large part can cost far more than the trail's share of the effort, so it
+// has to stop when it's weaving's turn.
+fn Search.effort_for_bites(self) -> Int { @schedule.effort_until_due(@spent()) else @effort_left }
+
+// Returns whether the tip got to where it can step again. No bite begins once the allowance is
+// spent.
+fn Search.bite_toward_free_cell(
+  edit self,
+  allowance: Int,
+  edit flood: Flood,
+  edit rng: Rng,
+) -> Bool {
   proved require flood.size() == @trail.floor.cells.size
   claim flood.size() == (old flood).size()
   claim @effort_left >= min(old @effort_left, 0) - @dearest_move()
@@ -282,12 +286,13 @@ fn Search.bite_toward_free_cell(edit self, edit flood: Flood, edit rng: Rng) -> 
   claim @budget_with(flood) <= (old self).budget_with(old flood) + 2
   claim @accounted_for_with(flood) > (old self).accounted_for_with(old flood)
 
+  reserve = max(@effort_left - allowance, 0)
   distance = @aim_at_free_cell(edit flood) else return false
   var came_from: Int? = none
   for _ in 0..8 * distance + 16 {
     invariant @accounted_for_with(flood) > (old self).accounted_for_with(old flood)
 
-    if @effort_left <= @weave_when_left { break }
+    if @effort_left <= reserve { break }
     tip = @trail.tip()
     @bite(@best_bite(flood, came_from, edit rng) else return false)
     if @trail.floor.neighbors(@trail.tip()).any(cell => @can_enter(cell)) { return true }

@@ -42,8 +42,12 @@ test "a search gives up only when its effort is spent, and overspends by a few m
 
 // Seeds on squares hardly ever take long enough to show this in their routes.
 test "weaving is due after 32 units for each cell, but never on a square with no ends" {
-  (width, entry, exit, due) =
-    each((4, none, none, 0), (5, none, none, 360), (4, some(0), none, 488), (4, none, some(0), 488))
+  (width, entry, exit, due) = each(
+    (4, none, none, none),
+    (5, none, none, some(640)),
+    (4, some(0), none, some(512)),
+    (4, none, some(0), some(512)),
+  )
 
   floor = Floor(rectangle(width, 4))
   var search = Search {
@@ -54,5 +58,5 @@ test "weaving is due after 32 units for each cell, but never on a square with no
 
   var flood = Flood(floor.size()), rng = random.new(0)
   search.cover_part(Part { cells: floor.all_numbers(), entry, exit }, edit flood, edit rng)
-  expect search.weave_when_left == due
+  expect search.schedule.effort_until_due(0) == due
 }
