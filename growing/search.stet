@@ -26,6 +26,36 @@ const moved_cells_per_unit = 32
 // How far beyond the tip the distances to a free cell are measured, so that it can take a detour.
 const margin = 4
 
+// A bite moves the tip at most two steps, and many go sideways or back. So the tip gets this many
+// for each step to the free cell, and some spare ones, since even a near cell may need a detour.
+const bites_per_step = 8
+const spare_bites = 16
+
+// The bite with the lowest score is made, and each step from its new tip to the free cell adds
+// this.
+const score_per_step = 100
+
+// The bites on offer are at most four steps apart, so with this much left to chance, any may win.
+// That gets the tip out of places where the nearest bite leads round in a circle.
+const score_by_chance = 5 * score_per_step
+
+// This outweighs chance, so the last bite is undone only if no other is as near.
+const score_for_undoing = score_by_chance
+
+// Chance adds less than this to a step's score, so it only breaks ties.
+const score_per_way_out = 1000
+
+// After backing up, it makes fewer than this many moves at random.
+const random_move_limit = 8
+
+// Where a part's trail begins. It's easier to grow from a given cell than to one, so a part with
+// just an exit is grown backward from there, and turned round when it's left.
+type Beginning = entry | exit | anywhere
+
+fn beginning_of(part: Part) -> Beginning {
+  if part.entry is not none { :entry } else if part.exit is not none { :exit } else { :anywhere }
+}
+
 type Search {
   trail: Trail,
   effort_left: Int,
@@ -35,7 +65,7 @@ type Search {
   first_place: Size = 0,    // Where its first cell is in the trail.
   full_size: Int = 0,       // The trail's size once it's covered.
   way_out: List<Int> = [],  // These cells are saved for last.
-  is_head_free: Bool = false,
+  beginning: Beginning = :entry,
   effort_on_entry: Int = 0,  // What was left when it came to the part.
   schedule: Schedule = Schedule.without_weaving(),
 }
@@ -112,7 +142,7 @@ spec fn Search.head(self) -> Int? { @trail.order.first() }
 
 // Whether the trail still begins where it did, unless it's free to begin anywhere.
 spec fn Search.keeps_head_of(self, before: Search) -> Bool {
-  before.is_head_free or before.head() is none or @head() == before.head()
+  before.is_head_free() or before.head() is none or @head() == before.head()
 }
 
 fn Search.cover_part(edit self, part: Part, edit flood: Flood, edit rng: Rng) {
@@ -130,23 +160,21 @@ fn Search.cover_part(edit self, part: Part, edit flood: Flood, edit rng: Rng) {
       + Int(old @trail.order.size == 0)
       + if part.entry is none { @trail.order.size } else { 0 }
 
-  // It's easier to grow from a given cell than to one, so a part with just an exit goes backward.
-  is_backward = part.entry is none and part.exit is not none
   if @trail.size() == 0 {
     @trail.step_to(part.entry else part.exit else any_possible_end(@trail.floor, part, edit rng))
   }
 
   @first_place = @trail.size() - 1
   @full_size = @first_place + part.cells.size
-  @way_out = if is_backward { [] } else { part.way_out(@trail.floor) }
-  @is_head_free = part.entry is none and part.exit is none
+  @beginning = beginning_of(part)
+  @way_out = if @beginning == :exit { [] } else { part.way_out(@trail.floor) }
   @effort_on_entry = @effort_left
   @schedule = Schedule(@trail.floor, part)
 
   for cell in part.cells { @is_in_part[cell] = true }
   @fill(part, edit flood, edit rng)
   for cell in part.cells { @is_in_part[cell] = false }
-  if is_backward { @trail.reverse(0, @trail.size()) }
+  if @beginning == :exit { @trail.reverse(0, @trail.size()) }
 }
 
 fn any_possible_end(floor: Floor, part: Part, edit rng: Rng) -> Int {
@@ -168,7 +196,7 @@ fn Search.fill(edit self, part: Part, edit flood: Flood, edit rng: Rng) {
     decreases @effort_left
     invariant @budget_with(flood) <= (old self).budget_with(old flood) - longest.size
     invariant @keeps_head_of(old self)
-    invariant if not @is_head_free
+    invariant if not @is_head_free()
         and (old self).head() is some(head)
         and @first_place == 0
         and longest.size > 0 {
@@ -221,8 +249,8 @@ fn Search.try_weaving(edit self, part: Part, allowance: Int, edit rng: Rng) {
   @weaving_work = proof_only(@weaving_work.plus(woven.work))
   var route = woven.route else return
 
-  if part.entry is none and part.exit is not none { route.reverse() }
-  kept = if @is_head_free { 0 } else { 1 }
+  if @beginning == :exit { route.reverse() }
+  kept = if @is_head_free() { 0 } else { 1 }
   while @trail.size() > @first_place + kept { @trail.step_back() }
 
   for cell in route[kept..] {
@@ -232,6 +260,8 @@ fn Search.try_weaving(edit self, part: Part, allowance: Int, edit rng: Rng) {
     @trail.step_to(cell)
   }
 }
+
+fn Search.is_head_free(self) -> Bool { @beginning == :anywhere }
 
 fn Search.is_free(self, cell: Int) -> Bool { @is_in_part[cell] and not @trail.has(cell) }
 
@@ -256,7 +286,7 @@ fn Search.best_step(self, edit rng: Rng) -> Int? {
   for cell in @trail.floor.neighbors(@trail.tip()) {
     if not @can_enter(cell) { continue }
     ways_out = @trail.floor.neighbors(cell).count(neighbor => @is_free(neighbor))
-    score = ways_out * 1000 + rng.below(1000)
+    score = ways_out * score_per_way_out + rng.below(score_per_way_out)
     if score < best_score { (best, best_score) = (cell, score) }
   }
 
@@ -289,7 +319,7 @@ fn Search.bite_toward_free_cell(
   reserve = max(@effort_left - allowance, 0)
   distance = @aim_at_free_cell(edit flood) else return false
   var came_from: Int? = none
-  for _ in 0..8 * distance + 16 {
+  for _ in 0..bites_per_step * distance + spare_bites {
     invariant @accounted_for_with(flood) > (old self).accounted_for_with(old flood)
 
     if @effort_left <= reserve { break }
@@ -349,7 +379,8 @@ fn Search.best_bite(self, flood: Flood, came_from: Int?, edit rng: Rng) -> Int? 
     place = @place_after_bite(neighbor) else continue
     new_tip = @trail.order[place]
     distance = flood.distance_to(new_tip) else @trail.floor.size()
-    score = distance * 100 + rng.below(500) + if came_from == new_tip { 500 } else { 0 }
+    penalty = if came_from == new_tip { score_for_undoing } else { 0 }
+    score = distance * score_per_step + rng.below(score_by_chance) + penalty
     if score < best_score { (best, best_score) = (place, score) }
   }
 
@@ -385,7 +416,7 @@ fn Search.back_up(edit self, setbacks: Int, edit rng: Rng) {
   count = min(4 * setbacks / rng.between(1, 4 * setbacks), @trail.size() - 1 - @first_place)
 
   // Trading the head for the tip lets a bad choice of first cell be undone.
-  if @is_head_free and rng.below(2) == 0 { @bite(0) }
+  if @is_head_free() and rng.below(2) == 0 { @bite(0) }
   for given_up in 0..count {
     invariant @keeps_head_of(old self) and @trail.order.size == old @trail.order.size - given_up
 
@@ -398,7 +429,7 @@ fn Search.back_up(edit self, setbacks: Int, edit rng: Rng) {
     @trail.step_back()
   }
 
-  for moves in 0..rng.below(8) {
+  for moves in 0..rng.below(random_move_limit) {
     invariant @keeps_head_of(old self)
     invariant @effort_left >= old @effort_left - (moves + 1) * @dearest_move()
     invariant @budget() <= (old self).budget() + moves
@@ -415,7 +446,7 @@ fn Search.start_over(edit self, part: Part, edit rng: Rng) {
 
   while @trail.size() > @first_place + 1 { @trail.step_back() }
 
-  if @is_head_free {
+  if @is_head_free() {
     @trail.step_back()
     @trail.step_to(any_possible_end(@trail.floor, part, edit rng))
   }
