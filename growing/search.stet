@@ -15,6 +15,7 @@ import ../refusing/parts { Part }
 import ./bites { bite_toward_free_cell }
 import ./flood { Flood }
 import ./grower { Grower, work_per_unit }
+import ./longest { Longest }
 import ./progress { Progress }
 import ./schedule { Schedule }
 import ./weave { weave }
@@ -114,25 +115,20 @@ fn Search.fill(edit self, part: Part, edit rng: Rng) {
   claim @budget() <= (old self).budget()
   claim @accounted_for() >= (old self).accounted_for()
 
-  var longest = List<Int>()
+  var longest = Longest()
   while not @grower.has_covered_part() and @grower.effort_left > 0 {
     decreases @grower.effort_left
-    invariant @budget() <= (old self).budget() - longest.size
+    invariant @budget() <= (old self).budget() - longest.cells.size
     invariant @accounted_for() >= (old self).accounted_for()
     invariant @grower.keeps_head_of(old @grower)
-    invariant if not @grower.is_head_free()
-        and (old @grower).head() is some(head)
-        and @grower.first_place == 0
-        and longest.size > 0 {
-      longest[0] == head
-    }
+    invariant longest.shares_head_with(@grower)
 
     if @advance(edit rng) { continue }
-    if @grower.stretch_size() > longest.size { longest = @grower.copy_stretch() }
+    longest.note(edit @grower)
     @recover(part, edit rng)
   }
 
-  if @grower.stretch_size() < longest.size { @grower.restore_stretch(longest) }
+  longest.restore(edit @grower)
 }
 
 // Takes a step, or else bites until there's one to take. Returns false if the tip is still stuck.
