@@ -123,7 +123,7 @@ fn Search.fill(edit self, part: Part, edit rng: Rng) {
     invariant @grower.keeps_head_of(old @grower)
     invariant longest.shares_head_with(@grower)
 
-    if @advance(edit rng) { continue }
+    if @grower.step(edit rng) or @try_biting(edit rng) { continue }
     longest.note(edit @grower)
     @recover(part, edit rng)
   }
@@ -131,10 +131,8 @@ fn Search.fill(edit self, part: Part, edit rng: Rng) {
   longest.restore(edit @grower)
 }
 
-// Takes a step, or else bites until there's one to take. Returns false if the tip is still stuck.
-fn Search.advance(edit self, edit rng: Rng) -> Bool {
-  if @grower.step(edit rng) { return true }
-
+// Returns false if the tip is still stuck.
+fn Search.try_biting(edit self, edit rng: Rng) -> Bool {
   // One run of bites over a large part can cost far more than the trail's share of the effort, so
   // it has to stop when it's weaving's turn.
   allowance = @schedule.effort_until_due(@grower.spent()) else @grower.effort_left
