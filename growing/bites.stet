@@ -1,6 +1,7 @@
 // Steers a stuck tip toward a free cell. A bite joins the tip to an earlier cell, and the loose
 // portion is reversed, which moves the tip and gives up no cell.
 import random { Rng }
+import ../proving/work { work_per_unit }
 import ./flood { Flood, flooded_nodes_per_unit }
 import ./grower { Grower }
 
@@ -44,7 +45,7 @@ pub fn bite_toward_free_cell(
     < old grower.effort_left
 
   claim grower.keeps_head_of(old grower)
-  claim budget_of(grower, flood) <= budget_of(old grower, old flood) - 38
+  claim budget_of(grower, flood) <= budget_of(old grower, old flood) + 2 - work_per_unit
   claim accounted_for(grower, flood) >= accounted_for(old grower, old flood)
 
   reserve = max(grower.effort_left - allowance, 0)

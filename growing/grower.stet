@@ -5,6 +5,7 @@
 import random { Rng }
 import ../grid/floor { Floor }
 import ../grid/trail { Trail }
+import ../proving/work { work_per_unit }
 import ../refusing/parts { Part }
 
 // A step costs one unit of effort, and moving this many cells takes about as long.
@@ -15,9 +16,6 @@ const score_per_way_out = 1000
 
 // After backing up, it makes fewer than this many moves at random.
 const random_move_limit = 8
-
-// A unit of effort pays for at most this many cells to be placed, moved or flooded.
-pub const work_per_unit = 40
 
 // Where a part's trail begins. It's easier to grow from a given cell than to one, so a part with
 // just an exit is grown backward from there, and turned round when it's left.

@@ -10,11 +10,11 @@
 import random { Rng }
 import ../grid/floor { Floor }
 import ../grid/trail { Trail }
-import ../proving/work { Work }
+import ../proving/work { Work, work_per_unit }
 import ../refusing/parts { Part }
 import ./bites { bite_toward_free_cell }
 import ./flood { Flood }
-import ./grower { Grower, work_per_unit }
+import ./grower { Grower }
 import ./longest { Longest }
 import ./progress { Progress }
 import ./schedule { Schedule }

@@ -20,3 +20,6 @@ pub spec fn Work.with_copy(self, cells: Int) -> Work { @plus(Work { worth: cells
 pub spec fn Work.with_flood(self, cells: Int) -> Work {
   @plus(Work { cells, worth: 1 + cells / 2 })
 }
+
+// A unit of effort pays for at most this many cells to be placed, moved or flooded.
+pub const work_per_unit = 40
