@@ -198,7 +198,7 @@ test "the default effort for setting is 20 million, and 100 for each cell" {
   expect wander.default_setting_effort(Size.largest()) == Size.largest()
 }
 
-test "the README's example is the puzzle that it shows" {
+test "the README's second example is the puzzle that it shows" {
   var rng = random.new(7)
   route = route_over(rectangle(6, 6), edit rng)
   ends = PuzzleOptions { shown_cells: [route.start(), route.end()] }

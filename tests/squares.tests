@@ -1,6 +1,7 @@
 // People have printed puzzles from seeds on plain squares, so the routes there mustn't change.
 import random
 import wander { Cell, Options, Percent, rectangle }
+import ./helpers/routes { seeded_route }
 
 // Sums up the paths that the first seeds give, and the random number that comes after each.
 fn fingerprint(region: [Cell], options: Options, seeds: Size) -> Int {
@@ -48,4 +49,14 @@ fn every_side(effort: Size?) -> Int {
 test every_side {
   none => 14_672_359_079
   2000 => 15_550_419_484
+}
+
+test "the README's first example prints what it shows" {
+  route = seeded_route(rectangle(4, 4), Options { twistiness: 50 }, 7)
+  expect route.turns == 7
+  expect route.cut([5, 5, 6]).map(piece => "{piece.cells}") == [
+    "[(0, 1), (0, 0), (1, 0), (2, 0), (3, 0)]",
+    "[(3, 1), (3, 2), (3, 3), (2, 3), (1, 3)]",
+    "[(0, 3), (0, 2), (1, 2), (2, 2), (2, 1), (1, 1)]",
+  ]
 }
