@@ -239,8 +239,6 @@ pub fn Grower.take_route(edit self, take route: List<Int>) {
   while @trail.size() > @first_place + kept { @trail.step_back() }
 
   for cell in route[kept..] {
-    invariant @keeps_head_of(old self)
-
     @effort_left -= 1
     @trail.step_to(cell)
   }

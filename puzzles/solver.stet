@@ -55,6 +55,7 @@ pub fn Solver.find_other(edit self, known: [Int]) -> Finding {
   claim terminates
 
   loop {
+    // Each pass leaves every unknown answer ahead of the search, whatever it guesses or strikes.
     invariant every tour: Tour {
       if (old self).will_reach(tour) and tour.order != known { @will_reach(tour) }
     }
